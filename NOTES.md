@@ -1,0 +1,23 @@
+# Notes
+
+## Open questions
+1. **What do the devices speak?** SPEC.md gives no interface for the jigs or the tester. This program
+   assumes lines of text over TCP, which README.md sets out. The lab has to confirm that before
+   real hardware is connected, above all that the tester checks the ground of the fixture that
+   it's switched to, and that it serves one connection at a time. Only that keeps two runs apart.
+2. **Should an open ground stop the fixture?** Here it doesn't. That discharge is withheld and never
+   made up, the fixture keeps cycling, and its ground is checked again when the next one is due.
+3. **Is a resistance limit absolute, or a rise over the first reading?** Here it's absolute, and
+   it's given in the plan. A reading that equals the limit isn't past it.
+4. **Should a run that was stopped be able to resume?** Here it can't. Every run counts from cycle 1
+   in a log of its own, since nobody can tell how far a jig got in a cycle that was cut short.
+
+## Rules that must always hold
+1. No discharge reaches a fixture whose most recent ground check reads open.
+2. The tester is switched to at most one fixture at a time.
+3. A discharge is due at cycle c exactly when c is a positive multiple of the fixture's interval
+   and no more than its total. No fixture is zapped at any other cycle, or twice in one.
+4. Each fixture's entries in the wear log carry cycle numbers that rise by one with no gaps.
+5. A jig never moves while the tester may be switched to it, so only mated pins are zapped.
+6. The summary names every fixture that drifted past its limit and no other, and never passes off
+   a stopped fixture or a withheld discharge as a clean run.
