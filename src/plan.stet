@@ -1,0 +1,62 @@
+// The technician's plan: which fixtures to run, for how long, and when each is due a discharge.
+import json { Json }
+
+pub type Milliohms = Decimal(3)
+pub type Resistance = Milliohms where it >= 0
+pub type Count = Int where it >= 1
+pub type Name = Text where not it.is_blank(), "can't be blank"
+
+// The number of the relay that switches the tester to a fixture. No two fixtures share one, so it
+// also identifies the fixture.
+pub type Relay = Int where it >= 0
+
+pub data Fixture is Json {
+  name: Name,
+  relay: Relay,
+  cycles: Count,
+  discharge_every: Count,
+  limit_milliohms: Resistance,
+}
+
+pub data Plan is Json { fixtures: List<Fixture> }
+
+pub fn Fixture.is_discharge_due(self, cycle: Int) -> Bool {
+  claim result == (cycle <= @cycles and any n: Int { n >= 1 and cycle == n * @discharge_every })
+
+  1 <= cycle <= @cycles and cycle % @discharge_every == 0
+}
+
+pub type Problem = no_fixtures | same_name(Text) | same_relay(Relay)
+
+pub Problem is Shown {
+  fn text(self) -> LogLine {
+    match self {
+      :no_fixtures => "the plan has no fixtures"
+      :same_name(name) => "two fixtures are named {name}"
+      :same_relay(relay) => "two fixtures are on relay {relay}"
+    }
+  }
+}
+
+// Fails unless the log can tell the fixtures apart by name, and the tester by relay.
+pub fn check(fixtures: [Fixture]) {
+  claim succeeds == (fixtures.size > 0 and are_distinct(fixtures))
+
+  if fixtures.is_empty() { fail Problem.no_fixtures }
+  for at, fixture in fixtures {
+    invariant are_distinct(fixtures[..at])
+
+    for earlier in fixtures[..at] {
+      if earlier.name == fixture.name { fail Problem.same_name(fixture.name) }
+      if earlier.relay == fixture.relay { fail Problem.same_relay(fixture.relay) }
+    }
+  }
+}
+
+spec fn are_distinct(fixtures: [Fixture]) -> Bool {
+  every i in 0..fixtures.size {
+    every j in 0..i {
+      fixtures[j].name != fixtures[i].name and fixtures[j].relay != fixtures[i].relay
+    }
+  }
+}

@@ -1,0 +1,33 @@
+fn fixture(name: Name, relay: Relay, cycles: Count = 1, discharge_every: Count = 1) -> Fixture {
+  Fixture { name, relay, cycles, discharge_every, limit_milliohms: 30 }
+}
+
+fn due_cycles(cycles: Count, discharge_every: Count) -> List<Int> {
+  var due = List<Int>()
+  for cycle in -20..=20 {
+    if fixture("a", 1, cycles, discharge_every).is_discharge_due(cycle) { due.push(cycle) }
+  }
+
+  due
+}
+
+test due_cycles {
+  10, 5 => [5, 10]
+  9, 5  => [5]
+  3, 1  => [1, 2, 3]
+  4, 4  => [4]
+  4, 5  => []
+}
+
+test "the largest total and interval work" {
+  largest = Int.max_value()
+  expect fixture("a", 1, largest, largest).is_discharge_due(largest)
+  expect not fixture("a", 1, largest, largest).is_discharge_due(largest - 1)
+}
+
+test "fixtures need names and relays of their own" {
+  expect check([fixture("a", 1), fixture("b", 2)]) succeeds
+  expect check([]) fails :no_fixtures
+  expect check([fixture("a", 1), fixture("b", 2), fixture("a", 3)]) fails :same_name("a")
+  expect check([fixture("a", 1), fixture("b", 2), fixture("c", 1)]) fails :same_relay(1)
+}
