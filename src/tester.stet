@@ -1,0 +1,94 @@
+// The lab's one discharge tester, which the fixtures take turns at.
+import semaphore
+import tasks
+import ./plan { Relay }
+
+// A command that isn't confirmed may still have been carried out, or may be later.
+pub port Tester {
+  // Closes one relay. The relay bank doesn't open the others by itself.
+  select(relay: Relay) within 1m -> done | failed
+  check_ground(relay: Relay) within 1m -> closed | open | failed
+  fire(relay: Relay) within 1m -> done | failed
+
+  // Opens every relay.
+  release() within 1m -> done | failed
+}
+
+// The fixtures wait for the tester here, in the order that they came. It has one permit.
+pub shared port Line = semaphore.Semaphore
+
+// Taken whenever the tester may be switched to a fixture. The line only keeps order: its permit
+// comes back however a turn ends, while this stays taken for good after a turn that went wrong.
+pub shared port Interlock = Latch { reserve, free }
+
+pub type Latch { is_taken: Bool = false }
+
+pub fn Latch.new() -> Latch { Latch {} }
+
+fn Latch.reserve(edit self) -> Bool {
+  claim result == not old @is_taken and @is_taken
+
+  not replace(edit @is_taken, true)
+}
+
+fn Latch.free(edit self) { @is_taken = false }
+
+pub type Turn =
+  | delivered
+  | ground_open  // The discharge was withheld.
+  | canceled     // The run was stopped before this turn came.
+  | locked_out   // An earlier turn went wrong, so the tester wasn't used.
+  | failed       // The tester may have fired, and may still be switched to this fixture.
+
+// Waits for the tester, and discharges into the fixture's mated pins if its ground is closed.
+pub fn discharge(relay: Relay) -> Turn {
+  // A turn that has begun is finished, so that a cancel doesn't leave a relay closed.
+  semaphore.with_permit(Line, () => tasks.uncanceled(forever, () => take_turn(relay))) catch _ {
+    :canceled
+  }
+}
+
+fn take_turn(relay: Relay) -> Turn {
+  // It fires only at this fixture, while it's switched to it, and after a good ground check.
+  claim before Tester.fire(target) {
+    target == relay and last Tester.check_ground(relay) returned :closed
+  }
+
+  claim before Tester.check_ground(_) { Tester.select(relay) returned :done }
+  claim before Tester.fire(_) { Tester.release never called }
+  claim Tester.fire.calls.size == if Tester.check_ground returned :closed { 1 } else { 0 }
+  claim Tester.fire.calls.size <= 1
+
+  // It switches once, holding the interlock, and frees that only when every relay is open again.
+  claim before Tester.select(target) {
+    target == relay and Interlock.reserve returned true and Interlock.free never called
+  }
+
+  claim Tester.select.calls.size <= 1
+  claim before Interlock.free {
+    Interlock.reserve returned true
+      and after Tester.select(_) returned _ { Tester.release returned :done }
+  }
+
+  // The result says what happened.
+  claim (result is :delivered) == (Tester.fire returned :done and Tester.release returned :done)
+  claim (result is :ground_open)
+    == (Tester.check_ground returned :open and Tester.release returned :done)
+  claim if result is not :delivered | :failed { Tester.fire never called }
+  claim if result is :locked_out | :canceled { Tester.select never called }
+
+  if not Interlock.reserve() { return :locked_out }
+  turn = switch_and_fire(relay)
+  if Tester.release() is not :done or turn is :failed { return :failed }
+  Interlock.free()
+  turn
+}
+
+fn switch_and_fire(relay: Relay) -> Turn {
+  if Tester.select(relay) is not :done { return :failed }
+  match Tester.check_ground(relay) {
+    :closed => if Tester.fire(relay) is :done { :delivered } else { :failed }
+    :open => :ground_open
+    :failed | :timed_out | :canceled | :malformed | :cut_short(_) => :failed
+  }
+}

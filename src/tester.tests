@@ -1,0 +1,64 @@
+import sim { always }
+import ./fakes { FakeLab }
+
+with Tester = FakeLab {}, Line = semaphore.Semaphore.new(1), Interlock = Latch.new()
+
+test "the ground is checked again for each discharge" {
+  Tester.grounds[1] = [true, false, true]
+  expect [discharge(1), discharge(1), discharge(1)] == [:delivered, :ground_open, :delivered]
+  expect Tester.zaps == [1, 1] and Tester.closed_relays.is_empty()
+}
+
+test "a ground check with no clear answer doesn't count as closed" {
+  Tester.check_ground.answer_next(each(:failed, :timed_out, :malformed, :cut_short(:closed)))
+  expect discharge(1) is :failed
+  expect Tester.fire never called
+  expect Tester.closed_relays.is_empty()
+}
+
+test "after a command that isn't confirmed, the tester is never switched again" {
+  match each(0..3) {
+    0 => Tester.select.answer_next(:timed_out)
+    1 => Tester.fire.answer_next(:timed_out)
+    else => Tester.release.answer_next(:timed_out)
+  }
+
+  expect discharge(1) is :failed
+  expect discharge(2) is :locked_out
+  expect Tester.select.calls.size == 1
+}
+
+test "a cancel lets the current turn finish, and starts no other" {
+  sim.set_max_delay(0ms)
+  turns = tasks.limit_waits(10ms, () => tasks.map_index(3, relay => discharge(relay)))
+  expect turns == [:delivered, :canceled, :canceled]
+  expect Tester.zaps == [0] and Tester.closed_relays.is_empty()
+}
+
+test "in any order, fixtures that come at once each get their turn" {
+  Tester.grounds[1] = [false]
+  turns = always(
+    () => Tester.is_safe(),
+    () => simulate(only: [], () => tasks.map_index(3, relay => discharge(relay))),
+  )
+
+  expect turns == [:delivered, :ground_open, :delivered]
+  expect Tester.zaps.sorted() == [0, 2]
+}
+
+test "whatever fails, one fixture is switched in at a time, and none with an open ground is hit" {
+  Tester.grounds[1] = [false]
+  turns = always(
+    () => Tester.is_safe(),
+    () => simulate(() => tasks.map_index(3, relay => discharge(relay))),
+  )
+
+  for relay, turn in turns {
+    zaps = Tester.zaps.count(reached => reached == relay)
+    expect match turn {
+      :delivered => zaps == 1
+      :failed => zaps <= 1
+      :ground_open | :canceled | :locked_out => zaps == 0
+    }
+  }
+}
