@@ -1,0 +1,57 @@
+import system { FakeDisk }
+
+with Fs, Disk, FileInfo, FileControl = FakeDisk.new(), Line = semaphore.Semaphore.new(1)
+
+fn entry(fixture: Name, cycle: Count) -> Entry {
+  Entry { fixture, cycle, reading: :milliohms(12.5), discharge: :not_due }
+}
+
+// Reads the whole rows. If a write fails and the disk won't take it back, a torn row is left last.
+fn logged_cycles(fixture: Str) -> List<Text> {
+  text = io.read_text("wear.csv")
+  (whole_rows, some(_)) = text.cut_last('\n') else return []
+  csv.rows(whole_rows, ',').filter(cells => cells[1] == fixture).map(cells => cells[2])
+}
+
+test "a row has the time, the fixture, the cycle, the reading and the discharge" {
+  expect row(entry("usb-a", 7), Moment.epoch())
+    == "1970-01-01T00:00:00.000Z,usb-a,7,12.500,not_due\n"
+
+  worn = Entry { fixture: "lot 4, left", cycle: 8, reading: :open_circuit, discharge: :ground_open }
+  expect row(worn, Moment.epoch())
+    == "1970-01-01T00:00:00.000Z,\"lot 4, left\",8,open_circuit,ground_open\n"
+}
+
+test "the header is written once, with the first row" {
+  with Shelf = open("wear.csv") {
+    expect io.read_text("wear.csv") == ""
+    expect record(entry("a", 1)) and record(entry("a", 2))
+  }
+
+  lines = io.read_text("wear.csv").lines().map(line => copy line)
+  expect lines.size == 3 and lines[0] == "time,fixture,cycle,milliohms,discharge"
+}
+
+test "a log that has rows, or is in use, is refused" {
+  with Shelf = open("wear.csv") {
+    expect open("wear.csv") fails io.Error { reason: :busy, .. }
+    expect record(entry("a", 1))
+  }
+
+  expect open("wear.csv") fails io.Error { reason: :exists, .. }
+  expect logged_cycles("a") == ["1"]
+}
+
+test "whatever the disk does, each confirmed row is kept and no row follows a gap" {
+  names: List<Name> = ["a", "b", "c"]
+  confirmed = with Shelf = open("wear.csv") {
+    // These callers carry on after a failure, which a fixture wouldn't.
+    simulate(() => tasks.map(names, name => [1, 2, 3].count(cycle => record(entry(name, cycle)))))
+  }
+
+  for at, name in names {
+    cycles = logged_cycles(name)
+    expect cycles.size >= confirmed[at]
+    for place, cycle in cycles { expect cycle == "{place + 1}" }
+  }
+}
