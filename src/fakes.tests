@@ -1,7 +1,9 @@
 // Fake hardware for the tests. It does as it's told, safe or not, and remembers what that did.
 import sim
-import ./plan { Relay }
+import ./fixture { Jigs }
+import ./plan { Count, Relay }
 import ./tester { Tester }
+import ./wear_log { Reading }
 
 pub shared type FakeLab {
   // What each fixture's next ground checks read, where true is closed. After those it's closed.
@@ -10,6 +12,30 @@ pub shared type FakeLab {
   pub known_grounded: Set<Relay> = Set(),  // Their most recent ground check read closed.
   pub zaps: List<Relay> = [],
   pub has_zapped_open_ground: Bool = false,
+
+  // What each fixture's next measurements read. After those it's 10 milliohms.
+  pub readings: Map<Relay, List<Reading>> = Map(),
+  pub mated_in_cycle: Map<Relay, Count> = Map(),
+  pub zapped_cycles: List<(Relay, Count)> = [],
+  pub has_moved_live_jig: Bool = false,
+}
+
+pub FakeLab is Jigs {
+  fn insert(edit self, relay: Relay, cycle: Count) -> Jigs.insert {
+    if @closed_relays.has(relay) { @has_moved_live_jig = true }
+    @mated_in_cycle[relay] = cycle
+    Sim.delay(300)
+    if sim.should_fail("insert") { :failed } else { :done }
+  }
+
+  fn withdraw(edit self, relay: Relay, _cycle: Count) -> Jigs.withdraw {
+    if @closed_relays.has(relay) { @has_moved_live_jig = true }
+    @mated_in_cycle.swap_remove(relay)
+    Sim.delay(300)
+    if sim.should_fail("withdraw") { return :failed }
+    edit coming = @readings.get_or_insert(relay, [])
+    :measured(if coming.is_empty() { :milliohms(10) } else { coming.remove(0) })
+  }
 }
 
 pub FakeLab is Tester {
@@ -35,6 +61,7 @@ pub FakeLab is Tester {
   fn fire(edit self, _relay: Relay) -> Tester.fire {
     for reached in @closed_relays {
       @zaps.push(reached)
+      if @mated_in_cycle.get(reached) is some(cycle) { @zapped_cycles.push((reached, cycle)) }
       if not @known_grounded.has(reached) { @has_zapped_open_ground = true }
     }
 
@@ -49,4 +76,6 @@ pub FakeLab is Tester {
   }
 }
 
-pub fn FakeLab.is_safe(self) -> Bool { not @has_zapped_open_ground and @closed_relays.size <= 1 }
+pub fn FakeLab.is_safe(self) -> Bool {
+  not @has_zapped_open_ground and @closed_relays.size <= 1 and not @has_moved_live_jig
+}

@@ -1,0 +1,75 @@
+// Runs the fixtures' cycles, each fixture in a task of its own.
+import semaphore
+import tasks
+import ./outcome { Outcome, Stop }
+import ./plan { Count, Fixture, Relay }
+import ./tester
+import ./wear_log { Discharge, Entry, Reading }
+
+pub port Jigs {
+  insert(relay: Relay, cycle: Count) within 1m -> done | failed
+
+  // Measures the mated contacts, and then pulls them apart.
+  withdraw(relay: Relay, cycle: Count) within 1m -> measured(Reading) | failed
+}
+
+// Runs every fixture at once, and returns their outcomes in the plan's order. The tester's relays
+// have to be open. After a cancel, each fixture finishes its cycle and stops.
+pub fn run_all(fixtures: [Fixture], take log: wear_log.OpenLog) -> List<Outcome> {
+  with tester.Line = semaphore.Semaphore.new(1),
+      tester.Interlock = tester.Latch.new(),
+      wear_log.Line = semaphore.Semaphore.new(1),
+      wear_log.Shelf = log {
+    tasks.map(fixtures, fixture => run(fixture))
+  }
+}
+
+fn run(fixture: Fixture) -> Outcome {
+  var outcome = Outcome.new(fixture)
+  for done in 0..fixture.cycles {
+    cycle = done + 1
+    run_cycle(fixture, cycle, edit outcome) catch stop {
+      outcome.stop(cycle, stop)
+      Log.line("matecycle: {fixture.name} stopped at cycle {cycle}: {stop}")
+      break
+    }
+  }
+
+  outcome
+}
+
+fn run_cycle(fixture: Fixture, cycle: Count, edit outcome: Outcome) {
+  if tasks.is_canceled() { fail Stop.interrupted }
+  :done =
+    tasks.uncanceled(forever, () => Jigs.insert(fixture.relay, cycle)) else fail Stop.insert_failed
+
+  turn: tester.Turn? = if fixture.is_discharge_due(cycle) {
+    tester.discharge(fixture.relay)
+  } else {
+    none
+  }
+
+  discharge: Discharge = match turn {
+    none => :not_due
+    some(:delivered) => :delivered
+    some(:ground_open) => :ground_open
+    some(:canceled | :locked_out) => :skipped
+    some(:failed) => fail Stop.tester_failed  // The pins may be live, so they stay mated.
+  }
+
+  outcome.add_discharge(cycle, discharge)
+  if discharge is :ground_open {
+    Log.line("matecycle: {fixture.name} has an open ground at cycle {cycle}, so it wasn't zapped")
+  }
+
+  :measured(reading) = tasks.uncanceled(forever, () => Jigs.withdraw(fixture.relay, cycle))
+    else fail Stop.withdraw_failed
+  outcome.add_reading(cycle, reading)
+  if not wear_log.record(Entry { fixture: fixture.name, cycle, reading, discharge }) {
+    fail Stop.log_failed
+  }
+
+  // More cycles would wear out the sample without the discharges that its plan calls for.
+  if turn is some(:locked_out) { fail Stop.tester_locked_out }
+  if turn is some(:canceled) { fail Stop.interrupted_in_line }
+}

@@ -1,0 +1,62 @@
+// What happened to one fixture in a run.
+import ./plan { Count, Fixture, Milliohms }
+import ./wear_log { Discharge, Reading }
+
+// Why a fixture stopped early, and how that left the cycle that it was in.
+pub table Stop        | message: LogLine {
+  interrupted         | "the run was interrupted before that cycle"
+  interrupted_in_line | "the run was interrupted, so its discharge was skipped"
+  insert_failed       | "the jig didn't confirm the insert"
+  withdraw_failed     | "the jig didn't confirm the withdrawal"
+  tester_failed       | "the tester failed, and may have fired. TREAT THE MATED PINS AS LIVE"
+  tester_locked_out   | "the tester had failed, so its discharge was skipped"
+  log_failed          | "that cycle was run, but couldn't be logged"
+}
+
+pub Stop is Shown {
+  fn text(self) -> LogLine { @message }
+}
+
+pub data Stopped { cycle: Count, reason: Stop }
+
+// The readings that were past the limit.
+pub data Drift { first_cycle: Count, readings: Count, worst: Reading }
+
+pub type Outcome {
+  pub readonly fixture: Fixture,
+  pub readonly cycles_run: Int = 0,
+  pub readonly delivered: Int = 0,
+  pub readonly withheld_at: List<Count> = [],
+  pub readonly drift: Drift? = none,
+  pub readonly stopped: Stopped? = none,
+}
+
+pub fn Outcome.new(take fixture: Fixture) -> Outcome { Outcome { fixture } }
+
+pub fn Outcome.add_discharge(edit self, cycle: Count, discharge: Discharge) {
+  match discharge {
+    :delivered => @delivered += 1
+    :ground_open => @withheld_at.push(cycle)
+    :not_due | :skipped => {}
+  }
+}
+
+pub fn Outcome.add_reading(edit self, cycle: Count, reading: Reading) {
+  @cycles_run = cycle
+  if not is_above(reading, @fixture.limit_milliohms) { return }
+  if edit @drift is some(drift) {
+    drift.readings += 1
+    if drift.worst is :milliohms(worst) and is_above(reading, worst) { drift.worst = reading }
+  } else {
+    @drift = Drift { first_cycle: cycle, readings: 1, worst: reading }
+  }
+}
+
+pub fn Outcome.stop(edit self, cycle: Count, reason: Stop) { @stopped = Stopped { cycle, reason } }
+
+fn is_above(reading: Reading, limit: Milliohms) -> Bool {
+  match reading {
+    :milliohms(amount) => amount > limit
+    :open_circuit => true
+  }
+}
