@@ -1,3 +1,4 @@
+import concurrency_check
 import csv
 import io
 import sim { always }
@@ -76,4 +77,136 @@ test "after a cancel at any time, every jig ends withdrawn, with its last cycle 
     expect outcome.stopped?.reason is some(:interrupted | :interrupted_in_line)
     expect logged(outcome.fixture).size == outcome.cycles_run
   }
+}
+
+test "whatever fails, the hardware is safe at every step and the log has no gaps" {
+  Tester.grounds[1] = [true, false, true]
+  Tester.grounds[2] = [false]
+  fixtures = [planned(1, 3, 1), planned(2, 2, 2), planned(3, 3, 2)]
+  var log: wear_log.OpenLog? = wear_log.open("wear.csv")
+  outcomes = always(
+    () => Tester.is_safe(),
+    () => simulate(() => run_all(fixtures, log.take() else panic("this runs once"))),
+  )
+
+  // Each discharge hit mated pins, in a cycle when one was due, and none hit twice.
+  expect Tester.zapped_cycles.size == Tester.zaps.size
+  expect Set.of(Tester.zapped_cycles).size == Tester.zaps.size
+  expect Tester.zapped_cycles.all(zap => [(1, 1), (1, 3), (3, 2)].has(zap))
+  for outcome in outcomes {
+    rows = logged(outcome.fixture)
+    for at, row in rows {
+      expect row.starts_with("{at + 1} ")
+      expect row.ends_with("delivered") == Tester.zapped_cycles.has((outcome.fixture.relay, at + 1))
+    }
+
+    if outcome.stopped is none { expect rows.size == outcome.fixture.cycles }
+  }
+}
+
+type Small = Int where 1 <= it <= 8
+data Sample { cycles: Small, interval: Small, grounds: List<Bool>, milliohms: List<u8> }
+type Samples = List<Sample> where it.size <= 5
+
+test "matches a model that runs one fixture at a time" (samples: Samples) {
+  var fixtures = List<Fixture>()
+  for relay, sample in samples {
+    fixtures.push(planned(relay, sample.cycles, sample.interval))
+    Tester.grounds[relay] = sample.grounds
+    Jigs.readings[relay] =
+      sample.milliohms.map(n => Reading.milliohms(plan.Milliohms.units(Int(n) * 1000)))
+  }
+
+  outcomes = always(() => Tester.is_safe(), () => run_plan(fixtures))
+  for relay, sample in samples {
+    var rows = List<Text>(), zapped = List<Int>(), checks = 0
+    for cycle in 1..=sample.cycles {
+      if cycle < (checks + 1) * sample.interval {
+        rows.push("{cycle} not_due")
+        continue
+      }
+
+      is_grounded = sample.grounds.get(checks) else true
+      checks += 1
+      rows.push(if is_grounded { "{cycle} delivered" } else { "{cycle} ground_open" })
+      if is_grounded { zapped.push(cycle) }
+    }
+
+    outcome = outcomes[relay]
+    expect logged(fixtures[relay]) == rows
+    expect Tester.zapped_cycles.filter(zap => zap.0 == relay).map(zap => Int(zap.1)) == zapped
+    expect outcome.delivered == zapped.size and outcome.withheld_at.size == checks - zapped.size
+
+    past_limit = sample.milliohms.first_items(sample.cycles).count(n => n > 30)
+    expect (outcome.drift?.readings else 0) == past_limit
+  }
+}
+
+// A cycle touches shared things at two moments: its turn at the tester, and its row in the log.
+type Step = turn(Relay, Count) | row(Relay, Count)
+
+// One tester and one log, used a step at a time.
+data Sequence {
+  zaps: List<(Relay, Count)> = [],
+  rows: List<Text> = [],
+  turns: Map<Relay, Int> = Map(),
+  last_rows: Map<Relay, Int> = Map(),
+}
+
+// Takes the step, and returns whether the fixture was ready for it. Only fixture 1's second ground
+// check reads open.
+fn Sequence.take_step(edit self, step: Step) -> Bool {
+  match step {
+    :turn(relay, cycle) => {
+      if (relay, cycle) != (1, 2) { @zaps.push((relay, cycle)) }
+      @turns[relay] = cycle
+      (@last_rows.get(relay) else 0) == cycle - 1
+    }
+    :row(relay, cycle) => {
+      discharge = if (relay, cycle) == (1, 2) { "ground_open" } else { "delivered" }
+      @rows.push("f{relay},{cycle},10.000,{discharge}")
+      @last_rows[relay] = cycle
+      @turns.get(relay) == cycle
+    }
+  }
+}
+
+fn recorded_cycles(fixture: Fixture) -> List<concurrency_check.Call<Step, Bool>> {
+  var calls = List<concurrency_check.Call<Step, Bool>>()
+  pace = concurrency_check.Timing { gaps: [0ms, 50ms, 700ms] }
+  for cycle in 1..=fixture.cycles {
+    call = concurrency_check.call(Step.turn(fixture.relay, cycle), pace, _ => {
+      var outcome = Outcome.new(fixture)
+      run_cycle(fixture, cycle, edit outcome) catch _ { return false }
+      true
+    })
+
+    calls.append(call.split([:turn(fixture.relay, cycle), :row(fixture.relay, cycle)]))
+  }
+
+  calls
+}
+
+test "the tester and the log saw the cycles of fixtures that ran at once in some sequential order" {
+  Tester.grounds[1] = [true, false]
+  calls = with tester.Line = semaphore.Semaphore.new(1),
+      tester.Interlock = tester.Latch.new(),
+      wear_log.Line = semaphore.Semaphore.new(1),
+      wear_log.Shelf = wear_log.open("wear.csv") {
+    concurrency_check.merge(
+      simulate(only: [], () => tasks.map_index(3, relay => recorded_cycles(planned(relay, 3, 1))))
+    )
+  }
+
+  zaps = Tester.zapped_cycles
+  rows =
+    io.read_text("wear.csv").lines()[1..].map(line => copy (line.cut(',').1 else panic("no time")))
+  expect calls.all(call => call.result == true) and zaps.size == 8 and rows.size == 9
+  violation = concurrency_check.find_violation(Sequence {}, calls, (model, call) => {
+    model.take_step(call.request)
+      and model.zaps == zaps.first_items(model.zaps.size)
+      and model.rows == rows.first_items(model.rows.size)
+  })
+
+  expect violation is none
 }
