@@ -25,6 +25,28 @@ pub fn run_all(fixtures: [Fixture], take log: wear_log.OpenLog) -> List<Outcome>
 }
 
 fn run(fixture: Fixture) -> Outcome {
+  // The entries count up from 1, and none is sent after one that the log didn't take.
+  claim before wear_log.record(entry) {
+    entry.fixture == fixture.name
+      and entry.cycle == wear_log.record.calls.size + 1
+      and wear_log.record never returned false
+  }
+
+  // A fixture that isn't reported as stopped has had every cycle logged.
+  claim if result.stopped is none {
+    wear_log.record.calls.size == fixture.cycles and wear_log.record never returned false
+  }
+
+  // The jig stays still after a turn that may have left the tester switched to it.
+  claim before Jigs.insert(_, _) { tester.discharge never returned :failed }
+  claim before Jigs.withdraw(_, _) { tester.discharge never returned :failed }
+
+  // It's reported as drifted exactly when it gave a reading that's past its limit.
+  claim (result.drift is not none)
+    == any Jigs.withdraw(_, _) returned answer {
+      answer is :measured(reading) and is_past_limit(reading, fixture)
+    }
+
   var outcome = Outcome.new(fixture)
   for done in 0..fixture.cycles {
     cycle = done + 1
@@ -39,6 +61,20 @@ fn run(fixture: Fixture) -> Outcome {
 }
 
 fn run_cycle(fixture: Fixture, cycle: Count, edit outcome: Outcome) {
+  // It asks for a discharge only when one is due, once, and while the pins are mated.
+  claim before tester.discharge(relay) {
+    relay == fixture.relay
+      and fixture.is_discharge_due(cycle)
+      and tester.discharge never called
+      and Jigs.insert(relay, cycle) returned :done
+      and Jigs.withdraw never called
+  }
+
+  // A cycle is never finished without asking for the discharge that's due.
+  claim before Jigs.withdraw(_, _) {
+    tester.discharge called or not fixture.is_discharge_due(cycle)
+  }
+
   if tasks.is_canceled() { fail Stop.interrupted }
   :done =
     tasks.uncanceled(forever, () => Jigs.insert(fixture.relay, cycle)) else fail Stop.insert_failed
@@ -72,4 +108,8 @@ fn run_cycle(fixture: Fixture, cycle: Count, edit outcome: Outcome) {
   // More cycles would wear out the sample without the discharges that its plan calls for.
   if turn is some(:locked_out) { fail Stop.tester_locked_out }
   if turn is some(:canceled) { fail Stop.interrupted_in_line }
+}
+
+spec fn is_past_limit(reading: Reading, fixture: Fixture) -> Bool {
+  not (reading is :milliohms(amount) and amount <= fixture.limit_milliohms)
 }
