@@ -24,6 +24,7 @@ table Mistake    | good: Str              | bad: Str               | message: St
   negative_limit | "20.5"                 | "-1"                   | ":3: limit_milliohms must be at least 0"
   misspelled     | "discharge_every"      | "discharge_evry"       | "discharge_evry"
   blank_name     | "usb-a"                | " "                    | "can't be blank"
+  two_lines      | "usb-a"                | `usb\na`               | "can't have control characters"
   same_name      | "usb-b"                | "usb-a"                | "two fixtures are named usb-a"
   same_relay     | `"relay": 2`           | `"relay": 1`           | "two fixtures are on relay 1"
 }

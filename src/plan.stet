@@ -4,7 +4,11 @@ import json { Json }
 pub type Milliohms = Decimal(3)
 pub type Resistance = Milliohms where it >= 0
 pub type Count = Int where it >= 1
-pub type Name = Text where not it.is_blank(), "can't be blank"
+
+// A name has to fit on one line of the log and the summary.
+pub type Name = Text
+  where not it.is_blank(), "can't be blank",
+    not it.char_list().any(char => char.is_unsafe_to_print()), "can't have control characters"
 
 // The number of the relay that switches the tester to a fixture. No two fixtures share one, so it
 // also identifies the fixture.

@@ -1,0 +1,44 @@
+// What the technician reads after a run.
+import ./outcome { Outcome }
+
+pub fn text(outcomes: [Outcome]) -> Text {
+  finished = outcomes.count(outcome => outcome.stopped is none)
+  cycles = outcomes.sum(outcome => outcome.cycles_run).with_noun("cycle", "cycles")
+  delivered = outcomes.sum(outcome => outcome.delivered).with_noun("discharge", "discharges")
+
+  "Fixtures finished: {finished} of {outcomes.size} ({cycles}, {delivered})\n"
+    + section("Drifted past their limit", outcomes.filter_map(drift_line))
+    + section("Discharges withheld for an open ground", outcomes.filter_map(withheld_line))
+    + section("Stopped early", outcomes.filter_map(stop_line))
+}
+
+pub fn exit_code(outcomes: [Outcome]) -> u8 {
+  claim (result == 0) == every outcome in outcomes {
+    outcome.stopped is none and outcome.drift is none and outcome.withheld_at.size == 0
+  }
+
+  if outcomes.any(outcome => outcome.stopped is not none) { return 3 }
+  if outcomes.any(outcome => outcome.drift is not none or outcome.withheld_at.size > 0) { return 1 }
+  0
+}
+
+fn section(title: Str, lines: [Text]) -> Text {
+  if lines.is_empty() { "{title}: none\n" } else { "{title}:\n  {lines.join("\n  ")}\n" }
+}
+
+fn drift_line(outcome: Outcome) -> Text? {
+  drift = try outcome.drift
+  readings = drift.readings.with_noun("reading", "readings")
+  "{outcome.fixture.name}: {readings} above {outcome.fixture.limit_milliohms} milliohms, "
+    + "first at cycle {drift.first_cycle}, worst {drift.worst}"
+}
+
+fn withheld_line(outcome: Outcome) -> Text? {
+  first = try outcome.withheld_at.first()
+  "{outcome.fixture.name}: {outcome.withheld_at.size}, first at cycle {first}"
+}
+
+fn stop_line(outcome: Outcome) -> Text? {
+  stopped = try outcome.stopped
+  "{outcome.fixture.name}: at cycle {stopped.cycle} of {outcome.fixture.cycles}, {stopped.reason}"
+}

@@ -1,0 +1,47 @@
+import ./plan { Fixture, Name }
+
+fn clean(name: Name) -> Outcome {
+  var outcome =
+    Outcome.new(Fixture { name, relay: 1, cycles: 3, discharge_every: 1, limit_milliohms: 30 })
+  outcome.add_discharge(1, :delivered)
+  outcome.add_reading(1, :milliohms(30))
+  outcome
+}
+
+test "a clean run says so" {
+  expect text([clean("a")]) == """
+    Fixtures finished: 1 of 1 (1 cycle, 1 discharge)
+    Drifted past their limit: none
+    Discharges withheld for an open ground: none
+    Stopped early: none
+
+    """
+  expect exit_code([clean("a")]) == 0
+}
+
+test "each fixture is listed under everything that happened to it" {
+  var worn = clean("worn"), loose = clean("loose")
+  worn.add_reading(2, :milliohms(30.5))
+  loose.add_discharge(2, :ground_open)
+  loose.add_reading(2, :open_circuit)
+  loose.stop(3, :insert_failed)
+  expect text([worn, clean("good"), loose]) == """
+    Fixtures finished: 2 of 3 (5 cycles, 3 discharges)
+    Drifted past their limit:
+      worn: 1 reading above 30.000 milliohms, first at cycle 2, worst 30.500
+      loose: 1 reading above 30.000 milliohms, first at cycle 2, worst open_circuit
+    Discharges withheld for an open ground:
+      loose: 1, first at cycle 2
+    Stopped early:
+      loose: at cycle 3 of 3, the jig didn't confirm the insert
+
+    """
+  expect exit_code([clean("good"), worn]) == 1
+  expect exit_code([worn, loose]) == 3
+}
+
+test "a withheld discharge alone isn't a clean run" {
+  var loose = clean("loose")
+  loose.add_discharge(2, :ground_open)
+  expect exit_code([loose]) == 1
+}
