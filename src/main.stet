@@ -11,14 +11,12 @@ data Options {
 Options is cli.Cli { plan as "PLAN" }
 
 fn read_plan() -> Plan {
-  loaded = settings.load(() => settings.read_json<Plan>(cli.given<Options>().plan.path()))
-  plan.check(loaded.fixtures)
-  loaded
+  settings.load(() => plan.read(cli.given<Options>().plan.path()))
 }
 
 fn main() -> u8 {
   _ = cli.read<Options>("matecycle") catch e { return cli.report(e) }
   loaded = read_plan() catch e { return io.report(2, "matecycle: {e}") }
-  Console.print("The plan has {loaded.fixtures.size.with_noun("fixture", "fixtures")}.")
+  Console.print("The plan has {loaded.stations.size.with_noun("fixture", "fixtures")}.")
   0
 }

@@ -1,5 +1,8 @@
 // The technician's plan: which fixtures to run, for how long, and when each is due a discharge.
+import format
 import json { Json }
+import settings { Peer }
+import system { Setting }
 
 pub type Milliohms = Decimal(3)
 pub type Resistance = Milliohms where it >= 0
@@ -22,7 +25,14 @@ pub data Fixture is Json {
   limit_milliohms: Resistance,
 }
 
-pub data Plan is Json { fixtures: List<Fixture> }
+pub data Plan { tester: Peer, stations: List<Station> }
+
+// A fixture, and the address of its jig.
+pub data Station { fixture: Fixture, jig: Peer }
+
+// The plan as it's written.
+data PlanFile is Json { tester: Setting, fixtures: List<FixtureEntry> }
+data FixtureEntry is Json { address: Setting, fixture: format.Flat<Fixture> }
 
 pub fn Fixture.is_discharge_due(self, cycle: Int) -> Bool {
   claim result == (cycle <= @cycles and any n: Int { n >= 1 and cycle == n * @discharge_every })
@@ -30,7 +40,7 @@ pub fn Fixture.is_discharge_due(self, cycle: Int) -> Bool {
   1 <= cycle <= @cycles and cycle % @discharge_every == 0
 }
 
-pub type Problem = no_fixtures | same_name(Text) | same_relay(Relay)
+pub type Problem = no_fixtures | same_name(Text) | same_relay(Relay) | bad_address(Text)
 
 pub Problem is Shown {
   fn text(self) -> LogLine {
@@ -38,12 +48,29 @@ pub Problem is Shown {
       :no_fixtures => "the plan has no fixtures"
       :same_name(name) => "two fixtures are named {name}"
       :same_relay(relay) => "two fixtures are on relay {relay}"
+      :bad_address(address) => "{address} isn't an address of the form HOST:PORT"
     }
   }
 }
 
+// Call this inside `settings.load`, which lets the program connect to the plan's addresses.
+pub fn read(file: Path) -> Plan {
+  written = settings.read_json<PlanFile>(file)
+  stations = written.fixtures.map(entry => Station {
+    fixture: entry.fixture.value,
+    jig: parse_address(entry.address),
+  })
+
+  check(stations.map(station => station.fixture))
+  Plan { tester: parse_address(written.tester), stations }
+}
+
+fn parse_address(address: Setting) -> Peer {
+  settings.parse_peer(address) else fail Problem.bad_address("{address}")
+}
+
 // Fails unless the log can tell the fixtures apart by name, and the tester by relay.
-pub fn check(fixtures: [Fixture]) {
+fn check(fixtures: [Fixture]) {
   claim succeeds == (fixtures.size > 0 and are_distinct(fixtures))
 
   if fixtures.is_empty() { fail Problem.no_fixtures }

@@ -1,0 +1,114 @@
+// Plays the lab's tester and jigs, by the protocol in README.md. Like simple hardware, it does
+// whatever it's told, and it reports each command that would have been unsafe.
+import net
+import streams
+import tasks
+import /src/plan { Milliohms, Relay }
+
+pub shared port Bench = Hardware { answer_as_tester, answer_as_jig, zaps, hazards, is_at_rest }
+
+pub type Hardware {
+  open_grounds: Set<Relay>,
+  closed_relays: Set<Relay> = Set(),
+  known_grounded: Set<Relay> = Set(),
+  mated_in_cycle: Map<Relay, Int> = Map(),
+  zapped: List<(Relay, Int)> = [],
+  hazard_count: Int = 0,
+}
+
+pub fn Hardware.new(open_grounds: [Relay]) -> Hardware {
+  Hardware { open_grounds: Set.of(open_grounds) }
+}
+
+// The relay and the cycle of each discharge so far.
+fn Hardware.zaps(self) -> List<(Relay, Int)> { @zapped }
+
+fn Hardware.hazards(self) -> Int { @hazard_count }
+
+fn Hardware.is_at_rest(self) -> Bool { @closed_relays.is_empty() and @mated_in_cycle.is_empty() }
+
+fn Hardware.answer_as_tester(edit self, command: Str) -> Text? {
+  if command == "RELEASE" {
+    @closed_relays = Set()
+    return "OK"
+  }
+
+  (verb, number) = try parse(command)
+  relay = try Relay.of(number)
+  match verb {
+    "SELECT" => {
+      @closed_relays.add(relay)
+      if @closed_relays.size > 1 { @report_hazard("two relays are closed") }
+    }
+    "GROUND" => {
+      if @open_grounds.has(relay) { return "OPEN" }
+      @known_grounded.add(relay)
+      return "CLOSED"
+    }
+    "FIRE" => for reached in @closed_relays.keys() { @zap(reached) }
+    else => return none
+  }
+
+  "OK"
+}
+
+fn Hardware.zap(edit self, relay: Relay) {
+  if not @known_grounded.swap_remove(relay) { @report_hazard("a zap had no good ground check") }
+  cycle = @mated_in_cycle.get(relay) else return @report_hazard("a zap hit unmated pins")
+  @zapped.push((relay, cycle))
+}
+
+// Every contact starts at 10 milliohms, and gains one in each thousand cycles.
+fn Hardware.answer_as_jig(edit self, relay: Relay, command: Str) -> Text? {
+  if command == "RELAY" { return "{relay}" }
+  (verb, cycle) = try parse(command)
+  if @closed_relays.has(relay) { @report_hazard("a jig moved while its relay was closed") }
+  match verb {
+    "INSERT" => {
+      @mated_in_cycle[relay] = cycle
+      "OK"
+    }
+    "WITHDRAW" => {
+      @mated_in_cycle.swap_remove(relay)
+      Milliohms.units(try cycle.checked_add(10_000)).text()
+    }
+    else => none
+  }
+}
+
+fn Hardware.report_hazard(edit self, what: LogLine) {
+  @hazard_count += 1
+  Log.line("UNSAFE: {what}")
+}
+
+fn parse(command: Str) -> (Str, Int)? {
+  (verb, number) = command.cut(' ')
+  (verb, try (try number).to_int())
+}
+
+pub type Device = tester | jig(Relay)
+
+// Serves one connection at a time until it's canceled. Each command takes `delay`.
+pub fn serve(device: Device, listener: net.Conn, delay: Duration) {
+  tasks.workers(
+    max_tasks: 1,
+    () => listener.next_client(),
+    client => {
+      answer_commands(device, client, delay) catch e { Log.line("lost a connection: {e}") }
+    },
+  )
+}
+
+fn answer_commands(device: Device, client: net.Conn, delay: Duration) {
+  var lines = streams.LineReader.new(1024)
+  while client.next_line(edit lines) {
+    if delay > 0s and tasks.sleep(delay) is not :woke { return }
+    command = lines.line().utf8_lossy()
+    answer = match device {
+      :tester => Bench.answer_as_tester(command)
+      :jig(relay) => Bench.answer_as_jig(relay, command)
+    }
+
+    client.add("{command} {answer else "ERROR"}\n")
+  }
+}
