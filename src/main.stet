@@ -1,22 +1,40 @@
 import cli
 import io
 import settings
-import ./plan { Plan }
+import ./devices
+import ./fixture { Jigs }
+import ./outcome { Outcome }
+import ./plan
+import ./summary
+import ./tester { Tester }
+import ./wear_log
 
-// Checks a plan for the lab's fixtures.
+// Runs the plan's fixtures at once, logs every cycle, and prints a summary.
 data Options {
   plan: cli.File,  // the plan, in JSON
+  log: cli.File,   // the wear log to write, which has to be new or empty
 }
 
-Options is cli.Cli { plan as "PLAN" }
+Options is cli.Cli { plan as "PLAN", log as "LOG" }
 
-fn read_plan() -> Plan {
-  settings.load(() => plan.read(cli.given<Options>().plan.path()))
+// Fails only before any jig has moved.
+fn run(options: Options) -> List<Outcome> {
+  lab = settings.load(() => plan.read(cli.given<Options>().plan.path()))
+
+  // This comes first, so that a command that's started twice doesn't reach the devices again.
+  log = wear_log.open(options.log.path())
+  (real_tester, real_jigs) = devices.connect(lab)
+  with Tester = real_tester, Jigs = real_jigs {
+    fixture.run_all(lab.stations.map(station => station.fixture), log)
+  }
 }
 
 fn main() -> u8 {
-  _ = cli.read<Options>("matecycle") catch e { return cli.report(e) }
-  loaded = read_plan() catch e { return io.report(2, "matecycle: {e}") }
-  Console.print("The plan has {loaded.stations.size.with_noun("fixture", "fixtures")}.")
-  0
+  options = cli.read<Options>("matecycle") catch e { return cli.report(e) }
+  outcomes = run(options) catch e { return io.report(2, "matecycle: {e}") }
+  io.write_stdout(summary.text(outcomes)) catch e {
+    return io.report(3, "matecycle: the summary was lost: {e}")
+  }
+
+  summary.exit_code(outcomes)
 }

@@ -1,5 +1,8 @@
 // These tests run the real main on a simulated machine.
-import server/scenarios { CommandResult, run_command }
+import net
+import tasks
+import server/scenarios { CommandResult, read_file, run_command }
+import ./stand_in/bench { Bench, Hardware }
 
 const good_plan = """
   \{"tester": "127.0.0.1:7000", "fixtures": [
@@ -10,13 +13,57 @@ const good_plan = """
   ]}
   """
 
-fn with_plan(text: Str, scene: fn()) {
-  scenarios.run(main, autostart: false, files: [("plan.json", text)], scene)
+// The ground of usb-b is open.
+with Bench = Hardware.new([2])
+
+fn serve_devices() {
+  devices: List<bench.Device> = [:tester, :jig(1), :jig(2)]
+  tasks.each_index(3, at => {
+    port = net.Port.of(7000 + at) else panic("that's a port")
+    listener = net.listen("127.0.0.1", port) catch e { panic("can't listen: {e}") }
+    bench.serve(devices[at], listener, 1s)
+  })
 }
 
-test "a good plan is read" with scenarios {
-  with_plan(good_plan, () => {
-    expect run_command("plan.json") == CommandResult { stdout: "The plan has 2 fixtures.\n" }
+fn with_plan(text: Str, scene: fn()) {
+  scenarios.run(main, autostart: false, files: [("plan.json", text)], beside: serve_devices, scene)
+}
+
+// Returns a fixture's whole rows, each from its cycle on.
+fn logged(name: Str) -> List<Text> {
+  text = read_file("wear.csv") else ""
+  (whole_rows, some(_)) = text.cut_last('\n') else return []
+  whole_rows.lines().filter_map(line => copy try line.cut_text(",{name},").1)
+}
+
+test "a plan is run, logged and summarized" with scenarios {
+  with_plan(good_plan.replace("20.5", "10.001"), () => {
+    expect run_command("plan.json wear.csv") == CommandResult {
+      exit_code: 1,
+      stdout: """
+        Fixtures finished: 2 of 2 (7 cycles, 2 discharges)
+        Drifted past their limit:
+          usb-b: 2 readings above 10.001 milliohms, first at cycle 2, worst 10.003
+        Discharges withheld for an open ground:
+          usb-b: 1, first at cycle 3
+        Stopped early: none
+
+        """,
+      stderr: "matecycle: usb-b has an open ground at cycle 3, so it wasn't zapped\n",
+    }
+
+    expect logged("usb-a")
+      == ["1,10.001,not_due", "2,10.002,delivered", "3,10.003,not_due", "4,10.004,delivered"]
+    expect logged("usb-b") == ["1,10.001,not_due", "2,10.002,not_due", "3,10.003,ground_open"]
+    expect Bench.zaps() == [(1, 2), (1, 4)] and Bench.hazards() == 0 and Bench.is_at_rest()
+  })
+}
+
+test "a relay that an earlier run left closed is opened before any jig moves" with scenarios {
+  _ = Bench.answer_as_tester("SELECT 2")
+  with_plan(good_plan.replace(`"cycles": 3`, `"cycles": 2`), () => {
+    expect run_command("plan.json wear.csv").exit_code == 0
+    expect Bench.hazards() == 0
   })
 }
 
@@ -28,14 +75,19 @@ table Mistake    | good: Str              | bad: Str               | message: St
   blank_name     | "usb-a"                | " "                    | "can't be blank"
   two_lines      | "usb-a"                | `usb\na`               | "can't have control characters"
   no_port        | ":7002"                | ""                     | `"127.0.0.1" isn't an address`
+  wrong_relay    | `"relay": 2`           | `"relay": 3`           | "usb-b isn't ready: its answer to RELAY is 2, and should be 3"
+  same_jig       | ":7002"                | ":7001"                | "usb-b isn't ready"
+  no_jig         | ":7002"                | ":7009"                | "usb-b isn't ready"
+  no_tester      | ":7000"                | ":7009"                | "the tester isn't ready"
   same_name      | "usb-b"                | "usb-a"                | "two fixtures are named usb-a"
   same_relay     | `"relay": 2`           | `"relay": 1`           | "two fixtures are on relay 1"
 }
 
-test "a mistake in the plan is named" with scenarios {
+test "a mistake in the plan is named, and nothing is run" with scenarios {
   mistake = each(Mistake.all)
   with_plan(good_plan.replace(mistake.good, mistake.bad), () => {
-    refused = run_command("plan.json")
+    refused = run_command("plan.json wear.csv")
     expect refused.exit_code == 2 and refused.stderr.contains(mistake.message)
+    expect (read_file("wear.csv") else "") == "" and Bench.is_at_rest() and Bench.zaps().is_empty()
   })
 }

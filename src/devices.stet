@@ -1,0 +1,129 @@
+// The real tester and jigs, which speak the line protocol in README.md.
+import error
+import net
+import settings { Peer }
+import system
+import tasks
+import ./fixture { Jigs }
+import ./plan { Count, Milliohms, Plan, Relay }
+import ./tester { Tester }
+import ./wear_log
+
+const greeting_time = 10s
+
+// Far more than any answer needs. It keeps a device that babbles from filling the memory.
+const max_answer_bytes = 1024
+
+// A connection to one device. Only one task at a time may use it.
+type Link { name: LogLine, connection: net.Conn }
+
+// Sends a command and returns its answer. A device repeats the command before the answer, so a late
+// answer to one command can't be taken for the next one's.
+fn Link.ask(self, command: Str) -> Text {
+  @connection.add("{command}\n")
+  var received = List<u8>()
+  while not received.has('\n') and received.size <= max_answer_bytes {
+    received.append(@connection.next() else fail error.other("it closed the connection"))
+  }
+
+  text = received.utf8_lossy()
+  parse_answer(command, text) else fail error.other("it answered {text}")
+}
+
+// Returns none unless `received` is exactly one line, which begins with the command.
+fn parse_answer(command: Str, received: Str) -> Text? {
+  (line, some("")) = received.cut('\n') else return none
+  copy try line.trim_suffix("\r").strip_prefix("{command} ")
+}
+
+// Returns what `read` makes of a command's answer. If there's none, it logs why.
+fn Link.request<T: Owned>(self, command: Str, read: fn(Str) -> T?) -> T? {
+  {
+    answer = @ask(command)
+    read(answer) else fail error.other("it answered {answer}")
+  } catch e {
+    Log.line("matecycle: {@name} failed at {command}: {e}")
+    none
+  }
+}
+
+fn Link.confirm(self, command: Str) -> Bool {
+  @request(command, answer => if answer == "OK" { true } else { none }) is not none
+}
+
+pub type RealTester { link: Link }
+
+pub RealTester is Tester {
+  fn select(self, relay: Relay) -> Tester.select {
+    if @link.confirm("SELECT {relay}") { :done } else { :failed }
+  }
+
+  fn check_ground(self, relay: Relay) -> Tester.check_ground {
+    @link.request("GROUND {relay}", parse_ground) else :failed
+  }
+
+  fn fire(self, relay: Relay) -> Tester.fire {
+    if @link.confirm("FIRE {relay}") { :done } else { :failed }
+  }
+
+  fn release(self) -> Tester.release {
+    if @link.confirm("RELEASE") { :done } else { :failed }
+  }
+}
+
+table parse_ground(answer: Str) -> Tester.check_ground? {
+  "CLOSED" => :closed
+  "OPEN"   => :open
+  else     => none
+}
+
+pub type RealJigs { links: Map<Relay, Link> }
+
+pub RealJigs is Jigs {
+  fn insert(self, relay: Relay, cycle: Count) -> Jigs.insert {
+    if @link(relay).confirm("INSERT {cycle}") { :done } else { :failed }
+  }
+
+  fn withdraw(self, relay: Relay, cycle: Count) -> Jigs.withdraw {
+    :measured(@link(relay).request("WITHDRAW {cycle}", parse_reading) else return :failed)
+  }
+}
+
+fn RealJigs.link(self, relay: Relay) -> read Link {
+  @links.get(relay) else panic("every fixture in the plan has been connected")
+}
+
+fn parse_reading(answer: Str) -> wear_log.Reading? {
+  if answer == "OPEN" { return :open_circuit }
+  amount = try Milliohms.read(answer)
+  if amount < 0 { none } else { :milliohms(amount) }
+}
+
+// Connects to every device, and moves none of the jigs.
+pub fn connect(lab: Plan) -> (RealTester, RealJigs) {
+  // A run that was killed may have left a relay closed.
+  tester_link = greet("the tester", lab.tester, "RELEASE", "OK")
+
+  // If the plan had a jig's relay wrong, its discharges would go to some other fixture.
+  var links = Map<Relay, Link>()
+  for station in lab.stations {
+    relay = station.fixture.relay
+    links[relay] = greet("fixture {station.fixture.name}", station.jig, "RELAY", "{relay}")
+  }
+
+  (RealTester { link: tester_link }, RealJigs { links })
+}
+
+fn greet(name: LogLine, address: Peer, command: Str, expected: Str) -> Link {
+  {
+    link = Link { name, connection: net.connect(address.host, address.port) }
+    answer = tasks.limit_waits(greeting_time, () => link.ask(command))
+    if answer != expected {
+      fail error.other("its answer to {command} is {answer}, and should be {expected}")
+    }
+
+    link
+  } catch e {
+    fail error.other("{name} isn't ready: {e}")
+  }
+}
