@@ -1,6 +1,8 @@
 import cli
 import io
 import settings
+import sockets
+import tasks
 import ./devices
 import ./fixture { Jigs }
 import ./outcome { Outcome }
@@ -29,12 +31,21 @@ fn run(options: Options) -> List<Outcome> {
   }
 }
 
-fn main() -> u8 {
-  options = cli.read<Options>("matecycle") catch e { return cli.report(e) }
+fn run_and_report(options: Options) -> u8 {
   outcomes = run(options) catch e { return io.report(2, "matecycle: {e}") }
-  io.write_stdout(summary.text(outcomes)) catch e {
+  tasks.uncanceled(forever, () => io.write_stdout(summary.text(outcomes))) catch e {
     return io.report(3, "matecycle: the summary was lost: {e}")
   }
 
   summary.exit_code(outcomes)
+}
+
+fn main() -> u8 {
+  options = cli.read<Options>("matecycle") catch e { return cli.report(e) }
+
+  // The fixtures get as long as they need to finish their cycles, as each command has a time limit.
+  (exit_code, received) =
+    sockets.until_signal([:int, :term, :hup], forever, () => run_and_report(options))
+  if received is some(signal) { Signals.exit_with_signal(signal) }
+  exit_code
 }

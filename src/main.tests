@@ -1,7 +1,7 @@
 // These tests run the real main on a simulated machine.
 import net
 import tasks
-import server/scenarios { CommandResult, read_file, run_command }
+import server/scenarios { CommandResult, read_file, run_command, start_command, wait }
 import ./stand_in/bench { Bench, Hardware }
 
 const good_plan = """
@@ -89,5 +89,20 @@ test "a mistake in the plan is named, and nothing is run" with scenarios {
     refused = run_command("plan.json wear.csv")
     expect refused.exit_code == 2 and refused.stderr.contains(mistake.message)
     expect (read_file("wear.csv") else "") == "" and Bench.is_at_rest() and Bench.zaps().is_empty()
+  })
+}
+
+test "a signal lets each fixture finish its cycle, and the summary is still printed"
+    with scenarios {
+  with_plan(good_plan.replace(`"cycles": 4`, `"cycles": 400`), () => {
+    process = start_command("plan.json wear.csv")
+    wait(3500ms + 1s * each(0..12))
+    process.signal(:int)
+    expect process.wait_for_exit(10s) == 130
+    expect process.stdout().contains("of 400, the run was interrupted")
+
+    rows = logged("usb-a").size + logged("usb-b").size
+    expect process.stdout().contains("({rows} cycles")
+    expect Bench.hazards() == 0 and Bench.is_at_rest()
   })
 }
