@@ -1,7 +1,11 @@
 // These tests run the real main on a simulated machine.
+import fake_net
 import net
+import sim { always }
 import tasks
-import server/scenarios { CommandResult, read_file, run_command, start_command, wait }
+import server/scenarios {
+  CommandResult, read_file, run_command, set_disk_fault, start_command, wait,
+}
 import ./stand_in/bench { Bench, Hardware }
 
 const good_plan = """
@@ -104,5 +108,81 @@ test "a signal lets each fixture finish its cycle, and the summary is still prin
     rows = logged("usb-a").size + logged("usb-b").size
     expect process.stdout().contains("({rows} cycles")
     expect Bench.hazards() == 0 and Bench.is_at_rest()
+  })
+}
+
+test "a log that has rows is left alone" with scenarios {
+  with_plan(good_plan, () => {
+    expect run_command("plan.json wear.csv").exit_code == 1
+    first_log = read_file("wear.csv")
+    expect run_command("plan.json wear.csv").exit_code == 2
+    expect run_command("plan.json plan.json").exit_code == 2
+    expect read_file("wear.csv") == first_log and read_file("plan.json") == good_plan
+  })
+}
+
+test "a second run gets neither the log nor the tester" with scenarios {
+  with_plan(good_plan.replace(`"cycles": 4`, `"cycles": 10`), () => {
+    first = start_command("plan.json wear.csv")
+    wait(500ms)
+    expect run_command(each("plan.json wear.csv", "plan.json other.csv")).exit_code == 2
+    expect first.wait_for_exit(1m) == 1
+    expect logged("usb-a").size == 10 and Bench.hazards() == 0
+  })
+}
+
+test "a full disk stops every fixture, with its jig withdrawn" with scenarios {
+  with_plan(good_plan, () => {
+    process = start_command("plan.json wear.csv")
+    wait(6s)
+    set_disk_fault(:full)
+    expect process.wait_for_exit(1m) == 3
+    expect process.stdout().count("at cycle 2 of") == 2
+    expect process.stdout().count("couldn't be logged") == 2
+    expect logged("usb-a").size == 1 and logged("usb-b").size == 1 and Bench.is_at_rest()
+  })
+}
+
+test "a tester that goes silent in a turn leaves that fixture mated" with scenarios {
+  with_plan(good_plan, () => {
+    process = start_command("plan.json wear.csv")
+    wait(7500ms)  // The tester has been switched to usb-a.
+    expect fake_net.silence_connections(7000) == 1
+    expect process.wait_for_exit(5m) == 3
+    expect process.stdout().contains("usb-a: at cycle 2 of 4, the tester failed")
+    expect process.stdout().contains("usb-b: at cycle 3 of 3, the tester had failed")
+    expect logged("usb-a").size == 1 and logged("usb-b").last() == "3,10.003,skipped"
+    expect Bench.hazards() == 0 and Bench.zaps().is_empty() and not Bench.is_at_rest()
+  })
+}
+
+test "whatever fails, nothing unsafe is done, the log has no gaps, and a new run works"
+    with scenarios {
+  with_plan(good_plan, () => {
+    ended =
+      always(() => Bench.hazards() == 0, () => simulate(() => run_command("plan.json wear.csv")))
+    for name in ["usb-a", "usb-b"] {
+      for at, row in logged(name) { expect row.starts_with("{at + 1},") }
+    }
+
+    if ended.exit_code == 1 {
+      expect logged("usb-a").size == 4 and logged("usb-b").size == 3
+    }
+
+    expect Bench.zaps().size <= 2 and Bench.zaps().all(zap => zap is (1, 2) | (1, 4))
+
+    // A device that never heard the first run hang up is busy until its keepalive gives up.
+    fake_net.reset_connections()
+    expect run_command("plan.json again.csv").exit_code == 1
+    expect Bench.hazards() == 0 and Bench.is_at_rest()
+  })
+}
+
+test "contacts that have worn through count as drifted"
+    with scenarios, Bench = Hardware.new([], open_circuits: [1]) {
+  with_plan(good_plan, () => {
+    ended = run_command("plan.json wear.csv")
+    expect ended.exit_code == 1 and logged("usb-a")[0] == "1,open_circuit,not_due"
+    expect ended.stdout.contains("usb-a: 4 readings above 30.000 milliohms, first at cycle 1")
   })
 }

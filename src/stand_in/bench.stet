@@ -9,6 +9,7 @@ pub shared port Bench = Hardware { answer_as_tester, answer_as_jig, zaps, hazard
 
 pub type Hardware {
   open_grounds: Set<Relay>,
+  open_circuits: Set<Relay>,
   closed_relays: Set<Relay> = Set(),
   known_grounded: Set<Relay> = Set(),
   mated_in_cycle: Map<Relay, Int> = Map(),
@@ -16,8 +17,8 @@ pub type Hardware {
   hazard_count: Int = 0,
 }
 
-pub fn Hardware.new(open_grounds: [Relay]) -> Hardware {
-  Hardware { open_grounds: Set.of(open_grounds) }
+pub fn Hardware.new(open_grounds: [Relay], open_circuits: [Relay] = []) -> Hardware {
+  Hardware { open_grounds: Set.of(open_grounds), open_circuits: Set.of(open_circuits) }
 }
 
 // The relay and the cycle of each discharge so far.
@@ -70,6 +71,7 @@ fn Hardware.answer_as_jig(edit self, relay: Relay, command: Str) -> Text? {
     }
     "WITHDRAW" => {
       @mated_in_cycle.swap_remove(relay)
+      if @open_circuits.has(relay) { return "OPEN" }
       Milliohms.units(try cycle.checked_add(10_000)).text()
     }
     else => none

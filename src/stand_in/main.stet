@@ -8,12 +8,15 @@ import ./bench { Bench, Device, Hardware }
 
 // Stands in for the tester and the jigs of a plan, at their ports on 127.0.0.1, until it's stopped.
 data Options {
-  plan: cli.File,            // the plan, in JSON
-  open_ground: List<Relay>,  // a relay whose ground reads open
-  delay: Duration = 0s,      // how long each command takes
+  plan: cli.File,             // the plan, in JSON
+  open_ground: List<Relay>,   // a relay whose ground reads open
+  open_circuit: List<Relay>,  // a relay whose fixture's contacts have worn through
+  delay: Duration = 0s,       // how long each command takes
 }
 
-Options is cli.Cli { plan as "PLAN", open_ground as "--open-ground RELAY" }
+Options is cli.Cli {
+  plan as "PLAN", open_ground as "--open-ground RELAY", open_circuit as "--open-circuit RELAY"
+}
 
 fn run(options: Options) {
   loaded = settings.load(() => plan.read(cli.given<Options>().plan.path()))
@@ -24,7 +27,7 @@ fn run(options: Options) {
   }
 
   Console.print("ready")
-  with Bench = Hardware.new(options.open_ground) {
+  with Bench = Hardware.new(options.open_ground, options.open_circuit) {
     _ = tasks.map(devices, ((device, listener)) => bench.serve(device, listener, options.delay))
   }
 }
