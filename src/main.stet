@@ -11,6 +11,15 @@ import ./summary
 import ./tester { Tester }
 import ./wear_log
 
+// There's no way around the functions whose claims keep the rules.
+claim never uses Tester except [tester.take_turn]
+claim never uses tester.Interlock except [tester.take_turn]
+claim never uses tester.take_turn except [tester.discharge]
+claim never uses tester.discharge except [fixture.run_cycle]
+claim never uses Jigs except [fixture.run_cycle]
+claim never uses wear_log.record except [fixture.run_cycle]
+claim never uses fixture.run_cycle except [fixture.run]
+
 // Runs the plan's fixtures at once, logs every cycle, and prints a summary.
 data Options {
   plan: cli.File,  // the plan, in JSON
