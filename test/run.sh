@@ -1,5 +1,33 @@
 #!/bin/sh
-# Tries the built program, $PROGRAM, in an empty folder.
+# Runs README.md's example on the built program, and then interrupts a long run.
 set -eu
+here=$(dirname "$0")
+. "$here/helpers.sh"
 
-"$PROGRAM" --help | grep -q usage
+sed "s/:7400/:$PORT/; s/:7401/:$((PORT + 1))/; s/:7402/:$((PORT + 2))/; s/:7403/:$((PORT + 3))/" \
+  "$here/../example/plan.json" > plan.json
+expect_exit 2 "$PROGRAM" plan.json wear.csv
+grep -q "the tester isn't ready" err
+
+start_stand_in plan.json --open-ground 3
+expect_exit 1 "$PROGRAM" plan.json wear.csv
+diff - out <<END
+Fixtures finished: 3 of 3 (6,000 cycles, 7 discharges)
+Drifted past their limit:
+  usb-b: 500 readings above 12.500 milliohms, first at cycle 2501, worst 13.000
+Discharges withheld for an open ground:
+  hdmi: 2, first at cycle 400
+Stopped early: none
+END
+expect_rules_kept wear.csv
+
+sed 's/"cycles": [0-9]*/"cycles": 1000000000/' plan.json > endless.json
+timeout 60 "$PROGRAM" endless.json endless.csv > out 2> err &
+run=$!
+until [ -s endless.csv ]; do kill -0 $run; sleep 0.1; done
+kill $run
+code=0
+wait $run || code=$?
+[ $code = 143 ]
+[ "$(grep -c 'the run was interrupted' out)" = 3 ]
+expect_rules_kept endless.csv
