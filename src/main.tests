@@ -4,7 +4,7 @@ import net
 import sim { always }
 import tasks
 import server/scenarios {
-  CommandResult, read_file, run_command, set_disk_fault, start_command, wait,
+  CommandResult, read_file, run_command, set_disk_fault, start_command, wait, write_file,
 }
 import ./stand_in/bench { Bench, Hardware }
 
@@ -184,5 +184,15 @@ test "contacts that have worn through count as drifted"
     ended = run_command("plan.json wear.csv")
     expect ended.exit_code == 1 and logged("usb-a")[0] == "1,open_circuit,not_due"
     expect ended.stdout.contains("usb-a: 4 readings above 30.000 milliohms, first at cycle 1")
+  })
+}
+
+test "a log that's saved over during a run stops the fixtures, and gets no gap" with scenarios {
+  with_plan(good_plan, () => {
+    process = start_command("plan.json wear.csv")
+    wait(6s)
+    write_file("wear.csv", "an older copy\n")
+    expect process.wait_for_exit(1m) == 3
+    expect read_file("wear.csv") == "an older copy\n" and Bench.is_at_rest()
   })
 }
