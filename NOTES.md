@@ -21,3 +21,21 @@
 5. A jig never moves while the tester may be switched to it, so only mated pins are zapped.
 6. The summary names every fixture that drifted past its limit and no other, and never passes off
    a stopped fixture or a withheld discharge as a clean run.
+
+## Other rules
+- No jig moves unless every device answers at the start. Each gets 10 s to connect and 10 s to answer.
+- A run opens every relay before it starts, and refuses a jig whose relay isn't the one in the plan.
+- A command that fails is never sent again, since it may have been carried out.
+- A jig that fails stops only its own fixture. The cycle that it was in gets no row.
+- Once the tester fails, it isn't switched again in that run. The fixture whose turn it was stays
+  mated, and that cycle gets no row. Each other fixture stops after the next cycle that's due a
+  discharge, which it logs as skipped.
+- Fixtures get the tester in the order that they asked for it, and wait with their pins mated.
+- A fixture that drifts keeps cycling to its total. An open circuit is past any limit, and a
+  negative reading is a failure of the jig.
+- A row is on the disk before its fixture starts another cycle. If a row can't be saved, every
+  fixture stops after the cycle that it's in. A power cut or a failing disk can tear the last row.
+- After Ctrl-C, SIGTERM or SIGHUP, a turn at the tester that has begun is finished, and no other
+  begins. The program then ends by that signal.
+- A name can't be blank or have control characters. In the log, one that a spreadsheet would run as
+  a formula gets a ' in front.
