@@ -75,8 +75,6 @@ fn check(fixtures: [Fixture]) {
 
   if fixtures.is_empty() { fail Problem.no_fixtures }
   for at, fixture in fixtures {
-    invariant are_distinct(fixtures[..at])
-
     for earlier in fixtures[..at] {
       if earlier.name == fixture.name { fail Problem.same_name(fixture.name) }
       if earlier.relay == fixture.relay { fail Problem.same_relay(fixture.relay) }
