@@ -85,9 +85,9 @@ A cycle is `INSERT`, then a turn at the tester if a discharge is due, and then `
 
 ## What's proved
 - In a turn, the tester is told to fire only after that fixture's latest ground check in that turn
-  read closed, and then exactly once. Nothing else in the program can tell it to fire.
-- A turn closes one relay, only while it holds the interlock, and frees the interlock only after the
-  tester has confirmed that every relay is open. The interlock can't be taken while it's held.
+  read closed, and then exactly once. Only a turn can use the tester's operations.
+- A turn closes at most one relay, only while it holds the interlock, and frees the interlock only
+  after the tester has confirmed that every relay is open. Two turns can't hold it at once.
 - A discharge is due exactly at the positive multiples of the interval, up to the total. A cycle
   asks for one only when it's due and the pins are mated, and isn't finished without asking.
 - A jig gets no more commands once the tester has failed in its turn.
@@ -101,7 +101,7 @@ A cycle is `INSERT`, then a turn at the tester if a discharge is due, and then `
   open ground is zapped, and no jig moves while it's switched in. Simulations check this at every
   step, with lost and late commands, kills and a failing disk, and check that the tester and the log
   saw the cycles in some sequential order.
-- Reading the plan and the devices' answers, opening the relays at the start, writing the log's rows
-  to disk, counting discharges, the summary's text, and Ctrl-C.
+- Reading the plan, sending each command's line and reading its answer, opening the relays at the
+  start, writing the log's rows to disk, counting discharges, the summary's text, and Ctrl-C.
 
 Against the stand-in, 48 fixtures of 5,000 cycles each took about a minute and 14 MB.

@@ -26,7 +26,8 @@ pub type Latch { is_taken: Bool = false }
 pub fn Latch.new() -> Latch { Latch {} }
 
 fn Latch.reserve(edit self) -> Bool {
-  claim result == not old @is_taken and @is_taken
+  claim result != old @is_taken
+  claim @is_taken
 
   not replace(edit @is_taken, true)
 }
@@ -42,6 +43,9 @@ pub type Turn =
 
 // Waits for the tester, and discharges into the fixture's mated pins if its ground is closed.
 pub fn discharge(relay: Relay) -> Turn {
+  claim take_turn.calls.size <= 1
+  claim every take_turn(target) returned turn { target == relay and turn == result }
+
   // A turn that has begun is finished, so that a cancel doesn't leave a relay closed.
   semaphore.with_permit(Line, () => tasks.uncanceled(forever, () => take_turn(relay))) catch _ {
     :canceled
