@@ -18,6 +18,11 @@ pub shared type FakeLab {
   pub mated_in_cycle: Map<Relay, Count> = Map(),
   pub zapped_cycles: List<(Relay, Count)> = [],
   pub has_moved_live_jig: Bool = false,
+
+  // A command named a cycle that its jig wasn't in, or some relay other than the last one selected.
+  // That one may be open again, since a command that timed out can arrive after the release.
+  pub has_misnamed: Bool = false,
+  pub last_selected: Relay? = none,
 }
 
 pub FakeLab is Jigs {
@@ -28,9 +33,9 @@ pub FakeLab is Jigs {
     if sim.should_fail("insert") { :failed } else { :done }
   }
 
-  fn withdraw(edit self, relay: Relay, _cycle: Count) -> Jigs.withdraw {
+  fn withdraw(edit self, relay: Relay, cycle: Count) -> Jigs.withdraw {
     if @closed_relays.has(relay) { @has_moved_live_jig = true }
-    @mated_in_cycle.swap_remove(relay)
+    if @mated_in_cycle.swap_remove(relay) != cycle { @has_misnamed = true }
     Sim.delay(300)
     if sim.should_fail("withdraw") { return :failed }
     edit coming = @readings.get_or_insert(relay, [])
@@ -41,11 +46,13 @@ pub FakeLab is Jigs {
 pub FakeLab is Tester {
   fn select(edit self, relay: Relay) -> Tester.select {
     @closed_relays.add(relay)
+    @last_selected = relay
     Sim.delay(20)
     if sim.should_fail("select") { :failed } else { :done }
   }
 
   fn check_ground(edit self, relay: Relay) -> Tester.check_ground {
+    if @last_selected != relay { @has_misnamed = true }
     if sim.should_fail("check_ground") { return :failed }
     edit readings = @grounds.get_or_insert(relay, [])
     if readings.is_empty() or readings.remove(0) {
@@ -58,7 +65,8 @@ pub FakeLab is Tester {
   }
 
   // A discharge goes wherever the relays lead, whichever fixture the command names.
-  fn fire(edit self, _relay: Relay) -> Tester.fire {
+  fn fire(edit self, relay: Relay) -> Tester.fire {
+    if @last_selected != relay { @has_misnamed = true }
     for reached in @closed_relays {
       @zaps.push(reached)
       if @mated_in_cycle.get(reached) is some(cycle) { @zapped_cycles.push((reached, cycle)) }
@@ -77,5 +85,8 @@ pub FakeLab is Tester {
 }
 
 pub fn FakeLab.is_safe(self) -> Bool {
-  not @has_zapped_open_ground and @closed_relays.size <= 1 and not @has_moved_live_jig
+  not @has_zapped_open_ground
+    and @closed_relays.size <= 1
+    and not @has_moved_live_jig
+    and not @has_misnamed
 }

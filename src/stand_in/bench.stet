@@ -1,5 +1,5 @@
 // Plays the lab's tester and jigs, by the protocol in README.md. Like simple hardware, it does
-// whatever it's told, and it reports each command that would have been unsafe.
+// whatever it can, and it reports each command that was unsafe or named the wrong relay or cycle.
 import net
 import streams
 import tasks
@@ -36,6 +36,11 @@ fn Hardware.answer_as_tester(edit self, command: Str) -> Text? {
 
   (verb, number) = try parse(command)
   relay = try Relay.of(number)
+  if verb is "GROUND" | "FIRE" and not @closed_relays.has(relay) {
+    @report_hazard("a command named a relay that isn't closed")
+    return none
+  }
+
   match verb {
     "SELECT" => {
       @closed_relays.add(relay)
@@ -70,7 +75,10 @@ fn Hardware.answer_as_jig(edit self, relay: Relay, command: Str) -> Text? {
       "OK"
     }
     "WITHDRAW" => {
-      @mated_in_cycle.swap_remove(relay)
+      if @mated_in_cycle.swap_remove(relay) != cycle {
+        @report_hazard("a withdrawal didn't follow its own cycle's insert")
+      }
+
       if @open_circuits.has(relay) { return "OPEN" }
       Milliohms.units(try cycle.checked_add(10_000)).text()
     }

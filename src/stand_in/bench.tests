@@ -25,3 +25,18 @@ test "each kind of hazard is noticed" {
   _ = Bench.answer_as_jig(3, "INSERT 1")
   expect Bench.hazards() == 1
 }
+
+test "the tester refuses to check or fire at a relay that isn't closed" {
+  _ = Bench.answer_as_jig(1, "INSERT 1")
+  _ = Bench.answer_as_tester("SELECT 1")
+  _ = Bench.answer_as_tester("GROUND 1")
+  expect Bench.answer_as_tester(each("GROUND 3", "FIRE 3")) is none
+  expect Bench.hazards() == 1 and Bench.zaps().is_empty()
+}
+
+test "a withdrawal from another jig, or for another cycle, is noticed" {
+  _ = Bench.answer_as_jig(1, "INSERT 5")
+  (relay, cycle) = each((1, 4), (1, 6), (2, 5))
+  _ = Bench.answer_as_jig(relay, "WITHDRAW {cycle}")
+  expect Bench.hazards() == 1
+}
