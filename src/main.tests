@@ -63,6 +63,24 @@ test "a plan is run, logged and summarized" with scenarios {
   })
 }
 
+test "a ground that comes and goes is checked again for each discharge" with scenarios {
+  Bench.set_grounds(1, [true, false])
+  Bench.set_grounds(2, [false, true])
+  with_plan(
+    good_plan.replace(`"cycles": 4`, `"cycles": 6`).replace(`"cycles": 3`, `"cycles": 6`),
+    () => {
+      ended = run_command("plan.json wear.csv")
+      expect ended.exit_code == 1
+      expect ended.stdout.contains("usb-a: 1, first at cycle 4\n  usb-b: 1, first at cycle 3\n")
+      expect logged("usb-a").filter(row => not row.ends_with("not_due"))
+        == ["2,10.002,delivered", "4,10.004,ground_open", "6,10.006,delivered"]
+      expect logged("usb-b").filter(row => not row.ends_with("not_due"))
+        == ["3,10.003,ground_open", "6,10.006,delivered"]
+      expect Bench.zaps().sorted() == [(1, 2), (1, 6), (2, 6)] and Bench.hazards() == 0
+    },
+  )
+}
+
 test "a relay that an earlier run left closed is opened before any jig moves" with scenarios {
   _ = Bench.answer_as_tester("SELECT 2")
   with_plan(good_plan.replace(`"cycles": 3`, `"cycles": 2`), () => {

@@ -15,14 +15,15 @@ first_port=$((10000 + PORT % 100 * 50))  # This needs more ports than a script i
   echo "]}"
 } > plan.json
 
-start_stand_in plan.json --open-ground 1 --open-ground 17
+start_stand_in plan.json --open-ground 1 --open-ground 17 --loose-ground 2 --loose-ground 7
 expect_exit 1 "$PROGRAM" plan.json wear.csv
 grep -q 'Fixtures finished: 48 of 48' out
 [ "$(wc -l < wear.csv)" -eq $((48 * cycles + 1)) ]
 expect_rules_kept wear.csv
 
-# A fixture's name is also its interval.
+# A fixture's name is also its interval. A loose ground is open at every second discharge.
 awk -F, 'NR > 1 {
-  expected = $3 % $2 ? "not_due" : $2 == 1 || $2 == 17 ? "ground_open" : "delivered"
+  is_open = $2 == 1 || $2 == 17 || ($2 == 2 || $2 == 7) && $3 % (2 * $2) == 0
+  expected = $3 % $2 ? "not_due" : is_open ? "ground_open" : "delivered"
   if ($5 != expected) { print "expected " expected ": " $0; exit 1 }
 }' wear.csv

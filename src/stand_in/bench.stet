@@ -5,11 +5,22 @@ import streams
 import tasks
 import /src/plan { Milliohms, Relay }
 
-pub shared port Bench = Hardware { answer_as_tester, answer_as_jig, zaps, hazards, is_at_rest }
+pub shared port Bench = Hardware {
+  answer_as_tester,
+  answer_as_jig,
+  set_grounds,
+  zaps,
+  hazards,
+  is_at_rest,
+}
+
+// What a relay's ground checks read in turn, over and over, where true is closed.
+pub type Grounds = List<Bool> where it.size > 0
 
 pub type Hardware {
-  open_grounds: Set<Relay>,
+  grounds: Map<Relay, Grounds>,
   open_circuits: Set<Relay>,
+  checks_made: Map<Relay, Int> = Map(),
   closed_relays: Set<Relay> = Set(),
   known_grounded: Set<Relay> = Set(),
   mated_in_cycle: Map<Relay, Int> = Map(),
@@ -18,7 +29,13 @@ pub type Hardware {
 }
 
 pub fn Hardware.new(open_grounds: [Relay], open_circuits: [Relay] = []) -> Hardware {
-  Hardware { open_grounds: Set.of(open_grounds), open_circuits: Set.of(open_circuits) }
+  var hardware = Hardware { grounds: Map(), open_circuits: Set.of(open_circuits) }
+  for relay in open_grounds { hardware.set_grounds(relay, [false]) }
+  hardware
+}
+
+fn Hardware.set_grounds(edit self, relay: Relay, take grounds: Grounds) {
+  @grounds[relay] = grounds
 }
 
 // The relay and the cycle of each discharge so far.
@@ -31,6 +48,7 @@ fn Hardware.is_at_rest(self) -> Bool { @closed_relays.is_empty() and @mated_in_c
 fn Hardware.answer_as_tester(edit self, command: Str) -> Text? {
   if command == "RELEASE" {
     @closed_relays = Set()
+    @known_grounded = Set()  // A check is only good for the turn that it's made in.
     return "OK"
   }
 
@@ -47,7 +65,11 @@ fn Hardware.answer_as_tester(edit self, command: Str) -> Text? {
       if @closed_relays.size > 1 { @report_hazard("two relays are closed") }
     }
     "GROUND" => {
-      if @open_grounds.has(relay) { return "OPEN" }
+      if not @check_ground(relay) {
+        @known_grounded.swap_remove(relay)
+        return "OPEN"
+      }
+
       @known_grounded.add(relay)
       return "CLOSED"
     }
@@ -56,6 +78,13 @@ fn Hardware.answer_as_tester(edit self, command: Str) -> Text? {
   }
 
   "OK"
+}
+
+fn Hardware.check_ground(edit self, relay: Relay) -> Bool {
+  earlier_checks = @checks_made.get(relay) else 0
+  @checks_made.increment(relay)
+  grounds = @grounds.get(relay) else return true
+  grounds[earlier_checks % grounds.size]
 }
 
 fn Hardware.zap(edit self, relay: Relay) {

@@ -40,3 +40,19 @@ test "a withdrawal from another jig, or for another cycle, is noticed" {
   _ = Bench.answer_as_jig(relay, "WITHDRAW {cycle}")
   expect Bench.hazards() == 1
 }
+
+test "a ground can change from one check to the next" {
+  Bench.set_grounds(1, [true, false])
+  _ = Bench.answer_as_tester("SELECT 1")
+  for expected in ["CLOSED", "OPEN", "CLOSED"] {
+    expect Bench.answer_as_tester("GROUND 1") == expected
+  }
+}
+
+test "a zap can't rely on a check that a later one overturned, or on one from an earlier turn" {
+  Bench.set_grounds(1, [true, false])
+  _ = Bench.answer_as_jig(1, "INSERT 1")
+  commands = each("SELECT 1,GROUND 1,GROUND 1,FIRE 1", "SELECT 1,GROUND 1,RELEASE,SELECT 1,FIRE 1")
+  for command in commands.split(',') { _ = Bench.answer_as_tester(command) }
+  expect Bench.hazards() == 1
+}

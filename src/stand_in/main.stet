@@ -10,12 +10,16 @@ import ./bench { Bench, Device, Hardware }
 data Options {
   plan: cli.File,             // the plan, in JSON
   open_ground: List<Relay>,   // a relay whose ground reads open
+  loose_ground: List<Relay>,  // a relay whose ground reads open at every second check
   open_circuit: List<Relay>,  // a relay whose fixture's contacts have worn through
   delay: Duration = 0s,       // how long each command takes
 }
 
 Options is cli.Cli {
-  plan as "PLAN", open_ground as "--open-ground RELAY", open_circuit as "--open-circuit RELAY"
+  plan as "PLAN",
+  open_ground as "--open-ground RELAY",
+  loose_ground as "--loose-ground RELAY",
+  open_circuit as "--open-circuit RELAY"
 }
 
 fn run(options: Options) {
@@ -28,6 +32,7 @@ fn run(options: Options) {
 
   Console.print("ready")
   with Bench = Hardware.new(options.open_ground, options.open_circuit) {
+    for relay in options.loose_ground { Bench.set_grounds(relay, [true, false]) }
     _ = tasks.map(devices, ((device, listener)) => bench.serve(device, listener, options.delay))
   }
 }
