@@ -21,8 +21,8 @@ const good_plan = """
 with Bench = Hardware.new([2])
 
 fn serve_devices() {
-  devices: List<bench.Device> = [:tester, :jig(1), :jig(2)]
-  tasks.each_index(3, at => {
+  devices: List<bench.Device> = [:tester, :jig(1), :jig(2), :jig(0)]
+  tasks.each_index(4, at => {
     port = net.Port.of(7000 + at) else panic("that's a port")
     listener = net.listen("127.0.0.1", port) catch e { panic("can't listen: {e}") }
     bench.serve(devices[at], listener, 1s)
@@ -212,5 +212,157 @@ test "a log that's saved over during a run stops the fixtures, and gets no gap" 
     write_file("wear.csv", "an older copy\n")
     expect process.wait_for_exit(1m) == 3
     expect read_file("wear.csv") == "an older copy\n" and Bench.is_at_rest()
+  })
+}
+
+const bad_answers: List<Text> = [
+  "", "ERROR", "ok", "OK OK", "closed", "-1", "OK\nOK", "CLOSED\nOPEN",
+]
+
+test "a tester that gives a bad answer isn't switched again, and its fixture stays mated"
+    with scenarios {
+  command = each("SELECT 1", "GROUND 1", "FIRE 1", "RELEASE")
+  answer = bad_answers[each(0..bad_answers.size)]
+  with_plan(good_plan, () => {
+    process = start_command("plan.json wear.csv")
+    wait(4s)  // The devices have been greeted.
+    Bench.set_answer(:tester, command, answer)
+    expect process.wait_for_exit(5m) == 3
+    expect process.stdout().contains("usb-a: at cycle 2 of 4, the tester failed")
+    expect logged("usb-a").size == 1 and logged("usb-b").last() == "3,10.003,skipped"
+    expect Bench.zaps() == if command is "FIRE 1" | "RELEASE" { [(1, 2)] } else { [] }
+    expect Bench.hazards() == 0 and not Bench.is_at_rest()
+  })
+}
+
+test "a jig that gives a bad answer gets no row for that cycle, and the other one finishes"
+    with scenarios {
+  (command, reason) = each(("INSERT 2", "insert"), ("WITHDRAW 2", "withdrawal"))
+  Bench.set_answer(:jig(1), command, bad_answers[each(0..bad_answers.size)])
+  with_plan(good_plan, () => {
+    ended = run_command("plan.json wear.csv")
+    expect ended.exit_code == 3
+    expect ended.stdout.contains("usb-a: at cycle 2 of 4, the jig didn't confirm the {reason}")
+    expect logged("usb-a").size == 1 and logged("usb-b").size == 3
+    expect Bench.zaps() == if reason == "insert" { [] } else { [(1, 2)] }
+    expect Bench.hazards() == 0
+  })
+}
+
+test "no jig moves unless the tester confirms that every relay is open" with scenarios {
+  Bench.set_answer(:tester, "RELEASE", bad_answers[each(0..bad_answers.size)])
+  with_plan(good_plan, () => {
+    expect run_command("plan.json wear.csv").exit_code == 2
+    expect Bench.answer_as_jig never called
+  })
+}
+
+// Readings are whole milliohms from 0 to 4, and 5 stands for an open circuit.
+type Level = Int where 0 <= it <= 5
+type Levels = List<Level> where 1 <= it.size <= 7
+type Interval = Int where 1 <= it <= 4
+type Limit = Int where 0 <= it <= 4
+data Sample { readings: Levels, interval: Interval, limit: Limit, grounds: bench.Grounds }
+
+// What one fixture should leave behind. It's worked out from README.md, with none of the real code.
+data Expected {
+  rows: List<Text> = [],
+  zapped_cycles: List<Int> = [],
+  withheld_cycles: List<Int> = [],
+  drifted_cycles: List<Int> = [],
+}
+
+fn shown(level: Level) -> Text {
+  if level == 5 { "open_circuit" } else { "{level}.000" }
+}
+
+fn expected_of(sample: Sample) -> Expected {
+  var expected = Expected {}, checks = 0
+  for at, level in sample.readings {
+    cycle = at + 1
+    var discharge = "not_due"
+    if cycle == (checks + 1) * sample.interval {
+      if sample.grounds[checks % sample.grounds.size] {
+        discharge = "delivered"
+        expected.zapped_cycles.push(cycle)
+      } else {
+        discharge = "ground_open"
+        expected.withheld_cycles.push(cycle)
+      }
+
+      checks += 1
+    }
+
+    if level > sample.limit { expected.drifted_cycles.push(cycle) }
+    expected.rows.push("{cycle},{shown(level)},{discharge}")
+  }
+
+  expected
+}
+
+fn expected_summary(samples: [Sample]) -> Text {
+  var drifted = "", withheld = "", cycles = 0, zaps = 0
+  for at, sample in samples {
+    expected = expected_of(sample)
+    cycles += expected.rows.size
+    zaps += expected.zapped_cycles.size
+    if expected.drifted_cycles.first() is some(first) {
+      count = expected.drifted_cycles.size.with_noun("reading", "readings")
+      worst = shown(sample.readings.max() else panic("there's a reading"))
+      drifted.add("\n  f{at}: {count} above {sample.limit}.000 milliohms, ")
+      drifted.add("first at cycle {first}, worst {worst}")
+    }
+
+    if expected.withheld_cycles.first() is some(first) {
+      withheld.add("\n  f{at}: {expected.withheld_cycles.size}, first at cycle {first}")
+    }
+  }
+
+  """
+    Fixtures finished: 3 of 3 ({cycles} cycles, {zaps.with_noun("discharge", "discharges")})
+    Drifted past their limit:{if drifted == "" { " none" } else { drifted }}
+    Discharges withheld for an open ground:{if withheld == "" { " none" } else { withheld }}
+    Stopped early: none
+
+    """
+}
+
+test "the log, the zaps, the summary and the exit code match a model" (samples: [Sample; 3])
+    with scenarios {
+  // No fixture's relay is its place in the plan, so the two can't be mixed up unnoticed.
+  wiring: List<(plan.Relay, Int)> = [(2, 7002), (0, 7003), (1, 7001)]
+  var entries = List<Text>()
+  for at, sample in samples {
+    (relay, port) = wiring[at]
+    Bench.set_grounds(relay, sample.grounds)
+    for done, level in sample.readings {
+      Bench.set_answer(
+        :jig(relay),
+        "WITHDRAW {done + 1}",
+        if level == 5 { "OPEN" } else { "{level}" },
+      )
+    }
+
+    entries.push("""
+      \{"name": "f{at}", "address": "127.0.0.1:{port}", "relay": {relay},
+        "cycles": {sample.readings.size}, "discharge_every": {sample.interval},
+        "limit_milliohms": {sample.limit}}
+      """)
+  }
+
+  with_plan(`{"tester": "127.0.0.1:7000", "fixtures": [` + entries.join(",") + "]}", () => {
+    ended = run_command("plan.json wear.csv")
+    var is_clean = true
+    for at, sample in samples {
+      expected = expected_of(sample)
+      zaps = Bench.zaps().filter(zap => zap.0 == wiring[at].0)
+      expect logged("f{at}") == expected.rows
+      expect zaps.map(zap => zap.1) == expected.zapped_cycles
+      if expected.drifted_cycles.size + expected.withheld_cycles.size > 0 { is_clean = false }
+    }
+
+    expect ended.stdout == expected_summary(samples)
+    expect ended.exit_code == if is_clean { 0 } else { 1 }
+    expect Bench.hazards() == 0 and Bench.is_at_rest()
   })
 }

@@ -9,6 +9,8 @@ pub shared port Bench = Hardware {
   answer_as_tester,
   answer_as_jig,
   set_grounds,
+  set_answer,
+  preset_answer,
   zaps,
   hazards,
   is_at_rest,
@@ -20,6 +22,7 @@ pub type Grounds = List<Bool> where it.size > 0
 pub type Hardware {
   grounds: Map<Relay, Grounds>,
   open_circuits: Set<Relay>,
+  preset_answers: Map<(Device, Text), Text> = Map(),
   checks_made: Map<Relay, Int> = Map(),
   closed_relays: Set<Relay> = Set(),
   known_grounded: Set<Relay> = Set(),
@@ -36,6 +39,15 @@ pub fn Hardware.new(open_grounds: [Relay], open_circuits: [Relay] = []) -> Hardw
 
 fn Hardware.set_grounds(edit self, relay: Relay, take grounds: Grounds) {
   @grounds[relay] = grounds
+}
+
+// The device will still carry out the command, but will give this answer.
+fn Hardware.set_answer(edit self, device: Device, command: Str, answer: Str) {
+  @preset_answers[(device, command)] = answer
+}
+
+fn Hardware.preset_answer(self, device: Device, command: Str) -> Text? {
+  @preset_answers.get((device, command))
 }
 
 // The relay and the cycle of each discharge so far.
@@ -148,6 +160,6 @@ fn answer_commands(device: Device, client: net.Conn, delay: Duration) {
       :jig(relay) => Bench.answer_as_jig(relay, command)
     }
 
-    client.add("{command} {answer else "ERROR"}\n")
+    client.add("{command} {Bench.preset_answer(device, command) else answer else "ERROR"}\n")
   }
 }
