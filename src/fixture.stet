@@ -32,6 +32,15 @@ fn run(fixture: Fixture) -> Outcome {
       and wear_log.record never returned false
   }
 
+  // No cycle is run twice or left out, and none begins until the one before it has been logged.
+  claim before run_cycle(planned, cycle, _) {
+    planned == fixture
+      and cycle == run_cycle.calls.size + 1
+      and cycle == wear_log.record.calls.size + 1
+      and cycle <= fixture.cycles
+      and wear_log.record never returned false
+  }
+
   // A fixture that isn't reported as stopped has had every cycle logged.
   claim if result.stopped is none {
     wear_log.record.calls.size == fixture.cycles and wear_log.record never returned false
@@ -72,7 +81,28 @@ fn run_cycle(fixture: Fixture, cycle: Count, edit outcome: Outcome) {
 
   // A cycle is never finished without asking for the discharge that's due.
   claim before Jigs.withdraw(_, _) {
-    tester.discharge called or not fixture.is_discharge_due(cycle)
+    tester.discharge returned _ or not fixture.is_discharge_due(cycle)
+  }
+
+  // It moves only its own jig, in and then out, once each, and under this cycle's number.
+  claim before Jigs.insert(relay, number) {
+    relay == fixture.relay and number == cycle and Jigs.insert never called
+  }
+
+  claim before Jigs.withdraw(relay, number) {
+    relay == fixture.relay
+      and number == cycle
+      and Jigs.insert returned :done
+      and Jigs.withdraw never called
+  }
+
+  // The row has the reading that the jig gave in this cycle, and what happened in this cycle's
+  // turn.
+  claim before wear_log.record(entry) {
+    entry.fixture == fixture.name
+      and entry.cycle == cycle
+      and Jigs.withdraw returned :measured(entry.reading)
+      and is_what_happened(entry.discharge)
   }
 
   if tasks.is_canceled() { fail Stop.interrupted }
@@ -112,4 +142,13 @@ fn run_cycle(fixture: Fixture, cycle: Count, edit outcome: Outcome) {
 
 spec fn is_past_limit(reading: Reading, fixture: Fixture) -> Bool {
   not (reading is :milliohms(amount) and amount <= fixture.limit_milliohms)
+}
+
+spec fn is_what_happened(discharge: Discharge) -> Bool {
+  match discharge {
+    :not_due => tester.discharge never called
+    :delivered => tester.discharge returned :delivered
+    :ground_open => tester.discharge returned :ground_open
+    :skipped => tester.discharge returned :canceled | :locked_out
+  }
 }

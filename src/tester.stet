@@ -45,6 +45,7 @@ pub type Turn =
 pub fn discharge(relay: Relay) -> Turn {
   claim take_turn.calls.size <= 1
   claim every take_turn(target) returned turn { target == relay and turn == result }
+  claim (result is :canceled) == take_turn never called
 
   // A turn that has begun is finished, so that a cancel doesn't leave a relay closed.
   semaphore.with_permit(Line, () => tasks.uncanceled(forever, () => take_turn(relay))) catch _ {
