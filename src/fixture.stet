@@ -56,6 +56,20 @@ fn run(fixture: Fixture) -> Outcome {
       answer is :measured(reading) and is_past_limit(reading, fixture)
     }
 
+  // It's reported as having a discharge withheld exactly when a turn found its ground open.
+  claim (result.withheld_at.size > 0) == tester.discharge returned :ground_open
+
+  // It's reported as stopped if it missed a discharge in any other way.
+  claim if result.stopped is none {
+    tester.discharge never returned :canceled | :locked_out | :failed
+  }
+
+  // The reason for a stop is true, and no other reason hides the warning that the pins may be live.
+  claim if result.stopped is some(stopped) { has_happened(stopped.reason) }
+  claim (result.stopped?.reason is some(:tester_failed)) == tester.discharge returned :failed
+
+  claim result.fixture == fixture
+
   var outcome = Outcome.new(fixture)
   for done in 0..fixture.cycles {
     cycle = done + 1
@@ -105,6 +119,17 @@ fn run_cycle(fixture: Fixture, cycle: Count, edit outcome: Outcome) {
       and is_what_happened(entry.discharge)
   }
 
+  // The outcome counts this cycle's discharge as its turn went.
+  claim outcome.withheld_at
+    == if tester.discharge returned :ground_open {
+      old outcome.withheld_at + [cycle]
+    } else {
+      old outcome.withheld_at
+    }
+
+  claim outcome.delivered
+    == old outcome.delivered + if tester.discharge returned :delivered { 1 } else { 0 }
+
   if tasks.is_canceled() { fail Stop.interrupted }
   :done =
     tasks.uncanceled(forever, () => Jigs.insert(fixture.relay, cycle)) else fail Stop.insert_failed
@@ -150,5 +175,17 @@ spec fn is_what_happened(discharge: Discharge) -> Bool {
     :delivered => tester.discharge returned :delivered
     :ground_open => tester.discharge returned :ground_open
     :skipped => tester.discharge returned :canceled | :locked_out
+  }
+}
+
+spec fn has_happened(reason: Stop) -> Bool {
+  match reason {
+    :interrupted => true  // A claim can't ask whether a task was canceled.
+    :interrupted_in_line => tester.discharge returned :canceled
+    :insert_failed => any Jigs.insert(_, _) returned answer { answer is not :done }
+    :withdraw_failed => any Jigs.withdraw(_, _) returned answer { answer is not :measured(_) }
+    :tester_failed => tester.discharge returned :failed
+    :tester_locked_out => tester.discharge returned :locked_out
+    :log_failed => wear_log.record returned false
   }
 }

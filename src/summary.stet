@@ -17,6 +17,9 @@ pub fn exit_code(outcomes: [Outcome]) -> u8 {
     outcome.stopped is none and outcome.drift is none and outcome.withheld_at.size == 0
   }
 
+  claim (result == 3) == any outcome in outcomes { outcome.stopped is not none }
+  claim result is 0 | 1 | 3
+
   if outcomes.any(outcome => outcome.stopped is not none) { return 3 }
   if outcomes.any(outcome => outcome.drift is not none or outcome.withheld_at.size > 0) { return 1 }
   0

@@ -79,6 +79,9 @@ fn take_turn(relay: Relay) -> Turn {
   claim (result is :delivered) == (Tester.fire returned :done and Tester.release returned :done)
   claim (result is :ground_open)
     == (Tester.check_ground returned :open and Tester.release returned :done)
+  claim if Tester.check_ground returned :open { result is :ground_open | :failed }
+  claim (result is :locked_out) == Interlock.reserve returned false
+  claim result is not :canceled
   claim if result is not :delivered | :failed { Tester.fire never called }
   claim if result is :locked_out | :canceled { Tester.select never called }
 
