@@ -1,6 +1,7 @@
 // Runs the fixtures' cycles, each fixture in a task of its own.
 import semaphore
 import tasks
+import ./interlock { Interlock, Latch }
 import ./outcome { Outcome, Stop }
 import ./plan { Count, Fixture, Relay }
 import ./tester
@@ -17,7 +18,7 @@ pub port Jigs {
 // have to be open. After a cancel, each fixture finishes its cycle and stops.
 pub fn run_all(fixtures: [Fixture], take log: wear_log.OpenLog) -> List<Outcome> {
   with tester.Line = semaphore.Semaphore.new(1),
-      tester.Interlock = tester.Latch.new(),
+      Interlock = Latch.new(),
       wear_log.Line = semaphore.Semaphore.new(1),
       wear_log.Shelf = log {
     tasks.map(fixtures, fixture => run(fixture))

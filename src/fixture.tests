@@ -190,7 +190,7 @@ fn recorded_cycles(fixture: Fixture) -> List<concurrency_check.Call<Step, Bool>>
 test "the tester and the log saw the cycles of fixtures that ran at once in some sequential order" {
   Tester.grounds[1] = [true, false]
   calls = with tester.Line = semaphore.Semaphore.new(1),
-      tester.Interlock = tester.Latch.new(),
+      Interlock = Latch.new(),
       wear_log.Line = semaphore.Semaphore.new(1),
       wear_log.Shelf = wear_log.open("wear.csv") {
     concurrency_check.merge(

@@ -5,6 +5,7 @@ import sockets
 import tasks
 import ./devices
 import ./fixture { Jigs }
+import ./interlock { Interlock, Key, Latch }
 import ./outcome { Outcome }
 import ./plan
 import ./summary
@@ -13,12 +14,19 @@ import ./wear_log
 
 // There's no way around the functions whose claims keep the rules.
 claim never uses Tester except [tester.take_turn]
-claim never uses tester.Interlock except [tester.take_turn]
+claim never uses Interlock except [tester.take_turn]
 claim never uses tester.take_turn except [tester.discharge]
 claim never uses tester.discharge except [fixture.run_cycle]
 claim never uses Jigs except [fixture.run_cycle]
 claim never uses wear_log.record except [fixture.run_cycle]
 claim never uses fixture.run_cycle except [fixture.run]
+
+// There's only one key, and the tester gets no command that it doesn't record.
+claim before Latch.new { Latch.new never called }
+claim never uses Tester.select except [Key.select]
+claim never uses Tester.check_ground except [Key.check_ground]
+claim never uses Tester.fire except [Key.fire]
+claim never uses Tester.release except [Key.release]
 
 // Runs the plan's fixtures at once, logs every cycle, and prints a summary.
 data Options {

@@ -1,6 +1,7 @@
 // The lab's one discharge tester, which the fixtures take turns at.
 import semaphore
 import tasks
+import ./interlock { Interlock, Key }
 import ./plan { Relay }
 
 // A command that isn't confirmed may still have been carried out, or may be later.
@@ -14,25 +15,9 @@ pub port Tester {
   release() within 1m -> done | failed
 }
 
-// The fixtures wait for the tester here, in the order that they came. It has one permit.
+// The fixtures wait for the tester here, in the order that they came. It has one permit. The line
+// only keeps order: its permit comes back however a turn ends, and safety rests on the interlock.
 pub shared port Line = semaphore.Semaphore
-
-// Taken whenever the tester may be switched to a fixture. The line only keeps order: its permit
-// comes back however a turn ends, while this stays taken for good after a turn that went wrong.
-pub shared port Interlock = Latch { reserve, free }
-
-pub type Latch { is_taken: Bool = false }
-
-pub fn Latch.new() -> Latch { Latch {} }
-
-fn Latch.reserve(edit self) -> Bool {
-  claim result != old @is_taken
-  claim @is_taken
-
-  not replace(edit @is_taken, true)
-}
-
-fn Latch.free(edit self) { @is_taken = false }
 
 pub type Turn =
   | delivered
@@ -66,12 +51,12 @@ fn take_turn(relay: Relay) -> Turn {
 
   // It switches once, holding the interlock, and frees that only when every relay is open again.
   claim before Tester.select(target) {
-    target == relay and Interlock.reserve returned true and Interlock.free never called
+    target == relay and Interlock.reserve returned some(_) and Interlock.free never called
   }
 
   claim Tester.select.calls.size <= 1
   claim before Interlock.free {
-    Interlock.reserve returned true
+    Interlock.reserve returned some(_)
       and after Tester.select(_) returned _ { Tester.release returned :done }
   }
 
@@ -80,22 +65,24 @@ fn take_turn(relay: Relay) -> Turn {
   claim (result is :ground_open)
     == (Tester.check_ground returned :open and Tester.release returned :done)
   claim if Tester.check_ground returned :open { result is :ground_open | :failed }
-  claim (result is :locked_out) == Interlock.reserve returned false
+  claim (result is :locked_out) == Interlock.reserve returned none
   claim result is not :canceled
   claim if result is not :delivered | :failed { Tester.fire never called }
   claim if result is :locked_out | :canceled { Tester.select never called }
 
-  if not Interlock.reserve() { return :locked_out }
-  turn = switch_and_fire(relay)
-  if Tester.release() is not :done or turn is :failed { return :failed }
-  Interlock.free()
+  var key = Interlock.reserve() else return :locked_out
+  turn = switch_and_fire(edit key, relay)
+  if key.release() is not :done or turn is :failed { return :failed }
+  Interlock.free(take key)
   turn
 }
 
-fn switch_and_fire(relay: Relay) -> Turn {
-  if Tester.select(relay) is not :done { return :failed }
-  match Tester.check_ground(relay) {
-    :closed => if Tester.fire(relay) is :done { :delivered } else { :failed }
+fn switch_and_fire(edit key: Key, relay: Relay) -> Turn {
+  proved require key.is_at_rest()
+
+  if key.select(relay) is not :done { return :failed }
+  match key.check_ground(relay) {
+    :closed => if key.fire(relay) is :done { :delivered } else { :failed }
     :open => :ground_open
     :failed | :timed_out | :canceled | :malformed | :cut_short(_) => :failed
   }

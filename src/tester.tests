@@ -1,5 +1,6 @@
 import sim { always }
 import ./fakes { FakeLab }
+import ./interlock { Latch }
 
 with Tester = FakeLab {}, Line = semaphore.Semaphore.new(1), Interlock = Latch.new()
 
@@ -61,4 +62,14 @@ test "whatever fails, one fixture is switched in at a time, and none with an ope
       :ground_open | :canceled | :locked_out => zaps == 0
     }
   }
+}
+
+test "the interlock keeps fixtures apart even if they jump the line" {
+  turns = always(
+    () => Tester.is_safe(),
+    () => simulate(only: [], () => tasks.map_index(3, relay => take_turn(relay))),
+  )
+
+  expect turns.has(:delivered) and turns.all(turn => turn is :delivered | :locked_out)
+  expect Tester.zaps.size == turns.count(turn => turn is :delivered)
 }
