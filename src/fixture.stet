@@ -17,6 +17,18 @@ pub port Jigs {
 // Runs every fixture at once, and returns their outcomes in the plan's order. The tester's relays
 // have to be open. After a cancel, each fixture finishes its cycle and stops.
 pub fn run_all(fixtures: [Fixture], take log: wear_log.OpenLog) -> List<Outcome> {
+  // A fixture's claims are about its own jig and its own rows, so no other may share those.
+  proved require plan.are_distinct(fixtures)
+
+  // Each fixture is run once, and the outcomes are the ones that those runs gave.
+  claim if succeeds {
+    run.calls.size == fixtures.size and result.size == fixtures.size
+  }
+
+  claim every at, outcome in result {
+    outcome.fixture == fixtures[at] and run(fixtures[at]) returned outcome
+  }
+
   with tester.Line = semaphore.Semaphore.new(1),
       Interlock = Latch.new(),
       wear_log.Line = semaphore.Semaphore.new(1),

@@ -20,6 +20,7 @@ claim never uses tester.discharge except [fixture.run_cycle]
 claim never uses Jigs except [fixture.run_cycle]
 claim never uses wear_log.record except [fixture.run_cycle]
 claim never uses fixture.run_cycle except [fixture.run]
+claim never uses fixture.run except [fixture.run_all]
 
 // There's only one key, and the tester gets no command that it doesn't record.
 claim before Latch.new { Latch.new never called }
@@ -36,19 +37,35 @@ data Options {
 
 Options is cli.Cli { plan as "PLAN", log as "LOG" }
 
-// Fails only before any jig has moved.
 fn run(options: Options) -> List<Outcome> {
+  // It fails only before any jig has moved, and none moves until every device has been greeted.
+  claim fails == fixture.run_all never called
+  claim before fixture.run_all(fixtures, _) {
+    any devices.connect(lab) returned _ { fixtures == lab.fixtures() }
+  }
+
+  claim if succeeds { fixture.run_all returned result }
+
   lab = settings.load(() => plan.read(cli.given<Options>().plan.path()))
 
   // This comes first, so that a command that's started twice doesn't reach the devices again.
   log = wear_log.open(options.log.path())
   (real_tester, real_jigs) = devices.connect(lab)
-  with Tester = real_tester, Jigs = real_jigs {
-    fixture.run_all(lab.stations.map(station => station.fixture), log)
-  }
+  with Tester = real_tester, Jigs = real_jigs { fixture.run_all(lab.fixtures(), log) }
 }
 
 fn run_and_report(options: Options) -> u8 {
+  claim (result == 2) == run failed _
+
+  // It prints the run's summary, and the exit code is the run's unless that summary was lost.
+  claim every run(_) returned outcomes {
+    if io.write_stdout failed _ {
+      result == 3
+    } else {
+      result == summary.exit_code(outcomes) and io.printed() == summary.text(outcomes).bytes
+    }
+  }
+
   outcomes = run(options) catch e { return io.report(2, "matecycle: {e}") }
   tasks.uncanceled(forever, () => io.write_stdout(summary.text(outcomes))) catch e {
     return io.report(3, "matecycle: the summary was lost: {e}")

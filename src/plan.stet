@@ -27,6 +27,8 @@ pub data Fixture is Json {
 
 pub data Plan { tester: Peer, stations: List<Station> }
 
+pub fn Plan.fixtures(self) -> List<Fixture> { @stations.map(station => station.fixture) }
+
 // A fixture, and the address of its jig.
 pub data Station { fixture: Fixture, jig: Peer }
 
@@ -55,6 +57,8 @@ pub Problem is Shown {
 
 // Call this inside `settings.load`, which lets the program connect to the plan's addresses.
 pub fn read(file: Path) -> Plan {
+  claim if succeeds { are_distinct(result.fixtures()) }
+
   written = settings.read_json<PlanFile>(file)
   stations = written.fixtures.map(entry => Station {
     fixture: entry.fixture.value,
@@ -82,7 +86,7 @@ fn check(fixtures: [Fixture]) {
   }
 }
 
-spec fn are_distinct(fixtures: [Fixture]) -> Bool {
+pub spec fn are_distinct(fixtures: [Fixture]) -> Bool {
   every i in 0..fixtures.size {
     every j in 0..i {
       fixtures[j].name != fixtures[i].name and fixtures[j].relay != fixtures[i].relay
