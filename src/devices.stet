@@ -20,6 +20,11 @@ type Link { name: LogLine, connection: net.Conn }
 // Sends a command and returns its answer. A device repeats the command before the answer, so a late
 // answer to one command can't be taken for the next one's.
 fn Link.ask(self, command: Str) -> Text {
+  claim before net.Conn.add(_, line) { line == "{command}\n".bytes and net.Conn.add never called }
+  claim if succeeds {
+    net.Conn.add returned _ and parse_answer(command, _) returned some(result)
+  }
+
   @connection.add("{command}\n")
   var received = List<u8>()
   while not received.has('\n') and received.size <= max_answer_bytes {
@@ -32,6 +37,10 @@ fn Link.ask(self, command: Str) -> Text {
 
 // Returns none unless `received` is exactly one line, which begins with the command.
 fn parse_answer(command: Str, received: Str) -> Text? {
+  claim if result is some(answer) {
+    received == "{command} {answer}\n" or received == "{command} {answer}\r\n"
+  }
+
   (line, some("")) = received.cut('\n') else return none
   copy try line.trim_suffix("\r").strip_prefix("{command} ")
 }
@@ -51,22 +60,40 @@ fn Link.confirm(self, command: Str) -> Bool {
   @request(command, answer => if answer == "OK" { true } else { none }) is not none
 }
 
+// The command was sent once, to this device, and nothing else was sent.
+spec fn has_asked(link: Link, command: Str) -> Bool {
+  Link.ask.calls.size == 1 and Link.ask(link, command) called
+}
+
 pub type RealTester { link: Link }
 
 pub RealTester is Tester {
   fn select(self, relay: Relay) -> Tester.select {
+    claim has_asked(@link, "SELECT {relay}")
+    claim (result is :done) == Link.ask returned "OK"
+
     if @link.confirm("SELECT {relay}") { :done } else { :failed }
   }
 
   fn check_ground(self, relay: Relay) -> Tester.check_ground {
+    claim has_asked(@link, "GROUND {relay}")
+    claim (result is :closed) == Link.ask returned "CLOSED"
+    claim (result is :open) == Link.ask returned "OPEN"
+
     @link.request("GROUND {relay}", parse_ground) else :failed
   }
 
   fn fire(self, relay: Relay) -> Tester.fire {
+    claim has_asked(@link, "FIRE {relay}")
+    claim (result is :done) == Link.ask returned "OK"
+
     if @link.confirm("FIRE {relay}") { :done } else { :failed }
   }
 
   fn release(self) -> Tester.release {
+    claim has_asked(@link, "RELEASE")
+    claim (result is :done) == Link.ask returned "OK"
+
     if @link.confirm("RELEASE") { :done } else { :failed }
   }
 }
@@ -81,10 +108,18 @@ pub type RealJigs { links: Map<Relay, Link> }
 
 pub RealJigs is Jigs {
   fn insert(self, relay: Relay, cycle: Count) -> Jigs.insert {
+    claim @links.get(relay) is some(link) and has_asked(link, "INSERT {cycle}")
+    claim (result is :done) == Link.ask returned "OK"
+
     if @link(relay).confirm("INSERT {cycle}") { :done } else { :failed }
   }
 
   fn withdraw(self, relay: Relay, cycle: Count) -> Jigs.withdraw {
+    claim @links.get(relay) is some(link) and has_asked(link, "WITHDRAW {cycle}")
+    claim if result is :measured(reading) {
+      any Link.ask(_, _) returned answer { is_reading_of(reading, answer) }
+    }
+
     :measured(@link(relay).request("WITHDRAW {cycle}", parse_reading) else return :failed)
   }
 }
@@ -99,8 +134,22 @@ fn parse_reading(answer: Str) -> wear_log.Reading? {
   if amount < 0 { none } else { :milliohms(amount) }
 }
 
+spec fn is_reading_of(reading: wear_log.Reading, answer: Str) -> Bool {
+  match reading {
+    :milliohms(amount) => amount >= 0 and Milliohms.read(answer) == amount
+    :open_circuit => answer == "OPEN"
+  }
+}
+
 // Connects to every device, and moves none of the jigs.
 pub fn connect(lab: Plan) -> (RealTester, RealJigs) {
+  claim if succeeds { Link.ask(result.0.link, "RELEASE") returned "OK" }
+  claim if succeeds {
+    every relay, link in result.1.links { Link.ask(link, "RELAY") returned "{relay}" }
+  }
+
+  claim before Link.ask(_, command) { command is "RELEASE" | "RELAY" }
+
   // A run that was killed may have left a relay closed.
   tester_link = greet("the tester", lab.tester, "RELEASE", "OK")
 
