@@ -19,6 +19,9 @@ claim never uses tester.take_turn except [tester.discharge]
 claim never uses tester.discharge except [fixture.run_cycle]
 claim never uses Jigs except [fixture.run_cycle]
 claim never uses wear_log.record except [fixture.run_cycle]
+claim never uses wear_log.append except [wear_log.record]
+claim never uses wear_log.Shelf except [wear_log.append]
+claim never uses files except [files.read, wear_log.open, wear_log.append]
 claim never uses fixture.run_cycle except [fixture.run]
 claim never uses fixture.run except [fixture.run_all]
 

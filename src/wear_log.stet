@@ -40,6 +40,8 @@ fn OpenLog.put_back(edit self, take file: io.Appender) { @file = file }
 // Opens a new or empty file, and keeps other runs out of it. A second run's rows would start again
 // from cycle 1, so it fails if the file has anything in it.
 pub fn open(path: Path) -> OpenLog {
+  claim if succeeds { result.file is some(file) and file.size == 0 }
+
   file = io.open_appender(path, wait: 0s)
   if file.size > 0 { fail io.error(path, :exists) }
   OpenLog { file }
@@ -47,6 +49,9 @@ pub fn open(path: Path) -> OpenLog {
 
 // Returns true once the entry is on the disk. A cancel doesn't stop it, as the cycle has been run.
 pub fn record(entry: Entry) -> Bool {
+  claim before append(appended) { appended == entry and append never called }
+  claim result == append returned true
+
   tasks.uncanceled(forever, () => semaphore.with_permit(Line, () => append(entry))) catch e {
     Log.line("matecycle: can't write the wear log: {e}")
     false
@@ -54,6 +59,19 @@ pub fn record(entry: Entry) -> Bool {
 }
 
 fn append(entry: Entry) -> Bool {
+  // It writes this entry's row once, and nothing else but the header.
+  claim before io.Appender.add(log, bytes) {
+    io.Appender.add never called and any row(written, _) returned text {
+      written == entry and bytes == (if log.size == 0 { header + text } else { text }).bytes
+    }
+  }
+
+  // The row is on the disk before it's confirmed, and before any other can follow it.
+  claim (succeeds and result) == Shelf.put_back called
+  claim before Shelf.put_back(_) {
+    io.Appender.add returned _ and after io.Appender.add returned _ { io.Appender.sync returned _ }
+  }
+
   var file = Shelf.take_out() else return false
   text = row(entry, Clock.now())
   file.add(if file.size == 0 { header + text } else { text })

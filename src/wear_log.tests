@@ -22,6 +22,25 @@ test "a row has the time, the fixture, the cycle, the reading and the discharge"
     == "1970-01-01T00:00:00.000Z,\"lot 4, left\",8,open_circuit,ground_open\n"
 }
 
+// Otherwise two fixtures' rows could be taken for one's, with every cycle number twice.
+test "a row reads back as its entry, so different names stay different" (written: Entry) {
+  expect_read_back(written)
+}
+
+test "names that need quoting or escaping read back" {
+  expect_read_back(
+    entry(each("=a", "'=a", "''=a", "'a", "-5 kr", "a,=b", "a,'=b", `a"b`, " a "), 1)
+  )
+}
+
+fn expect_read_back(written: Entry) {
+  text = row(written, Moment.epoch())
+  rows = csv.rows(text, ',')
+  expect text.count("\n") == 1 and text.ends_with("\n") and rows.size == 1
+  expect rows[0][1..].map(cell => csv.unescape_formula(cell))
+    == [written.fixture, "{written.cycle}", "{written.reading}", written.discharge.name]
+}
+
 test "the header is written once, with the first row" {
   with Shelf = open("wear.csv") {
     expect io.read_text("wear.csv") == ""
