@@ -116,11 +116,17 @@ test "a mistake in the plan is named, and nothing is run" with scenarios {
 
 test "a signal lets each fixture finish its cycle, and the summary is still printed"
     with scenarios {
+  exit_code = each(129, 130, 143)
   with_plan(good_plan.replace(`"cycles": 4`, `"cycles": 400`), () => {
     process = start_command("plan.json wear.csv")
     wait(3500ms + 1s * each(0..12))
-    process.signal(:int)
-    expect process.wait_for_exit(10s) == 130
+    process.signal(match exit_code {
+      129 => :hup
+      130 => :int
+      else => :term
+    })
+
+    expect process.wait_for_exit(10s) == exit_code
     expect process.stdout().contains("of 400, the run was interrupted")
 
     rows = logged("usb-a").size + logged("usb-b").size

@@ -36,6 +36,27 @@ test "a cancel lets the current turn finish, and starts no other" {
   expect Tester.zaps == [0] and Tester.closed_relays.is_empty()
 }
 
+test "after a cancel, no turn begins even if the tester is free" {
+  turn = tasks.limit_waits(10ms, () => {
+    _ = tasks.sleep(1s)
+    discharge(1)
+  })
+
+  expect turn is :canceled
+  expect Tester.select never called
+}
+
+test "fixtures get the tester in the order that they asked for it" {
+  sim.set_max_delay(0ms)
+  asks_after = [30ms, 0ms, 40ms, 10ms, 20ms]  // A turn takes 120 ms, so four of them have to wait.
+  tasks.each_index(5, relay => {
+    _ = tasks.sleep(asks_after[relay])
+    _ = discharge(relay)
+  })
+
+  expect Tester.zaps == [1, 3, 4, 0, 2]
+}
+
 test "in any order, fixtures that come at once each get their turn" {
   Tester.grounds[1] = [false]
   turns = always(
