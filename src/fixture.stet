@@ -123,8 +123,7 @@ fn run_cycle(fixture: Fixture, cycle: Count, edit outcome: Outcome) {
       and Jigs.withdraw never called
   }
 
-  // The row has the reading that the jig gave in this cycle, and what happened in this cycle's
-  // turn.
+  // The row has this cycle's reading from the jig, and what happened in this cycle's turn.
   claim before wear_log.record(entry) {
     entry.fixture == fixture.name
       and entry.cycle == cycle

@@ -18,6 +18,8 @@ claim never uses Interlock except [tester.take_turn]
 claim never uses tester.take_turn except [tester.discharge]
 claim never uses tester.discharge except [fixture.run_cycle]
 claim never uses Jigs except [fixture.run_cycle]
+claim never uses devices.Link.ask except [devices.connect, Tester, Jigs]
+claim never uses network except [devices.connect, devices.Link.ask]
 claim never uses wear_log.record except [fixture.run_cycle]
 claim never uses wear_log.append except [wear_log.record]
 claim never uses wear_log.Shelf except [wear_log.append]
@@ -58,6 +60,7 @@ fn run(options: Options) -> List<Outcome> {
 }
 
 fn run_and_report(options: Options) -> u8 {
+  claim run.calls.size == 1
   claim (result == 2) == run failed _
 
   // It prints the run's summary, and the exit code is the run's unless that summary was lost.

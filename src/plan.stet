@@ -27,7 +27,12 @@ pub data Fixture is Json {
 
 pub data Plan { tester: Peer, stations: List<Station> }
 
-pub fn Plan.fixtures(self) -> List<Fixture> { @stations.map(station => station.fixture) }
+pub fn Plan.fixtures(self) -> List<Fixture> {
+  claim result.size == @stations.size
+  claim every at, station in @stations { result[at] == station.fixture }
+
+  @stations.map(station => station.fixture)
+}
 
 // A fixture, and the address of its jig.
 pub data Station { fixture: Fixture, jig: Peer }

@@ -60,12 +60,16 @@ fn take_turn(relay: Relay) -> Turn {
       and after Tester.select(_) returned _ { Tester.release returned :done }
   }
 
+  // A turn that lets its jig move again has freed the interlock, and so has left every relay open.
+  claim (result is :delivered | :ground_open) == Interlock.free called
+
   // The result says what happened.
   claim (result is :delivered) == (Tester.fire returned :done and Tester.release returned :done)
   claim (result is :ground_open)
     == (Tester.check_ground returned :open and Tester.release returned :done)
   claim if Tester.check_ground returned :open { result is :ground_open | :failed }
   claim (result is :locked_out) == Interlock.reserve returned none
+  claim (result is :failed) == has_unconfirmed_command()
   claim result is not :canceled
   claim if result is not :delivered | :failed { Tester.fire never called }
   claim if result is :locked_out | :canceled { Tester.select never called }
@@ -86,4 +90,11 @@ fn switch_and_fire(edit key: Key, relay: Relay) -> Turn {
     :open => :ground_open
     :failed | :timed_out | :canceled | :malformed | :cut_short(_) => :failed
   }
+}
+
+spec fn has_unconfirmed_command() -> Bool {
+  any Tester.select(_) returned answer { answer is not :done }
+    or any Tester.check_ground(_) returned answer { answer is not :closed | :open }
+    or any Tester.fire(_) returned answer { answer is not :done }
+    or any Tester.release returned answer { answer is not :done }
 }
