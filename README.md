@@ -18,7 +18,8 @@ Leave this running in one terminal:
 
     tmp/stand_in example/plan.json --open-ground 3
 
-And run the plan in another:
+It also has `--loose-ground RELAY`, for a ground that's open at every second check, and it prints
+`UNSAFE` for any command that breaks a rule. Run the plan in another terminal:
 
     tmp/matecycle example/plan.json tmp/wear.csv
 
@@ -84,24 +85,56 @@ A cycle is `INSERT`, then a turn at the tester if a discharge is due, and then `
 `SELECT`, `GROUND`, `FIRE` if the ground is closed, and `RELEASE`.
 
 ## What's proved
-- In a turn, the tester is told to fire only after that fixture's latest ground check in that turn
-  read closed, and then exactly once. Only a turn can use the tester's operations.
-- A turn closes at most one relay, only while it holds the interlock, and frees the interlock only
-  after the tester has confirmed that every relay is open. Two turns can't hold it at once.
+**Across all the fixtures at once,** in any order and whichever commands fail:
+- The tester is switched to at most one fixture at a time. No relay is closed until the tester has
+  confirmed that the last one is open, and none ever again after a command that wasn't confirmed.
+- The tester is told to fire only at the one relay that's closed, and only straight after that
+  relay's ground check read closed.
+
+Every command goes through a single key (src/interlock.stet), which records what all the turns have
+sent. The proof is about that record, and the compiler checks that there's no way around it.
+
+**For each fixture:**
+- It's run once, and shares its name and its relay with no other.
 - A discharge is due exactly at the positive multiples of the interval, up to the total. A cycle
-  asks for one only when it's due and the pins are mated, and isn't finished without asking.
-- A jig gets no more commands once the tester has failed in its turn.
-- Each fixture hands the log its cycles as 1, 2, 3 and so on, and hands it none after one that
-  wasn't saved. One that isn't marked as stopped has had all of its cycles accepted.
-- A fixture is marked as drifted exactly when its jig gave a reading past its limit. The code chosen
-  for a run is 0 exactly when no fixture is marked as drifted, stopped or having a discharge withheld.
+  asks for one only when it's due and the pins are mated, once, and isn't finished without asking.
+  The tester is told to fire exactly once in a turn whose ground check reads closed.
+- Its jig is told to insert and then to withdraw, under that cycle's number. After a turn that
+  switched to it, the jig gets another command only if the tester confirmed that every relay is open.
+- It hands the log its cycles as 1, 2, 3 and so on. Each entry has the reading that its own jig gave
+  in that cycle, and what happened in that cycle's turn. No cycle begins until the row of the one
+  before has been written and synced, and one that isn't marked as stopped has had every row saved.
+- It's marked as drifted exactly when its jig gave a reading past its limit.
+- It's marked as having a discharge withheld exactly when a turn found its ground open and then
+  opened the relays. If it misses a discharge in any other way, it's marked as stopped.
+- It's marked with the warning about live pins exactly when the tester failed in its turn. Any other
+  failure that's given as the reason for a stop did happen.
+
+**For the command:**
+- No jig moves until the tester has confirmed `RELEASE`, and each jig has named the plan's relay.
+- Each command is sent once, as the line in the table above, on its own device's connection. Only
+  the answer `OK` confirms one, and only `CLOSED` counts as a closed ground.
+- The summary is made from every fixture's outcome. The exit code that's chosen is 2 exactly when
+  the run couldn't start, and then no jig has moved. Otherwise it's 3 if a fixture is marked as
+  stopped or the summary was lost, 0 if no fixture has any mark, and 1 in every other case.
+
+## Where the proofs stop
+- They take the devices at their word: that `RELEASE OK` means that every relay is open, that a jig
+  is wired to the relay that it names, and that nothing else commands them. They're about one run.
+- They rely on `Latch.new` being the only code in src/interlock.stet that builds a key. No other
+  module can build or copy one, and it's proved that `Latch.new` is called at most once.
+- That no jig moves while it's switched in, and that no fixture's rows have a gap, are proved for
+  each fixture's own commands and entries. That they hold with the others running follows from the
+  fixtures having different relays and names, a step that's only tested.
+- They don't say that a run gets anywhere. One that was always interrupted would meet them.
 
 ## What's only tested
-- That those rules add up when many fixtures run at once: the tester is never switched to two, no
-  open ground is zapped, and no jig moves while it's switched in. Simulations check this at every
-  step, with lost and late commands, kills and a failing disk, and check that the tester and the log
-  saw the cycles in some sequential order.
-- Reading the plan, sending each command's line and reading its answer, opening the relays at the
-  start, writing the log's rows to disk, counting discharges, the summary's text, and Ctrl-C.
+- That a run finishes, with the right log, discharges, summary and exit code. The whole command is
+  compared with a model, on generated plans whose grounds and readings change from cycle to cycle.
+- The rules again, as the hardware sees them. Simulations check at every step, with lost and late
+  commands, kills and a failing disk, and check that the tester and the log saw the cycles in some
+  sequential order. Other tests have the devices give bad answers to the commands of a cycle.
+- Reading the plan, the text of the log's rows and of the summary, the summary's counts and cycle
+  numbers, what's on the disk after a failed write, the order of turns, a second run, and Ctrl-C.
 
 Against the stand-in, 48 fixtures of 5,000 cycles each took about a minute and 14 MB.
