@@ -91,8 +91,8 @@ A cycle is `INSERT`, then a turn at the tester if a discharge is due, and then `
 - The tester is told to fire only at the one relay that's closed, and only straight after that
   relay's ground check read closed.
 
-Every command goes through a single key (src/interlock.stet), which records what all the turns have
-sent. The proof is about that record, and the compiler checks that there's no way around it.
+Each turn sends its commands through a single key (src/interlock.stet), which records what all the
+turns have sent. The proof is about that record, and the compiler checks that no turn avoids it.
 
 **For each fixture:**
 - It's run once, and shares its name and its relay with no other.
@@ -100,7 +100,7 @@ sent. The proof is about that record, and the compiler checks that there's no wa
   asks for one only when it's due and the pins are mated, once, and isn't finished without asking.
   The tester is told to fire exactly once in a turn whose ground check reads closed.
 - Its jig is told to insert and then to withdraw, under that cycle's number. After a turn that
-  switched to it, the jig gets another command only if the tester confirmed that every relay is open.
+  switched to it, the jig gets another command only if every relay is confirmed open.
 - It hands the log its cycles as 1, 2, 3 and so on. Each entry has the reading that its own jig gave
   in that cycle, and what happened in that cycle's turn. No cycle begins until the row of the one
   before has been written and synced, and one that isn't marked as stopped has had every row saved.
@@ -134,7 +134,8 @@ sent. The proof is about that record, and the compiler checks that there's no wa
 - The rules again, as the hardware sees them. Simulations check at every step, with lost and late
   commands, kills and a failing disk, and check that the tester and the log saw the cycles in some
   sequential order. Other tests have the devices give bad answers to the commands of a cycle.
-- Reading the plan, the text of the log's rows and of the summary, the summary's counts and cycle
-  numbers, what's on the disk after a failed write, the order of turns, a second run, and Ctrl-C.
+- Reading the plan, gathering an answer's bytes from the connection, the text of the log's rows and
+  of the summary, the summary's counts and cycle numbers, what's on the disk after a failed write,
+  the order of turns, a second run, and Ctrl-C.
 
 Against the stand-in, 48 fixtures of 5,000 cycles each took about a minute and 14 MB.

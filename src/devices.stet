@@ -148,6 +148,10 @@ pub fn connect(lab: Plan) -> (RealTester, RealJigs) {
     every relay, link in result.1.links { Link.ask(link, "RELAY") returned "{relay}" }
   }
 
+  claim if succeeds {
+    every station in lab.stations { result.1.links.has(station.fixture.relay) }
+  }
+
   claim before Link.ask(_, command) { command is "RELEASE" | "RELAY" }
 
   // A run that was killed may have left a relay closed.
