@@ -241,6 +241,26 @@ test "a tester that gives a bad answer isn't switched again, and its fixture sta
   })
 }
 
+test "what a turn found is reported even if the relays then fail to open" with scenarios {
+  is_grounded = each(false, true)
+  Bench.set_grounds(1, [is_grounded])
+  with_plan(good_plan, () => {
+    process = start_command("plan.json wear.csv")
+    wait(4s)  // The devices have been greeted.
+    Bench.set_answer(:tester, "RELEASE", "ERROR")
+    expect process.wait_for_exit(5m) == 3
+    expect process.stdout().contains("usb-a: at cycle 2 of 4, the tester failed")
+    if is_grounded {
+      expect process.stdout().contains("(4 cycles, 1 discharge)")
+    } else {
+      expect process.stdout().contains("for an open ground:\n  usb-a: 1, first at cycle 2\n")
+      expect process.stderr().contains("usb-a has an open ground at cycle 2")
+    }
+
+    expect logged("usb-a").size == 1 and Bench.hazards() == 0 and not Bench.is_at_rest()
+  })
+}
+
 test "a jig that gives a bad answer gets no row for that cycle, and the other one finishes"
     with scenarios {
   (command, reason) = each(("INSERT 2", "insert"), ("WITHDRAW 2", "withdrawal"))
