@@ -4,7 +4,7 @@ import tasks
 import ./interlock { Interlock, Latch }
 import ./outcome { Outcome, Stop }
 import ./plan { Count, Fixture, Relay }
-import ./tester
+import ./tester { Tester }
 import ./wear_log { Discharge, Entry, Reading }
 
 pub port Jigs {
@@ -69,8 +69,8 @@ fn run(fixture: Fixture) -> Outcome {
       answer is :measured(reading) and is_past_limit(reading, fixture)
     }
 
-  // It's reported as having a discharge withheld exactly when a turn found its ground open.
-  claim (result.withheld_at.size > 0) == tester.discharge returned :ground_open
+  // It's reported as having a discharge withheld exactly when the tester found its ground open.
+  claim (result.withheld_at.size > 0) == Tester.check_ground returned :open
 
   // It's reported as stopped if it missed a discharge in any other way.
   claim if result.stopped is none {
@@ -131,16 +131,15 @@ fn run_cycle(fixture: Fixture, cycle: Count, edit outcome: Outcome) {
       and is_what_happened(entry.discharge)
   }
 
-  // The outcome counts this cycle's discharge as its turn went.
+  // The outcome counts what the tester answered, whatever fails afterwards.
   claim outcome.withheld_at
-    == if tester.discharge returned :ground_open {
+    == if Tester.check_ground returned :open {
       old outcome.withheld_at + [cycle]
     } else {
       old outcome.withheld_at
     }
 
-  claim outcome.delivered
-    == old outcome.delivered + if tester.discharge returned :delivered { 1 } else { 0 }
+  claim outcome.delivered == old outcome.delivered + if Tester.fire returned :done { 1 } else { 0 }
 
   if tasks.is_canceled() { fail Stop.interrupted }
   :done =
