@@ -30,8 +30,8 @@
 - Once the tester fails, it isn't switched again in that run. The fixture whose turn it was stays
   mated, and that cycle gets no row. Each other fixture stops after the next cycle that's due a
   discharge, which it logs as skipped.
-- If the tester finds a ground open and then fails to open the relays, that fixture is reported as
-  stopped with its pins live, and not as having a discharge withheld.
+- An open ground or a discharge that the tester confirmed is in the summary, even if its cycle gets
+  no row.
 - Fixtures get the tester in the order that they asked for it, and wait with their pins mated.
 - A fixture that drifts keeps cycling to its total. An open circuit is past any limit, and a
   negative reading is a failure of the jig.

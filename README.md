@@ -105,8 +105,8 @@ turns have sent. The proof is about that record, and the compiler checks that no
   in that cycle, and what happened in that cycle's turn. No cycle begins until the row of the one
   before has been written and synced, and one that isn't marked as stopped has had every row saved.
 - It's marked as drifted exactly when its jig gave a reading past its limit.
-- It's marked as having a discharge withheld exactly when a turn found its ground open and then
-  opened the relays. If it misses a discharge in any other way, it's marked as stopped.
+- It's marked as having a discharge withheld exactly when the tester found its ground open. If it
+  misses a discharge in any other way, it's marked as stopped.
 - It's marked with the warning about live pins exactly when the tester failed in its turn. Any other
   failure that's given as the reason for a stop did happen.
 

@@ -60,8 +60,8 @@ fn run(fixture: Fixture) -> Outcome {
   }
 
   // The jig stays still after a turn that may have left the tester switched to it.
-  claim before Jigs.insert(_, _) { tester.discharge never returned :failed }
-  claim before Jigs.withdraw(_, _) { tester.discharge never returned :failed }
+  claim before Jigs.insert(_, _) { tester.discharge never returned :failed(_) }
+  claim before Jigs.withdraw(_, _) { tester.discharge never returned :failed(_) }
 
   // It's reported as drifted exactly when it gave a reading that's past its limit.
   claim (result.drift is not none)
@@ -74,12 +74,12 @@ fn run(fixture: Fixture) -> Outcome {
 
   // It's reported as stopped if it missed a discharge in any other way.
   claim if result.stopped is none {
-    tester.discharge never returned :canceled | :locked_out | :failed
+    tester.discharge never returned :canceled | :locked_out | :failed(_)
   }
 
   // The reason for a stop is true, and no other reason hides the warning that the pins may be live.
   claim if result.stopped is some(stopped) { has_happened(stopped.reason) }
-  claim (result.stopped?.reason is some(:tester_failed)) == tester.discharge returned :failed
+  claim (result.stopped?.reason is some(:tester_failed)) == tester.discharge returned :failed(_)
 
   claim result.fixture == fixture
 
@@ -153,16 +153,19 @@ fn run_cycle(fixture: Fixture, cycle: Count, edit outcome: Outcome) {
 
   discharge: Discharge = match turn {
     none => :not_due
-    some(:delivered) => :delivered
-    some(:ground_open) => :ground_open
+    some(:delivered | :failed(:delivered)) => :delivered
+    some(:ground_open | :failed(:ground_open)) => :ground_open
     some(:canceled | :locked_out) => :skipped
-    some(:failed) => fail Stop.tester_failed  // The pins may be live, so they stay mated.
+    some(:failed(:unknown)) => fail Stop.tester_failed
   }
 
   outcome.add_discharge(cycle, discharge)
   if discharge is :ground_open {
     Log.line("matecycle: {fixture.name} has an open ground at cycle {cycle}, so it wasn't zapped")
   }
+
+  // The pins may be live, so they stay mated.
+  if turn is some(:failed(_)) { fail Stop.tester_failed }
 
   :measured(reading) = tasks.uncanceled(forever, () => Jigs.withdraw(fixture.relay, cycle))
     else fail Stop.withdraw_failed
@@ -195,7 +198,7 @@ spec fn has_happened(reason: Stop) -> Bool {
     :interrupted_in_line => tester.discharge returned :canceled
     :insert_failed => any Jigs.insert(_, _) returned answer { answer is not :done }
     :withdraw_failed => any Jigs.withdraw(_, _) returned answer { answer is not :measured(_) }
-    :tester_failed => tester.discharge returned :failed
+    :tester_failed => tester.discharge returned :failed(_)
     :tester_locked_out => tester.discharge returned :locked_out
     :log_failed => wear_log.record returned false
   }

@@ -19,12 +19,15 @@ pub port Tester {
 // only keeps order: its permit comes back however a turn ends, and safety rests on the interlock.
 pub shared port Line = semaphore.Semaphore
 
+// What the tester confirmed about a discharge.
+pub type Finding = delivered | ground_open | unknown
+
 pub type Turn =
   | delivered
-  | ground_open  // The discharge was withheld.
-  | canceled     // The run was stopped before this turn came.
-  | locked_out   // An earlier turn went wrong, so the tester wasn't used.
-  | failed       // The tester may have fired, and may still be switched to this fixture.
+  | ground_open      // The discharge was withheld.
+  | canceled         // The run was stopped before this turn came.
+  | locked_out       // An earlier turn went wrong, so the tester wasn't used.
+  | failed(Finding)  // The tester may still be switched to this fixture.
 
 // Waits for the tester, and discharges into the fixture's mated pins if its ground is closed.
 pub fn discharge(relay: Relay) -> Turn {
@@ -67,28 +70,29 @@ fn take_turn(relay: Relay) -> Turn {
   claim (result is :delivered) == (Tester.fire returned :done and Tester.release returned :done)
   claim (result is :ground_open)
     == (Tester.check_ground returned :open and Tester.release returned :done)
-  claim if Tester.check_ground returned :open { result is :ground_open | :failed }
+  claim (result is :delivered | :failed(:delivered)) == Tester.fire returned :done
+  claim (result is :ground_open | :failed(:ground_open)) == Tester.check_ground returned :open
   claim (result is :locked_out) == Interlock.reserve returned none
-  claim (result is :failed) == has_unconfirmed_command()
+  claim (result is :failed(_)) == has_unconfirmed_command()
   claim result is not :canceled
-  claim if result is not :delivered | :failed { Tester.fire never called }
+  claim if result is not :delivered | :failed(_) { Tester.fire never called }
   claim if result is :locked_out | :canceled { Tester.select never called }
 
   var key = Interlock.reserve() else return :locked_out
-  turn = switch_and_fire(edit key, relay)
-  if key.release() is not :done or turn is :failed { return :failed }
+  finding = switch_and_fire(edit key, relay)
+  if key.release() is not :done or finding is :unknown { return :failed(finding) }
   Interlock.free(take key)
-  turn
+  if finding is :delivered { :delivered } else { :ground_open }
 }
 
-fn switch_and_fire(edit key: Key, relay: Relay) -> Turn {
+fn switch_and_fire(edit key: Key, relay: Relay) -> Finding {
   proved require key.is_at_rest()
 
-  if key.select(relay) is not :done { return :failed }
+  if key.select(relay) is not :done { return :unknown }
   match key.check_ground(relay) {
-    :closed => if key.fire(relay) is :done { :delivered } else { :failed }
+    :closed => if key.fire(relay) is :done { :delivered } else { :unknown }
     :open => :ground_open
-    :failed | :timed_out | :canceled | :malformed | :cut_short(_) => :failed
+    :failed | :timed_out | :canceled | :malformed | :cut_short(_) => :unknown
   }
 }
 

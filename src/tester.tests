@@ -12,7 +12,7 @@ test "the ground is checked again for each discharge" {
 
 test "a ground check with no clear answer doesn't count as closed" {
   Tester.check_ground.answer_next(each(:failed, :timed_out, :malformed, :cut_short(:closed)))
-  expect discharge(1) is :failed
+  expect discharge(1) is :failed(:unknown)
   expect Tester.fire never called
   expect Tester.closed_relays.is_empty()
 }
@@ -24,7 +24,7 @@ test "after a command that isn't confirmed, the tester is never switched again" 
     else => Tester.release.answer_next(:timed_out)
   }
 
-  expect discharge(1) is :failed
+  expect discharge(1) is :failed(_)
   expect discharge(2) is :locked_out
   expect Tester.select.calls.size == 1
 }
@@ -78,9 +78,9 @@ test "whatever fails, one fixture is switched in at a time, and none with an ope
   for relay, turn in turns {
     zaps = Tester.zaps.count(reached => reached == relay)
     expect match turn {
-      :delivered => zaps == 1
-      :failed => zaps <= 1
-      :ground_open | :canceled | :locked_out => zaps == 0
+      :delivered | :failed(:delivered) => zaps == 1
+      :failed(:unknown) => zaps <= 1
+      :ground_open | :failed(:ground_open) | :canceled | :locked_out => zaps == 0
     }
   }
 }
