@@ -155,6 +155,19 @@ test "a second run gets neither the log nor the tester" with scenarios {
   })
 }
 
+test "no jig moves if the log can't be written from the start" with scenarios {
+  with_plan(good_plan, () => {
+    write_file("wear.csv", "")
+    set_disk_fault(:full)
+    refused = run_command("plan.json wear.csv")
+    expect refused.exit_code == 2 and refused.stderr.contains("the disk is full")
+    expect Bench.answer_as_jig.calls.all(call => call.args.command == "RELAY")
+
+    set_disk_fault(:ok)
+    expect run_command("plan.json wear.csv").exit_code == 1 and logged("usb-a").size == 4
+  })
+}
+
 test "a full disk stops every fixture, with its jig withdrawn" with scenarios {
   with_plan(good_plan, () => {
     process = start_command("plan.json wear.csv")
