@@ -49,6 +49,9 @@ fn run(options: Options) -> List<Outcome> {
     any devices.connect(lab) returned _ { fixtures == lab.fixtures() }
   }
 
+  // Nor does any move until the disk has taken a write to the log.
+  claim before fixture.run_all { io.Appender.add returned _ and io.Appender.sync returned _ }
+
   claim if succeeds { fixture.run_all returned result }
 
   lab = settings.load(() => plan.read(cli.given<Options>().plan.path()))
