@@ -24,6 +24,8 @@
 
 ## Other rules
 - No jig moves unless every device answers at the start. Each gets 10 s to connect and 10 s to answer.
+- The log gets its header once every device has answered, and no jig moves unless that's saved.
+  A run that fails before then leaves the log empty, so the same command can be tried again.
 - A run opens every relay before it starts, and refuses a jig whose relay isn't the one in the plan.
 - A command that fails is never sent again, since it may have been carried out.
 - A jig that fails stops only its own fixture. The cycle that it was in gets no row.

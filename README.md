@@ -111,7 +111,8 @@ turns have sent. The proof is about that record, and the compiler checks that no
   failure that's given as the reason for a stop did happen.
 
 **For the command:**
-- No jig moves until the tester has confirmed `RELEASE`, and each jig has named the plan's relay.
+- No jig moves until the tester has confirmed `RELEASE`, each jig has named the plan's relay, and a
+  first write to the log has been synced.
 - Each command is sent once, as the line in the table above, on its own device's connection. Only
   the answer `OK` confirms one, and only `CLOSED` counts as a closed ground.
 - The summary is made from every fixture's outcome. The exit code that's chosen is 2 exactly when

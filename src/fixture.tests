@@ -13,7 +13,9 @@ fn planned(relay: Relay, cycles: Count, discharge_every: Count) -> Fixture {
   Fixture { name: "f{relay}", relay, cycles, discharge_every, limit_milliohms: 30 }
 }
 
-fn run_plan(fixtures: [Fixture]) -> List<Outcome> { run_all(fixtures, wear_log.open("wear.csv")) }
+fn run_plan(fixtures: [Fixture]) -> List<Outcome> {
+  run_all(fixtures, wear_log.open("wear.csv").begin())
+}
 
 // Returns a fixture's whole rows, each as its cycle and discharge.
 fn logged(fixture: Fixture) -> List<Text> {
@@ -83,7 +85,7 @@ test "whatever fails, the hardware is safe at every step and the log has no gaps
   Tester.grounds[1] = [true, false, true]
   Tester.grounds[2] = [false]
   fixtures = [planned(1, 3, 1), planned(2, 2, 2), planned(3, 3, 2)]
-  var log: wear_log.OpenLog? = wear_log.open("wear.csv")
+  var log: wear_log.OpenLog? = wear_log.open("wear.csv").begin()
   outcomes = always(
     () => Tester.is_safe(),
     () => simulate(() => run_all(fixtures, log.take() else panic("this runs once"))),
@@ -192,7 +194,7 @@ test "the tester and the log saw the cycles of fixtures that ran at once in some
   calls = with tester.Line = semaphore.Semaphore.new(1),
       Interlock = Latch.new(),
       wear_log.Line = semaphore.Semaphore.new(1),
-      wear_log.Shelf = wear_log.open("wear.csv") {
+      wear_log.Shelf = wear_log.open("wear.csv").begin() {
     concurrency_check.merge(
       simulate(only: [], () => tasks.map_index(3, relay => recorded_cycles(planned(relay, 3, 1))))
     )

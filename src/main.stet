@@ -23,7 +23,7 @@ claim never uses network except [devices.connect, devices.Link.ask]
 claim never uses wear_log.record except [fixture.run_cycle]
 claim never uses wear_log.append except [wear_log.record]
 claim never uses wear_log.Shelf except [wear_log.append]
-claim never uses files except [files.read, wear_log.open, wear_log.append]
+claim never uses files except [files.read, wear_log.open, wear_log.EmptyLog.begin, wear_log.append]
 claim never uses fixture.run_cycle except [fixture.run]
 claim never uses fixture.run except [fixture.run_all]
 
@@ -57,8 +57,11 @@ fn run(options: Options) -> List<Outcome> {
   lab = settings.load(() => plan.read(cli.given<Options>().plan.path()))
 
   // This comes first, so that a command that's started twice doesn't reach the devices again.
-  log = wear_log.open(options.log.path())
+  empty_log = wear_log.open(options.log.path())
   (real_tester, real_jigs) = devices.connect(lab)
+
+  // This comes last, so that a run that can't start leaves the log empty for the next try.
+  log = empty_log.begin()
   with Tester = real_tester, Jigs = real_jigs { fixture.run_all(lab.fixtures(), log) }
 }
 

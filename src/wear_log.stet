@@ -37,13 +37,26 @@ fn OpenLog.take_out(edit self) -> io.Appender? { @file.take() }
 
 fn OpenLog.put_back(edit self, take file: io.Appender) { @file = file }
 
+// A log that this run has to itself, and hasn't written to.
+pub type EmptyLog { file: io.Appender }
+
 // Opens a new or empty file, and keeps other runs out of it. A second run's rows would start again
 // from cycle 1, so it fails if the file has anything in it.
-pub fn open(path: Path) -> OpenLog {
-  claim if succeeds { result.file is some(file) and file.size == 0 }
+pub fn open(path: Path) -> EmptyLog {
+  claim if succeeds { result.file.size == 0 }
 
   file = io.open_appender(path, wait: 0s)
   if file.size > 0 { fail io.error(path, :exists) }
+  EmptyLog { file }
+}
+
+// Saves the header, and so fails if the disk is already full.
+pub fn EmptyLog.begin(take self) -> OpenLog {
+  claim before io.Appender.add(_, bytes) { bytes == header.bytes and io.Appender.add never called }
+
+  var file = take @file
+  file.add(header)
+  file.sync()
   OpenLog { file }
 }
 
@@ -59,11 +72,10 @@ pub fn record(entry: Entry) -> Bool {
 }
 
 fn append(entry: Entry) -> Bool {
-  // It writes this entry's row once, and nothing else but the header.
-  claim before io.Appender.add(log, bytes) {
-    io.Appender.add never called and any row(written, _) returned text {
-      written == entry and bytes == (if log.size == 0 { header + text } else { text }).bytes
-    }
+  // It writes this entry's row once, and nothing else.
+  claim before io.Appender.add(_, bytes) {
+    io.Appender.add never called
+      and any row(written, _) returned text { written == entry and bytes == text.bytes }
   }
 
   // The row is on the disk before it's confirmed, and before any other can follow it.
@@ -73,8 +85,7 @@ fn append(entry: Entry) -> Bool {
   }
 
   var file = Shelf.take_out() else return false
-  text = row(entry, Clock.now())
-  file.add(if file.size == 0 { header + text } else { text })
+  file.add(row(entry, Clock.now()))
   file.sync()
   Shelf.put_back(file)
   true

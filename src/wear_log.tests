@@ -41,9 +41,9 @@ fn expect_read_back(written: Entry) {
     == [written.fixture, "{written.cycle}", "{written.reading}", written.discharge.name]
 }
 
-test "the header is written once, with the first row" {
-  with Shelf = open("wear.csv") {
-    expect io.read_text("wear.csv") == ""
+test "the header is written once, before the first row" {
+  with Shelf = open("wear.csv").begin() {
+    expect io.read_text("wear.csv") == "time,fixture,cycle,milliohms,discharge\n"
     expect record(entry("a", 1)) and record(entry("a", 2))
   }
 
@@ -52,7 +52,7 @@ test "the header is written once, with the first row" {
 }
 
 test "a log that has rows, or is in use, is refused" {
-  with Shelf = open("wear.csv") {
+  with Shelf = open("wear.csv").begin() {
     expect open("wear.csv") fails io.Error { reason: :busy, .. }
     expect record(entry("a", 1))
   }
@@ -63,7 +63,7 @@ test "a log that has rows, or is in use, is refused" {
 
 test "whatever the disk does, each confirmed row is kept and no row follows a gap" {
   names: List<Name> = ["a", "b", "c"]
-  confirmed = with Shelf = open("wear.csv") {
+  confirmed = with Shelf = open("wear.csv").begin() {
     // These callers carry on after a failure, which a fixture wouldn't.
     simulate(() => tasks.map(names, name => [1, 2, 3].count(cycle => record(entry(name, cycle)))))
   }

@@ -24,7 +24,7 @@ expect_rules_kept wear.csv
 sed 's/"cycles": [0-9]*/"cycles": 1000000000/' plan.json > endless.json
 timeout 60 "$PROGRAM" endless.json endless.csv > out 2> err &
 run=$!
-until [ -s endless.csv ]; do kill -0 $run; sleep 0.1; done
+until grep -qs not_due endless.csv; do kill -0 $run; sleep 0.1; done
 kill $run
 code=0
 wait $run || code=$?
