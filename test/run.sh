@@ -1,5 +1,6 @@
 #!/bin/sh
-# Runs README.md's example on the built program, and then interrupts a long run.
+# Runs README.md's example on the built program, tries logs that it also prints to, and then
+# interrupts a long run.
 set -eu
 here=$(dirname "$0")
 . "$here/helpers.sh"
@@ -20,6 +21,13 @@ Discharges withheld for an open ground:
 Stopped early: none
 END
 expect_rules_kept wear.csv
+
+# expect_exit sends standard output to the file out, and standard error to err.
+for log in err out /dev/stdout; do
+  expect_exit 2 "$PROGRAM" plan.json $log
+  grep -q 'is also where this command prints' err
+  [ ! -s out ]
+done
 
 sed 's/"cycles": [0-9]*/"cycles": 1000000000/' plan.json > endless.json
 timeout 60 "$PROGRAM" endless.json endless.csv > out 2> err &
