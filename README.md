@@ -56,7 +56,8 @@ of `fixtures`, each with these fields:
 | `limit_milliohms` | The highest good reading, with up to three decimal places. |
 
 ## The wear log
-LOG has to be a new or empty file. Each finished cycle adds a row of CSV, with the time in UTC:
+LOG has to be a new or empty file, and not one that the command's output is redirected to. Each
+finished cycle adds a row of CSV, with the time in UTC:
 
     time,fixture,cycle,milliohms,discharge
     2027-01-07T08:13:27.213617Z,usb-a,1,10.001,not_due

@@ -1,5 +1,6 @@
 // The wear log, a CSV file that every fixture adds a row to after each cycle.
 import csv
+import error
 import io
 import semaphore
 import tasks
@@ -47,7 +48,18 @@ pub fn open(path: Path) -> EmptyLog {
 
   file = io.open_appender(path, wait: 0s)
   if file.size > 0 { fail io.error(path, :exists) }
+  if is_printed_to(path) {
+    fail error.other("the log is also where this command prints")
+  }
+
   EmptyLog { file }
+}
+
+// A warning that landed among the rows would stop every fixture.
+fn is_printed_to(path: Path) -> Bool {
+  (io.is_same_file(path, "/dev/stdout") or io.is_same_file(path, "/dev/stderr")) catch _ {
+    false  // An output that can't be looked up is no reason to refuse the run.
+  }
 }
 
 // Saves the header, and so fails if the disk is already full.
