@@ -67,7 +67,7 @@ finished cycle adds a row of CSV, with the time in UTC:
 during a run, but moving it or saving over it stops every fixture.
 
 ## The devices' protocol
-Each device listens on TCP, and keeps one connection open for the whole run. The tester must serve
+Each device listens on TCP, and keeps one connection open for the whole run. Each must serve
 only one connection at a time, and should use keepalives to drop a dead one. A command is one line.
 Once the device has carried it out, it answers with one line: the command again, a space and the
 answer, as in `GROUND 3 CLOSED`. Anything else, or a minute of silence, is a failure.
@@ -89,8 +89,8 @@ A cycle is `INSERT`, then a turn at the tester if a discharge is due, and then `
 **Across all the fixtures at once,** in any order and whichever commands fail:
 - The tester is switched to at most one fixture at a time. No relay is closed until the tester has
   confirmed that the last one is open, and none ever again after a command that wasn't confirmed.
-- The tester is told to fire only at the one relay that's closed, and only straight after that
-  relay's ground check read closed.
+- The tester is told to fire only at the one relay that's closed, and only as the next command after
+  that relay's ground check read closed.
 
 Each turn sends its commands through a single key (src/interlock.stet), which records what all the
 turns have sent. The proof is about that record, and the compiler checks that no turn avoids it.
@@ -123,6 +123,8 @@ turns have sent. The proof is about that record, and the compiler checks that no
 ## Where the proofs stop
 - They take the devices at their word: that `RELEASE OK` means that every relay is open, that a jig
   is wired to the relay that it names, and that nothing else commands them. They're about one run.
+- They're about the order of commands, and not the time between them. A run that's suspended in a
+  turn fires on a ground check from before the pause.
 - They rely on `Latch.new` being the only code in src/interlock.stet that builds a key. No other
   module can build or copy one, and it's proved that `Latch.new` is called at most once.
 - That no jig moves while it's switched in, and that no fixture's rows have a gap, are proved for
@@ -136,8 +138,9 @@ turns have sent. The proof is about that record, and the compiler checks that no
 - The rules again, as the hardware sees them. Simulations check at every step, with lost and late
   commands, kills and a failing disk, and check that the tester and the log saw the cycles in some
   sequential order. Other tests have the devices give bad answers to the commands of a cycle.
+- That a good answer or reading is accepted. The proofs would allow a fixture to stop at one.
 - Reading the plan, gathering an answer's bytes from the connection, the text of the log's rows and
   of the summary, the summary's counts and cycle numbers, what's on the disk after a failed write,
-  the order of turns, a second run, and Ctrl-C.
+  the warnings, the order of turns, a second run, and Ctrl-C.
 
 Against the stand-in, 48 fixtures of 5,000 cycles each took about a minute and 14 MB.
