@@ -20,17 +20,32 @@ const good_plan = """
 // The ground of usb-b is open.
 with Bench = Hardware.new([2])
 
-fn serve_devices() {
-  devices: List<bench.Device> = [:tester, :jig(1), :jig(2), :jig(0)]
-  tasks.each_index(4, at => {
-    port = net.Port.of(7000 + at) else panic("that's a port")
-    listener = net.listen("127.0.0.1", port) catch e { panic("can't listen: {e}") }
-    bench.serve(devices[at], listener, 1s)
-  })
+fn listen(number: Int) -> net.Conn {
+  port = net.Port.of(number) else panic("that's a port")
+  net.listen("127.0.0.1", port) catch e { panic("can't listen: {e}") }
 }
 
-fn with_plan(text: Str, scene: fn()) {
-  scenarios.run(main, autostart: false, files: [("plan.json", text)], beside: serve_devices, scene)
+fn serve_tester() { bench.serve(:tester, listen(7000), 1s) }
+
+fn serve_jigs() {
+  relays: List<plan.Relay> = [1, 2, 0]
+  tasks.each_index(3, at => bench.serve(:jig(relays[at]), listen(7001 + at), 1s))
+}
+
+fn with_tester(serve: concurrent fn(), plan_text: Str, scene: fn()) {
+  scenarios.run(
+    main,
+    autostart: false,
+    files: [("plan.json", plan_text)],
+    beside: () => { _ = tasks.all(serve_jigs, serve) },
+    scene,
+  )
+}
+
+fn with_plan(text: Str, scene: fn()) { with_tester(serve_tester, text, scene) }
+
+fn has_moved_a_jig() -> Bool {
+  Bench.answer_as_jig.calls.any(call => call.args.command != "RELAY")
 }
 
 // Returns a fixture's whole rows, each from its cycle on.
@@ -155,13 +170,41 @@ test "a second run gets neither the log nor the tester" with scenarios {
   })
 }
 
+// A fixture that's zapped at each of its cycles.
+fn lone_plan(relay: Int) -> Text {
+  """
+    \{"tester": "127.0.0.1:7000", "fixtures": [
+      \{"name": "f{relay}", "relay": {relay}, "cycles": 20, "discharge_every": 1,
+        "limit_milliohms": 30, "address": "127.0.0.1:{7000 + relay}"}
+    ]}
+    """
+}
+
+test "two runs can't share a tester that serves two connections" with scenarios {
+  with_tester(
+    () => bench.serve(:tester, listen(7000), 1s, max_connections: 2),
+    lone_plan(1),
+    () => {
+      write_file("other.json", lone_plan(2))
+      first = start_command("plan.json wear.csv")
+      wait(1500ms)
+      second = start_command("other.json other.csv")
+      exit_codes = [first.wait_for_exit(10m), second.wait_for_exit(10m)]
+      expect Bench.hazards() == 0 and not has_moved_a_jig()
+      expect exit_codes == [2, 2]
+      expect first.stderr().contains("the tester serves more than one connection")
+      expect read_file("wear.csv") == "" and read_file("other.csv") == ""
+    },
+  )
+}
+
 test "no jig moves if the log can't be written from the start" with scenarios {
   with_plan(good_plan, () => {
     write_file("wear.csv", "")
     set_disk_fault(:full)
     refused = run_command("plan.json wear.csv")
     expect refused.exit_code == 2 and refused.stderr.contains("the disk is full")
-    expect Bench.answer_as_jig.calls.all(call => call.args.command == "RELAY")
+    expect not has_moved_a_jig()
 
     set_disk_fault(:ok)
     expect run_command("plan.json wear.csv").exit_code == 1 and logged("usb-a").size == 4

@@ -139,10 +139,11 @@ fn parse(command: Str) -> (Str, Int)? {
 
 pub type Device = tester | jig(Relay)
 
-// Serves one connection at a time until it's canceled. Each command takes `delay`.
-pub fn serve(device: Device, listener: net.Conn, delay: Duration) {
+// Serves until it's canceled. Each command takes `delay`. The protocol allows only one connection
+// at a time.
+pub fn serve(device: Device, listener: net.Conn, delay: Duration, max_connections: Int = 1) {
   tasks.workers(
-    max_tasks: 1,
+    max_tasks: max_connections,
     () => listener.next_client(),
     client => {
       answer_commands(device, client, delay) catch e { Log.line("lost a connection: {e}") }
