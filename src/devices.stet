@@ -145,6 +145,10 @@ spec fn is_reading_of(reading: wear_log.Reading, answer: Str) -> Bool {
 pub fn connect(lab: Plan) -> (RealTester, RealJigs) {
   claim if succeeds { Link.ask(result.0.link, "RELEASE") returned "OK" }
   claim if succeeds {
+    any greet_tester(at) returned link { at == lab.tester and link == result.0.link }
+  }
+
+  claim if succeeds {
     every relay, link in result.1.links { Link.ask(link, "RELAY") returned "{relay}" }
   }
 
@@ -154,8 +158,7 @@ pub fn connect(lab: Plan) -> (RealTester, RealJigs) {
 
   claim before Link.ask(_, command) { command is "RELEASE" | "RELAY" }
 
-  // A run that was killed may have left a relay closed.
-  tester_link = greet("the tester", lab.tester, "RELEASE", "OK")
+  tester_link = greet_tester(lab.tester)
 
   // If the plan had a jig's relay wrong, its discharges would go to some other fixture.
   var links = Map<Relay, Link>()
@@ -165,6 +168,28 @@ pub fn connect(lab: Plan) -> (RealTester, RealJigs) {
   }
 
   (RealTester { link: tester_link }, RealJigs { links })
+}
+
+fn greet_tester(address: Peer) -> Link {
+  // It's tried on a second connection too, once it has confirmed a command on the first.
+  claim if succeeds { net.connect.calls.size == 2 }
+  claim before net.connect(host, port) {
+    host == address.host
+      and port == address.port
+      and (net.connect never called or Link.ask returned "OK")
+  }
+
+  claim if succeeds {
+    after net.connect returned _ { Link.ask(_, "RELEASE") called }
+  }
+
+  // It's accepted only if the connection that's kept is the only one that it obeyed.
+  claim if succeeds {
+    every Link.ask(link, _) returned answer { answer != "OK" or link == result }
+  }
+
+  // A run that was killed may have left a relay closed.
+  greet("the tester", address, "RELEASE", "OK")
 }
 
 fn greet(name: LogLine, address: Peer, command: Str, expected: Str) -> Link {
