@@ -1,23 +1,12 @@
 # Notes
 
 ## Open questions
-1. **What do the devices speak?** SPEC.md gives no interface for the jigs or the tester. This program
-   assumes lines of text over TCP, which README.md sets out. The lab has to confirm that before
-   real hardware is connected, above all that the tester checks the ground of the fixture that
-   it's switched to, and that every device serves one connection at a time. Only that keeps two
-   runs apart. With a tester that takes two, one run's discharge can reach the other's open ground.
-2. **Should an open ground stop the fixture?** Here it doesn't. That discharge is withheld and never
-   made up, the fixture keeps cycling, and its ground is checked again when the next one is due.
-3. **Is a resistance limit absolute, or a rise over the first reading?** Here it's absolute, and
-   it's given in the plan. A reading that equals the limit isn't past it.
-4. **Should a run that was stopped be able to resume?** Here it can't. Every run counts from cycle 1
-   in a log of its own, since nobody can tell how far a jig got in a cycle that was cut short.
-5. **How old may a ground check be?** Here there's no limit. `FIRE` is the next command, but if the
+1. **How old may a ground check be?** Here there's no limit. `FIRE` is the next command, but if the
    program is suspended between the two, as by Ctrl-Z, it fires when it resumes. A time limit here
    would narrow that gap, and only a tester that checks the ground as it fires would close it.
-6. **Should the tester open its relays when its connection drops?** Here it needn't, so a kill or a
+2. **Should the tester open its relays when its connection drops?** Here it needn't, so a kill or a
    second Ctrl-C can leave it switched to a fixture, with no warning, until the next run starts.
-7. **Are names that look alike the same?** Here only identical ones are. `a` and `a ` can share a
+3. **Are names that look alike the same?** Here only identical ones are. `a` and `a ` can share a
    plan, and so can `7` and `007`, which a spreadsheet may show as one fixture.
 
 ## Rules that must always hold
@@ -32,6 +21,8 @@
 
 ## Other rules
 - No jig moves unless every device answers at the start. Each gets 10 s to connect and 10 s to answer.
+- The second connection to the tester gets 2 s to open, and its `RELEASE` gets 2 s more. A tester
+  that leaves it waiting delays the start by that long, and may carry it out once the run has ended.
 - The log gets its header once every device has answered, and no jig moves unless that's saved.
   A run that fails before then leaves the log empty, so the same command can be tried again.
 - A run opens every relay before it starts, and refuses a jig whose relay isn't the one in the plan.
@@ -43,12 +34,15 @@
 - An open ground or a discharge that the tester confirmed is in the summary, even if its cycle gets
   no row.
 - Fixtures get the tester in the order that they asked for it, and wait with their pins mated.
+- An open ground withholds that one discharge, which is never made up. The fixture keeps cycling.
+- A limit is absolute, and a reading that equals it isn't past it.
 - A fixture that drifts keeps cycling to its total. An open circuit is past any limit, and a
   negative reading is a failure of the jig.
 - A row is on the disk before its fixture starts another cycle. If a row can't be saved, every
   fixture stops after the cycle that it's in. A power cut or a failing disk can tear the last row.
 - After Ctrl-C, SIGTERM or SIGHUP, a turn at the tester that has begun is finished, and no other
   begins. The program then ends by that signal.
+- A run that was stopped can't resume yet. Every run counts from cycle 1, in a log of its own.
 - If standard error stops taking text, as after Ctrl-S, the next warning pauses every fixture until
   it's read.
 - A name can't be blank or have control characters. In the log, one that a spreadsheet would run as

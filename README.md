@@ -5,8 +5,8 @@ resistance limit.
 
     matecycle PLAN LOG
 
-**It hasn't met real hardware.** The protocol below is this program's own, so read the open
-questions in NOTES.md first.
+**It hasn't met real hardware.** The protocol below is this program's own, so check the devices
+against it first.
 
 ## Try it
 `stand_in` plays the tester and the jigs on this machine. Build both programs:
@@ -85,6 +85,19 @@ answer, as in `GROUND 3 CLOSED`. Anything else, or a minute of silence, is a fai
 A cycle is `INSERT`, then a turn at the tester if a discharge is due, and then `WITHDRAW`. A turn is
 `SELECT`, `GROUND`, `FIRE` if the ground is closed, and `RELEASE`.
 
+### One connection at a time
+Only the devices can keep two runs apart. A run begins by sending the tester `RELEASE`. Once that's
+confirmed, it opens a second connection and sends `RELEASE` there too. If that's confirmed within
+2 seconds, the run is refused. Otherwise it closes the second connection and goes on.
+
+This only catches a tester that plainly serves two. It can't catch:
+- One that has no connection to spare just then. If it takes exactly two, and two runs start at the
+  same moment, each finds the other in its way and both go on.
+- One that takes over 2 seconds to answer there. If it carries out that `RELEASE` during a turn,
+  a discharge that's logged as delivered may also reach nothing.
+- One that lets another run in later, or takes commands at another address or from its own panel.
+- A jig that serves more than one connection. The jigs aren't checked.
+
 ## What's proved
 **Across all the fixtures at once,** in any order and whichever commands fail:
 - The tester is switched to at most one fixture at a time. No relay is closed until the tester has
@@ -114,6 +127,8 @@ turns have sent. The proof is about that record, and the compiler checks that no
 **For the command:**
 - No jig moves until the tester has confirmed `RELEASE`, each jig has named the plan's relay, and a
   first write to the log has been synced.
+- Nor does any move until a second connection to the tester has been tried, and sent `RELEASE` if
+  it opened. The run is refused if that's confirmed. Waiting 2 seconds for it is only tested.
 - Each command is sent once, as the line in the table above, on its own device's connection. Only
   the answer `OK` confirms one, and only `CLOSED` counts as a closed ground.
 - The summary is made from every fixture's outcome. The exit code that's chosen is 2 exactly when

@@ -11,6 +11,9 @@ import ./wear_log
 
 const greeting_time = 10s
 
+// How long a second connection to the tester gets to open, and then to be answered.
+const probe_time = 2s
+
 // Far more than any answer needs. It keeps a device that babbles from filling the memory.
 const max_answer_bytes = 1024
 
@@ -189,7 +192,26 @@ fn greet_tester(address: Peer) -> Link {
   }
 
   // A run that was killed may have left a relay closed.
-  greet("the tester", address, "RELEASE", "OK")
+  link = greet("the tester", address, "RELEASE", "OK")
+
+  // Only the tester can keep two runs apart. If it doesn't, one's discharge can reach the other's
+  // open ground.
+  if obeys_another_connection(address) {
+    fail error.other("the tester serves more than one connection, so another run could share it")
+  }
+
+  link
+}
+
+// A good tester refuses the connection, closes it or leaves it waiting, so no failure is logged.
+fn obeys_another_connection(address: Peer) -> Bool {
+  {
+    connection = tasks.limit_waits(probe_time, () => net.connect(address.host, address.port))
+    link = Link { name: "the tester", connection }
+    tasks.limit_waits(probe_time, () => link.ask("RELEASE")) == "OK"
+  } catch _ {
+    false
+  }
 }
 
 fn greet(name: LogLine, address: Peer, command: Str, expected: Str) -> Link {

@@ -17,6 +17,9 @@ const good_plan = """
   ]}
   """
 
+// Each of its three devices takes a second to answer, and the second connection waits for two.
+const greeted_by = 5500ms
+
 // The ground of usb-b is open.
 with Bench = Hardware.new([2])
 
@@ -134,7 +137,7 @@ test "a signal lets each fixture finish its cycle, and the summary is still prin
   exit_code = each(129, 130, 143)
   with_plan(good_plan.replace(`"cycles": 4`, `"cycles": 400`), () => {
     process = start_command("plan.json wear.csv")
-    wait(3500ms + 1s * each(0..12))
+    wait(greeted_by + 1s * each(0..12))
     process.signal(match exit_code {
       129 => :hup
       130 => :int
@@ -198,6 +201,60 @@ test "two runs can't share a tester that serves two connections" with scenarios 
   )
 }
 
+// What a tester does with a second connection.
+type Welcome = refuses | closes | answers(after: Duration, line: Text)
+
+fn serve_with(welcome: Welcome) {
+  var listener: net.Conn? = listen(7000)
+  first = next_client(listener)
+  if welcome is :refuses { listener = none }
+  _ = tasks.all(
+    () => bench.answer_commands(:tester, first, 1s),
+    () => {
+      if welcome is :refuses { return }
+      second = next_client(listener)
+      :answers(delay, line) = welcome else return
+      expect second.next() == "RELEASE\n".bytes
+      _ = tasks.sleep(delay)
+      second.add(line) catch _ {}  // A late answer finds the connection closed.
+    },
+  ) catch _ {
+    return
+  }
+}
+
+fn next_client(listener: net.Conn?) -> net.Conn {
+  some(:ok(client)) = listener?.next_client() else panic("nobody connected")
+  client
+}
+
+test "a tester is refused if it confirms RELEASE on a second connection within 2 s" with scenarios {
+  welcome = Welcome.answers(each(0s, 1900ms), each("RELEASE OK\n", "RELEASE OK\r\n"))
+  with_tester(() => serve_with(welcome), good_plan, () => {
+    refused = run_command("plan.json wear.csv")
+    expect refused.exit_code == 2 and refused.stderr.contains("serves more than one connection")
+    expect not has_moved_a_jig() and read_file("wear.csv") == ""
+  })
+}
+
+const harmless_welcomes: List<Welcome> = [
+  :refuses,
+  :closes,
+  :answers(2100ms, "RELEASE OK\n"),
+  :answers(0s, "RELEASE BUSY\n"),
+  :answers(0s, "OK\n"),
+  :answers(0s, "RELEASE OK"),
+]
+
+test "a run goes on, with no warning, if a second connection gets anything else" with scenarios {
+  welcome = harmless_welcomes[each(0..harmless_welcomes.size)]
+  with_tester(() => serve_with(welcome), lone_plan(1), () => {
+    ended = run_command("plan.json wear.csv")
+    expect ended.exit_code == 0 and ended.stderr == ""
+    expect Bench.zaps().size == 20 and Bench.hazards() == 0
+  })
+}
+
 test "no jig moves if the log can't be written from the start" with scenarios {
   with_plan(good_plan, () => {
     write_file("wear.csv", "")
@@ -214,7 +271,7 @@ test "no jig moves if the log can't be written from the start" with scenarios {
 test "a full disk stops every fixture, with its jig withdrawn" with scenarios {
   with_plan(good_plan, () => {
     process = start_command("plan.json wear.csv")
-    wait(6s)
+    wait(greeted_by + 2500ms)
     set_disk_fault(:full)
     expect process.wait_for_exit(1m) == 3
     expect process.stdout().count("at cycle 2 of") == 2
@@ -226,7 +283,7 @@ test "a full disk stops every fixture, with its jig withdrawn" with scenarios {
 test "a tester that goes silent in a turn leaves that fixture mated" with scenarios {
   with_plan(good_plan, () => {
     process = start_command("plan.json wear.csv")
-    wait(7500ms)  // The tester has been switched to usb-a.
+    wait(greeted_by + 4s)  // The tester has been switched to usb-a.
     expect fake_net.silence_connections(7000) == 1
     expect process.wait_for_exit(5m) == 3
     expect process.stdout().contains("usb-a: at cycle 2 of 4, the tester failed")
@@ -270,7 +327,7 @@ test "contacts that have worn through count as drifted"
 test "a log that's saved over during a run stops the fixtures, and gets no gap" with scenarios {
   with_plan(good_plan, () => {
     process = start_command("plan.json wear.csv")
-    wait(6s)
+    wait(greeted_by + 2500ms)
     write_file("wear.csv", "an older copy\n")
     expect process.wait_for_exit(1m) == 3
     expect read_file("wear.csv") == "an older copy\n" and Bench.is_at_rest()
@@ -287,7 +344,7 @@ test "a tester that gives a bad answer isn't switched again, and its fixture sta
   answer = bad_answers[each(0..bad_answers.size)]
   with_plan(good_plan, () => {
     process = start_command("plan.json wear.csv")
-    wait(4s)  // The devices have been greeted.
+    wait(greeted_by + 500ms)
     Bench.set_answer(:tester, command, answer)
     expect process.wait_for_exit(5m) == 3
     expect process.stdout().contains("usb-a: at cycle 2 of 4, the tester failed")
@@ -302,7 +359,7 @@ test "what a turn found is reported even if the relays then fail to open" with s
   Bench.set_grounds(1, [is_grounded])
   with_plan(good_plan, () => {
     process = start_command("plan.json wear.csv")
-    wait(4s)  // The devices have been greeted.
+    wait(greeted_by + 500ms)
     Bench.set_answer(:tester, "RELEASE", "ERROR")
     expect process.wait_for_exit(5m) == 3
     expect process.stdout().contains("usb-a: at cycle 2 of 4, the tester failed")

@@ -151,7 +151,7 @@ pub fn serve(device: Device, listener: net.Conn, delay: Duration, max_connection
   )
 }
 
-fn answer_commands(device: Device, client: net.Conn, delay: Duration) {
+pub fn answer_commands(device: Device, client: net.Conn, delay: Duration) {
   var lines = streams.LineReader.new(1024)
   while client.next_line(edit lines) {
     if delay > 0s and tasks.sleep(delay) is not :woke { return }
