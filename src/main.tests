@@ -4,7 +4,8 @@ import net
 import sim { always }
 import tasks
 import server/scenarios {
-  CommandResult, read_file, run_command, set_disk_fault, start_command, wait, write_file,
+  CommandResult, HostProcess, read_file, run_command, set_disk_fault, start_command, wait,
+  write_file,
 }
 import ./stand_in/bench { Bench, Hardware }
 
@@ -174,10 +175,10 @@ test "a second run gets neither the log nor the tester" with scenarios {
 }
 
 // A fixture that's zapped at each of its cycles.
-fn lone_plan(relay: Int) -> Text {
+fn lone_plan(relay: Int, cycles: Int = 20) -> Text {
   """
     \{"tester": "127.0.0.1:7000", "fixtures": [
-      \{"name": "f{relay}", "relay": {relay}, "cycles": 20, "discharge_every": 1,
+      \{"name": "f{relay}", "relay": {relay}, "cycles": {cycles}, "discharge_every": 1,
         "limit_milliohms": 30, "address": "127.0.0.1:{7000 + relay}"}
     ]}
     """
@@ -252,6 +253,30 @@ test "a run goes on, with no warning, if a second connection gets anything else"
     ended = run_command("plan.json wear.csv")
     expect ended.exit_code == 0 and ended.stderr == ""
     expect Bench.zaps().size == 20 and Bench.hazards() == 0
+  })
+}
+
+// Suspends the run just after it has sent its first GROUND, which the tester then answers.
+fn suspend_in_ground_check() -> HostProcess {
+  process = start_command("plan.json wear.csv")
+  wait(6500ms)
+  process.signal(:stop)
+  expect Bench.answer_as_tester("GROUND 1") never called
+  wait(1s)
+  expect Bench.answer_as_tester("GROUND 1") called
+  process
+}
+
+test "a ground that opens while the run is suspended isn't zapped" with scenarios {
+  with_plan(lone_plan(1, cycles: 1), () => {
+    process = suspend_in_ground_check()
+    Bench.set_grounds(1, [false])
+    wait(20s)
+    process.signal(:cont)
+    exit_code = process.wait_for_exit(1m)
+    expect Bench.zaps().is_empty()
+    expect exit_code == 1 and logged("f1") == ["1,10.001,ground_open"]
+    expect Bench.hazards() == 0 and Bench.is_at_rest()
   })
 }
 
