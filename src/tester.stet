@@ -1,6 +1,7 @@
 // The lab's one discharge tester, which the fixtures take turns at.
 import semaphore
 import tasks
+import unix { Process }
 import ./interlock { Interlock, Key }
 import ./plan { Relay }
 
@@ -45,6 +46,19 @@ fn take_turn(relay: Relay) -> Turn {
   // It fires only at this fixture, while it's switched to it, and after a good ground check.
   claim before Tester.fire(target) {
     target == relay and last Tester.check_ground(relay) returned :closed
+  }
+
+  // That check is timed from before it's sent to after it's answered, by a clock that counts every
+  // pause, and it isn't over 5 seconds old.
+  claim before Process.read_clock(which) { which is :since_boot }
+  claim before Tester.check_ground(_) {
+    Process.read_clock.calls.size == 2 * Tester.check_ground.calls.size + 1
+  }
+
+  claim before Tester.fire(_) {
+    Process.read_clock.calls.size == 2 * Tester.check_ground.calls.size
+      and after Tester.check_ground(_) returned _ { Process.read_clock called }
+      and is_last_check_fresh()
   }
 
   claim before Tester.check_ground(_) { Tester.select(relay) returned :done }
@@ -94,6 +108,15 @@ fn switch_and_fire(edit key: Key, relay: Relay) -> Finding {
     :open => :ground_open
     :failed | :timed_out | :canceled | :malformed | :cut_short(_) => :unknown
   }
+}
+
+// The clock's last two readings, which are in nanoseconds, are at most 5 seconds apart.
+spec fn is_last_check_fresh() -> Bool {
+  readings = Process.read_clock.calls
+  readings.size >= 2
+    and readings[readings.size - 2].result is some(sent_at)
+    and readings[readings.size - 1].result is some(now)
+    and now - sent_at <= 5_000_000_000
 }
 
 spec fn has_unconfirmed_command() -> Bool {
