@@ -1,12 +1,9 @@
 # Notes
 
 ## Open questions
-1. **How old may a ground check be?** Here there's no limit. `FIRE` is the next command, but if the
-   program is suspended between the two, as by Ctrl-Z, it fires when it resumes. A time limit here
-   would narrow that gap, and only a tester that checks the ground as it fires would close it.
-2. **Should the tester open its relays when its connection drops?** Here it needn't, so a kill or a
+1. **Should the tester open its relays when its connection drops?** Here it needn't, so a kill or a
    second Ctrl-C can leave it switched to a fixture, with no warning, until the next run starts.
-3. **Are names that look alike the same?** Here only identical ones are. `a` and `a ` can share a
+2. **Are names that look alike the same?** Here only identical ones are. `a` and `a ` can share a
    plan, and so can `7` and `007`, which a spreadsheet may show as one fixture.
 
 ## Rules that must always hold
@@ -18,6 +15,7 @@
 5. A jig never moves while the tester may be switched to it, so only mated pins are zapped.
 6. The summary names every fixture that drifted past its limit and no other, and never passes off
    a stopped fixture or a withheld discharge as a clean run.
+7. No discharge is sent on a ground check that's found to be over 5 seconds old.
 
 ## Other rules
 - No jig moves unless every device answers at the start. Each gets 10 s to connect and 10 s to answer.

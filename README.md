@@ -85,6 +85,17 @@ answer, as in `GROUND 3 CLOSED`. Anything else, or a minute of silence, is a fai
 A cycle is `INSERT`, then a turn at the tester if a discharge is due, and then `WITHDRAW`. A turn is
 `SELECT`, `GROUND`, `FIRE` if the ground is closed, and `RELEASE`.
 
+### How long a ground check is good for
+A closed ground is good for 5 seconds from when its `GROUND` was sent, counting any time that the
+run is suspended or the machine is asleep. If it's older when `FIRE` would be sent, `GROUND` is sent
+once more, and the new answer decides. If that's closed and too old as well, nothing is fired and
+the tester counts as failed, so it has to answer `GROUND` in under 5 seconds. `OPEN` counts at any
+age.
+
+A gap remains. The ground can open within those 5 seconds. And `FIRE` still arrives late if the run
+is suspended or held up just after it has checked the age, or if the network or the tester delays
+it. Only a tester that checks the ground as it fires closes that gap.
+
 ### One connection at a time
 Only the devices can keep two runs apart. A run begins by sending the tester `RELEASE`. Once that's
 confirmed, it opens a second connection and sends `RELEASE` there too. If that's confirmed within
@@ -112,7 +123,9 @@ turns have sent. The proof is about that record, and the compiler checks that no
 - It's run once, and shares its name and its relay with no other.
 - A discharge is due exactly at the positive multiples of the interval, up to the total. A cycle
   asks for one only when it's due and the pins are mated, once, and isn't finished without asking.
-  The tester is told to fire exactly once in a turn whose ground check reads closed.
+- The tester is told to fire at most once in a turn, and exactly when the turn's last ground check
+  read closed and was then found to be at most 5 seconds old. The ground is checked a second time
+  exactly when the first check read closed and was too old, and never a third time.
 - Its jig is told to insert and then to withdraw, under that cycle's number. After a turn that
   switched to it, the jig gets another command only if every relay is confirmed open.
 - It hands the log its cycles as 1, 2, 3 and so on. Each entry has the reading that its own jig gave
@@ -121,8 +134,9 @@ turns have sent. The proof is about that record, and the compiler checks that no
 - It's marked as drifted exactly when its jig gave a reading past its limit.
 - It's marked as having a discharge withheld exactly when the tester found its ground open. If it
   misses a discharge in any other way, it's marked as stopped.
-- It's marked with the warning about live pins exactly when the tester failed in its turn. Any other
-  failure that's given as the reason for a stop did happen.
+- It's marked with the warning about live pins exactly when the tester failed in its turn, by not
+  confirming a command or by two ground checks that were too old. Any other failure that's given as
+  the reason for a stop did happen.
 
 **For the command:**
 - No jig moves until the tester has confirmed `RELEASE`, each jig has named the plan's relay, and a
@@ -138,8 +152,8 @@ turns have sent. The proof is about that record, and the compiler checks that no
 ## Where the proofs stop
 - They take the devices at their word: that `RELEASE OK` means that every relay is open, that a jig
   is wired to the relay that it names, and that nothing else commands them. They're about one run.
-- They're about the order of commands, and not the time between them. A run that's suspended in a
-  turn fires on a ground check from before the pause.
+- A ground check's age is the one that the clock gives before `FIRE` is sent. They say nothing of
+  the time from then until the discharge.
 - They rely on `Latch.new` being the only code in src/interlock.stet that builds a key. No other
   module can build or copy one, and it's proved that `Latch.new` is called at most once.
 - That no jig moves while it's switched in, and that no fixture's rows have a gap, are proved for

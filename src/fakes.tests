@@ -8,6 +8,8 @@ import ./wear_log { Reading }
 pub shared type FakeLab {
   // What each fixture's next ground checks read, where true is closed. After those it's closed.
   pub grounds: Map<Relay, List<Bool>> = Map(),
+  pub open_in_cycles: List<(Relay, Count)> = [],  // Every check in these cycles reads open.
+  pub check_delays_ms: List<Int> = [],  // How long the next ground checks take to be answered.
   pub closed_relays: Set<Relay> = Set(),
   pub known_grounded: Set<Relay> = Set(),  // Their most recent ground check read closed.
   pub zaps: List<Relay> = [],
@@ -53,9 +55,11 @@ pub FakeLab is Tester {
 
   fn check_ground(edit self, relay: Relay) -> Tester.check_ground {
     if @last_selected != relay { @has_misnamed = true }
+    if not @check_delays_ms.is_empty() { Sim.delay(@check_delays_ms.remove(0)) }
     if sim.should_fail("check_ground") { return :failed }
     edit readings = @grounds.get_or_insert(relay, [])
-    if readings.is_empty() or readings.remove(0) {
+    is_open = @mated_in_cycle.get(relay) is some(cycle) and @open_in_cycles.has((relay, cycle))
+    if not is_open and (readings.is_empty() or readings.remove(0)) {
       @known_grounded.add(relay)
       return :closed
     }

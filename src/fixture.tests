@@ -3,11 +3,14 @@ import csv
 import io
 import sim { always }
 import system { FakeDisk }
+import unix { FakeProcess, Process }
 import ./fakes { FakeLab }
 import ./outcome { Drift, Stopped }
 import ./tester { Tester }
 
-with Tester, Jigs = FakeLab {}, Fs, Disk, FileInfo, FileControl = FakeDisk.new()
+with Tester, Jigs = FakeLab {},
+  Fs, Disk, FileInfo, FileControl = FakeDisk.new(),
+  Process = FakeProcess.new()
 
 fn planned(relay: Relay, cycles: Count, discharge_every: Count) -> Fixture {
   Fixture { name: "f{relay}", relay, cycles, discharge_every, limit_milliohms: 30 }
@@ -82,8 +85,7 @@ test "after a cancel at any time, every jig ends withdrawn, with its last cycle 
 }
 
 test "whatever fails, the hardware is safe at every step and the log has no gaps" {
-  Tester.grounds[1] = [true, false, true]
-  Tester.grounds[2] = [false]
+  Tester.open_in_cycles = [(1, 2), (2, 2)]
   fixtures = [planned(1, 3, 1), planned(2, 2, 2), planned(3, 3, 2)]
   var log: wear_log.OpenLog? = wear_log.open("wear.csv").begin()
   outcomes = always(

@@ -280,6 +280,29 @@ test "a ground that opens while the run is suspended isn't zapped" with scenario
   })
 }
 
+test "a ground that's still closed after a pause is zapped once" with scenarios {
+  with_plan(lone_plan(1, cycles: 1), () => {
+    process = suspend_in_ground_check()
+    wait(20s)
+    process.signal(:cont)
+    expect process.wait_for_exit(1m) == 0 and logged("f1") == ["1,10.001,delivered"]
+    expect Bench.answer_as_tester.calls.map(call => call.args.command).first_items(6)
+      == ["RELEASE", "SELECT 1", "GROUND 1", "GROUND 1", "FIRE 1", "RELEASE"]
+    expect Bench.zaps() == [(1, 1)] and Bench.hazards() == 0
+  })
+}
+
+test "a tester whose ground checks are both too old has failed" with scenarios {
+  with_tester(() => bench.serve(:tester, listen(7000), 6s), good_plan, () => {
+    ended = run_command("plan.json wear.csv")
+    expect ended.exit_code == 3
+    expect ended.stderr.contains("both ground checks of relay 1 were over 5 seconds old")
+    expect ended.stdout.contains("usb-a: at cycle 2 of 4, the tester failed")
+    expect logged("usb-a").size == 1 and logged("usb-b").last() == "3,10.003,skipped"
+    expect Bench.zaps().is_empty() and Bench.hazards() == 0 and not Bench.is_at_rest()
+  })
+}
+
 test "no jig moves if the log can't be written from the start" with scenarios {
   with_plan(good_plan, () => {
     write_file("wear.csv", "")

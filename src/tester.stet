@@ -5,6 +5,9 @@ import unix { Process }
 import ./interlock { Interlock, Key }
 import ./plan { Relay }
 
+// How long a closed ground is good for, from when its check was sent.
+const max_check_age_nanos = 5_000_000_000
+
 // A command that isn't confirmed may still have been carried out, or may be later.
 pub port Tester {
   // Closes one relay. The relay bank doesn't open the others by itself.
@@ -63,8 +66,14 @@ fn take_turn(relay: Relay) -> Turn {
 
   claim before Tester.check_ground(_) { Tester.select(relay) returned :done }
   claim before Tester.fire(_) { Tester.release never called }
-  claim Tester.fire.calls.size == if Tester.check_ground returned :closed { 1 } else { 0 }
+  claim Tester.fire.calls.size
+    == if last Tester.check_ground returned :closed and is_last_check_fresh() { 1 } else { 0 }
   claim Tester.fire.calls.size <= 1
+
+  // The ground is checked a second time exactly when the first check read closed and was too old.
+  claim Tester.check_ground.calls.size <= 2
+  claim before Tester.check_ground(_) { Tester.fire never called }
+  claim (Tester.check_ground.calls.size == 2) == is_too_old(0)
 
   // It switches once, holding the interlock, and frees that only when every relay is open again.
   claim before Tester.select(target) {
@@ -87,7 +96,7 @@ fn take_turn(relay: Relay) -> Turn {
   claim (result is :delivered | :failed(:delivered)) == Tester.fire returned :done
   claim (result is :ground_open | :failed(:ground_open)) == Tester.check_ground returned :open
   claim (result is :locked_out) == Interlock.reserve returned none
-  claim (result is :failed(_)) == has_unconfirmed_command()
+  claim (result is :failed(_)) == (has_unconfirmed_command() or is_too_old(1))
   claim result is not :canceled
   claim if result is not :delivered | :failed(_) { Tester.fire never called }
   claim if result is :locked_out | :canceled { Tester.select never called }
@@ -103,11 +112,26 @@ fn switch_and_fire(edit key: Key, relay: Relay) -> Finding {
   proved require key.is_at_rest()
 
   if key.select(relay) is not :done { return :unknown }
-  match key.check_ground(relay) {
-    :closed => if key.fire(relay) is :done { :delivered } else { :unknown }
-    :open => :ground_open
-    :failed | :timed_out | :canceled | :malformed | :cut_short(_) => :unknown
+
+  // A check that has grown too old is made once more.
+  for _ in 0..2 {
+    // Unlike `Clock.monotonic`, this clock keeps counting while the machine is asleep.
+    sent_at = Process.read_clock(:since_boot)
+    match key.check_ground(relay) {
+      :closed => {}
+      :open => return :ground_open
+      :failed | :timed_out | :canceled | :malformed | :cut_short(_) => return :unknown
+    }
+
+    if Process.read_clock(:since_boot) - sent_at <= max_check_age_nanos {
+      return if key.fire(relay) is :done { :delivered } else { :unknown }
+    }
   }
+
+  Log.line(
+    "matecycle: both ground checks of relay {relay} were over 5 seconds old, too old to fire on"
+  )
+  :unknown
 }
 
 // The clock's last two readings, which are in nanoseconds, are at most 5 seconds apart.
@@ -117,6 +141,14 @@ spec fn is_last_check_fresh() -> Bool {
     and readings[readings.size - 2].result is some(sent_at)
     and readings[readings.size - 1].result is some(now)
     and now - sent_at <= 5_000_000_000
+}
+
+// The turn's first or second ground check read closed, and was then found to be too old.
+spec fn is_too_old(check: Int) -> Bool {
+  Tester.check_ground.calls.get(check)?.result is some(:closed)
+    and Process.read_clock.calls.get(2 * check)?.result is some(sent_at)
+    and Process.read_clock.calls.get(2 * check + 1)?.result is some(now)
+    and now - sent_at > 5_000_000_000
 }
 
 spec fn has_unconfirmed_command() -> Bool {

@@ -1,8 +1,12 @@
 import sim { always }
+import unix { FakeProcess }
 import ./fakes { FakeLab }
 import ./interlock { Latch }
 
-with Tester = FakeLab {}, Line = semaphore.Semaphore.new(1), Interlock = Latch.new()
+with Tester = FakeLab {},
+  Line = semaphore.Semaphore.new(1),
+  Interlock = Latch.new(),
+  Process = FakeProcess.new()
 
 test "the ground is checked again for each discharge" {
   Tester.grounds[1] = [true, false, true]
@@ -15,6 +19,41 @@ test "a ground check with no clear answer doesn't count as closed" {
   expect discharge(1) is :failed(:unknown)
   expect Tester.fire never called
   expect Tester.closed_relays.is_empty()
+}
+
+// Runs a turn whose ground checks each take so many milliseconds, and read closed if true. Returns
+// how it ended, the number of checks and the number of discharges.
+fn timed_turn(checks: [(Int, Bool)]) -> (Turn, Int, Int) {
+  sim.set_max_delay(0ms)
+  Tester.check_delays_ms = checks.map(check => check.0)
+  Tester.grounds[1] = checks.map(check => check.1)
+  turn = discharge(1)
+  expect Tester.closed_relays.is_empty()
+  (turn, Tester.check_ground.calls.size, Tester.zaps.size)
+}
+
+test timed_turn {
+  [(5000, true)]                  => (:delivered, 1, 1)
+  [(5001, true), (5000, true)]    => (:delivered, 2, 1)
+  [(5001, true), (0, false)]      => (:ground_open, 2, 0)
+  [(5001, true), (5001, true)]    => (:failed(:unknown), 2, 0)
+  [(50_000, false)]               => (:ground_open, 1, 0)
+  [(5001, true), (50_000, false)] => (:ground_open, 2, 0)
+}
+
+test "the time that the machine is asleep counts toward a check's age" {
+  sim.set_max_delay(0ms)
+  Tester.check_delays_ms = [1000]
+  Tester.grounds[1] = [true, false]
+  (turn, _) = tasks.all(
+    () => discharge(1),
+    () => {
+      _ = tasks.sleep(500ms)
+      Process.time_asleep = 1h
+    },
+  )
+
+  expect turn is :ground_open and Tester.zaps.is_empty()
 }
 
 test "after a command that isn't confirmed, the tester is never switched again" {
