@@ -154,6 +154,20 @@ test "a signal lets each fixture finish its cycle, and the summary is still prin
   })
 }
 
+const notice = "matecycle: stopping. The fixtures are finishing their cycles. "
+  + "A second Ctrl-C can leave the tester switched to mated pins.\n"
+
+test "Ctrl-C in a turn warns against a second one" with scenarios {
+  with_plan(lone_plan(1), () => {
+    process = start_command("plan.json wear.csv")
+    wait(6500ms)  // The tester has been switched to the fixture.
+    process.signal(:int)
+    wait(100ms)
+    expect process.stderr() == notice
+    expect process.wait_for_exit(10s) == 130 and logged("f1") == ["1,10.001,delivered"]
+  })
+}
+
 test "a log that has rows is left alone" with scenarios {
   with_plan(good_plan, () => {
     expect run_command("plan.json wear.csv").exit_code == 1
