@@ -3,6 +3,7 @@ import fake_net
 import net
 import sim { always }
 import tasks
+import unix { SignalKind }
 import server/scenarios {
   CommandResult, HostProcess, read_file, run_command, set_disk_fault, start_command, wait,
   write_file,
@@ -165,6 +166,35 @@ test "Ctrl-C in a turn warns against a second one" with scenarios {
     wait(100ms)
     expect process.stderr() == notice
     expect process.wait_for_exit(10s) == 130 and logged("f1") == ["1,10.001,delivered"]
+  })
+}
+
+table StopSignal | kind: SignalKind | exit_code: Int {
+  int            | :int             | 130
+  term           | :term            | 143
+  hup            | :hup             | 129
+}
+
+// These reach from the tester's greeting, through the second connection, into the third cycle.
+type Tenths = Int where 1 <= it <= 200
+
+test "whenever the first signal comes, the notice is printed at once, and never again" (
+  signal: StopSignal,
+  after: Tenths,
+  is_repeated: Bool,
+) with scenarios {
+  with_plan(good_plan.replace(`"cycles": 4`, `"cycles": 400`), () => {
+    process = start_command("plan.json wear.csv")
+    wait(100ms * after)
+    expect not process.stderr().contains(notice)
+    process.signal(signal.kind)
+    wait(50ms)
+    expect process.stderr().contains(notice)
+
+    if is_repeated { process.signal(signal.kind) }
+    expect process.wait_for_exit(10s) == signal.exit_code
+    expect process.stderr().count(notice) == 1
+    expect Bench.hazards() == 0 and Bench.is_at_rest()
   })
 }
 
