@@ -1,9 +1,7 @@
 # Notes
 
 ## Open questions
-1. **Should the tester open its relays when its connection drops?** Here it needn't, so a kill or a
-   second Ctrl-C can leave it switched to a fixture, with no warning, until the next run starts.
-2. **Are names that look alike the same?** Here only identical ones are. `a` and `a ` can share a
+1. **Are names that look alike the same?** Here only identical ones are. `a` and `a ` can share a
    plan, and so can `7` and `007`, which a spreadsheet may show as one fixture.
 
 ## Rules that must always hold
@@ -42,6 +40,7 @@
   begins. The program then ends by that signal.
 - A run that was stopped can't resume yet. Every run counts from cycle 1, in a log of its own.
 - If standard error stops taking text, as after Ctrl-S, the next warning pauses every fixture until
-  it's read.
+  it's read. The notice of a signal doesn't, and is dropped if it can't be printed within 1 s.
+- A signal that comes while the devices are being greeted gets the same notice, and no jig moves.
 - A name can't be blank or have control characters. In the log, one that a spreadsheet would run as
   a formula gets a ' in front.

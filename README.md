@@ -39,8 +39,9 @@ It warns of each open ground as it goes, and then prints:
 | 2 | The plan, the log or a device wasn't usable. No jig has moved. |
 | 3 | A fixture stopped early, or the summary couldn't be printed. |
 
-Ctrl-C lets each fixture finish its cycle, and prints the summary. A second Ctrl-C ends the program
-at once, which can leave the tester switched to a fixture until the next run starts.
+Ctrl-C, SIGTERM or SIGHUP prints a notice at once, lets each fixture finish its cycle, and prints
+the summary. A second Ctrl-C ends the program at once, which can leave the tester switched to mated
+pins until the next run starts.
 
 ## The plan
 [example/plan.json](example/plan.json) is a whole one. It has the `tester`'s HOST:PORT, and a list
@@ -71,6 +72,8 @@ Each device listens on TCP, and keeps one connection open for the whole run. Eac
 only one connection at a time, and should use keepalives to drop a dead one. A command is one line.
 Once the device has carried it out, it answers with one line: the command again, a space and the
 answer, as in `GROUND 3 CLOSED`. Anything else, or a minute of silence, is a failure.
+
+The tester should open its relays when its connection drops, but the program doesn't rely on that.
 
 | Device | Command | What it does | Answer |
 |-|-|-|-|
@@ -170,6 +173,6 @@ turns have sent. The proof is about that record, and the compiler checks that no
 - That a good answer or reading is accepted. The proofs would allow a fixture to stop at one.
 - Reading the plan, gathering an answer's bytes from the connection, the text of the log's rows and
   of the summary, the summary's counts and cycle numbers, what's on the disk after a failed write,
-  the warnings, the order of turns, a second run, and Ctrl-C.
+  the warnings, the order of turns, a second run, and Ctrl-C and its notice.
 
 Against the stand-in, 48 fixtures of 5,000 cycles each took about a minute and 14 MB.

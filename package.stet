@@ -5,7 +5,7 @@ limits src/main.stet
   may read $1, /dev/stdout, /dev/stderr
   may edit $2
   may connect to config
-  only src/devices may use network
+  only src/devices, src/notice may use network
 
 limits src/stand_in/main.stet
   may read $1

@@ -6,6 +6,7 @@ import tasks
 import ./devices
 import ./fixture { Jigs }
 import ./interlock { Interlock, Key, Latch }
+import ./notice
 import ./outcome { Outcome }
 import ./plan
 import ./summary
@@ -19,7 +20,7 @@ claim never uses tester.take_turn except [tester.discharge]
 claim never uses tester.discharge except [fixture.run_cycle]
 claim never uses Jigs except [fixture.run_cycle]
 claim never uses devices.Link.ask except [devices.connect, Tester, Jigs]
-claim never uses network except [devices.connect, devices.Link.ask]
+claim never uses network except [devices.connect, devices.Link.ask, notice.print]
 claim never uses wear_log.record except [fixture.run_cycle]
 claim never uses wear_log.append except [wear_log.record]
 claim never uses wear_log.Shelf except [wear_log.append]
@@ -90,8 +91,11 @@ fn main() -> u8 {
   options = cli.read<Options>("matecycle") catch e { return cli.report(e) }
 
   // The fixtures get as long as they need to finish their cycles, as each command has a time limit.
-  (exit_code, received) =
-    sockets.until_signal([:int, :term, :hup], forever, () => run_and_report(options))
+  (exit_code, received) = sockets.until_signal(
+    [:int, :term, :hup],
+    forever,
+    () => notice.on_cancel(() => run_and_report(options)),
+  )
   if received is some(signal) { Signals.exit_with_signal(signal) }
   exit_code
 }

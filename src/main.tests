@@ -155,7 +155,7 @@ test "a signal lets each fixture finish its cycle, and the summary is still prin
   })
 }
 
-const notice = "matecycle: stopping. The fixtures are finishing their cycles. "
+const stop_notice = "matecycle: stopping. The fixtures are finishing their cycles. "
   + "A second Ctrl-C can leave the tester switched to mated pins.\n"
 
 test "Ctrl-C in a turn warns against a second one" with scenarios {
@@ -164,7 +164,7 @@ test "Ctrl-C in a turn warns against a second one" with scenarios {
     wait(6500ms)  // The tester has been switched to the fixture.
     process.signal(:int)
     wait(100ms)
-    expect process.stderr() == notice
+    expect process.stderr() == stop_notice
     expect process.wait_for_exit(10s) == 130 and logged("f1") == ["1,10.001,delivered"]
   })
 }
@@ -186,14 +186,14 @@ test "whenever the first signal comes, the notice is printed at once, and never 
   with_plan(good_plan.replace(`"cycles": 4`, `"cycles": 400`), () => {
     process = start_command("plan.json wear.csv")
     wait(100ms * after)
-    expect not process.stderr().contains(notice)
+    expect not process.stderr().contains(stop_notice)
     process.signal(signal.kind)
     wait(50ms)
-    expect process.stderr().contains(notice)
+    expect process.stderr().contains(stop_notice)
 
     if is_repeated { process.signal(signal.kind) }
     expect process.wait_for_exit(10s) == signal.exit_code
-    expect process.stderr().count(notice) == 1
+    expect process.stderr().count(stop_notice) == 1
     expect Bench.hazards() == 0 and Bench.is_at_rest()
   })
 }

@@ -38,4 +38,5 @@ code=0
 wait $run || code=$?
 [ $code = 143 ]
 [ "$(grep -c 'the run was interrupted' out)" = 3 ]
+[ "$(grep -c 'A second Ctrl-C can leave' err)" = 1 ]
 expect_rules_kept endless.csv
