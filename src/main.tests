@@ -208,6 +208,21 @@ test "a log that has rows is left alone" with scenarios {
   })
 }
 
+const header = "time,fixture,cycle,milliohms,discharge\n"
+
+test "a run that stopped before its first row can be tried again" with scenarios {
+  Bench.set_answer(:jig(1), "INSERT 1", "ERROR")
+  with_plan(lone_plan(1, cycles: 1), () => {
+    expect run_command("plan.json wear.csv").exit_code == 3 and read_file("wear.csv") == header
+
+    Bench.set_answer(:jig(1), "INSERT 1", "OK")
+    expect run_command("plan.json wear.csv").exit_code == 0
+    log = read_file("wear.csv") else ""
+    expect log.starts_with(header) and log.lines().size == 2
+    expect logged("f1") == ["1,10.001,delivered"]
+  })
+}
+
 test "a second run gets neither the log nor the tester" with scenarios {
   with_plan(good_plan.replace(`"cycles": 4`, `"cycles": 10`), () => {
     first = start_command("plan.json wear.csv")
