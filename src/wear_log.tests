@@ -51,6 +51,27 @@ test "the header is written once, before the first row" {
   expect lines.size == 3 and lines[0] == "time,fixture,cycle,milliohms,discharge"
 }
 
+const header_line = "time,fixture,cycle,milliohms,discharge\n"
+
+type Cut = Int where 0 <= it <= header_line.size
+
+// The file has the header line, less its last bytes, and then other bytes.
+test "a file is taken exactly if it's empty or just the header line, and else is left untouched" (
+  cut: Cut,
+  rest: List<u8>,
+) {
+  found = concat([header_line.bytes[..header_line.size - cut], rest])
+  io.save("wear.csv", found)
+  if found.is_empty() or found == header_line.bytes {
+    with Shelf = open("wear.csv").begin() { expect record(entry("a", 1)) }
+    text = io.read_text("wear.csv")
+    expect text.starts_with(header_line) and text.lines().size == 2 and logged_cycles("a") == ["1"]
+  } else {
+    expect open("wear.csv") fails io.Error { reason: :exists, .. }
+    expect io.read("wear.csv") == found
+  }
+}
+
 test "a log that has rows, or is in use, is refused" {
   with Shelf = open("wear.csv").begin() {
     expect open("wear.csv") fails io.Error { reason: :busy, .. }
