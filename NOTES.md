@@ -14,13 +14,15 @@
 6. The summary names every fixture that drifted past its limit and no other, and never passes off
    a stopped fixture or a withheld discharge as a clean run.
 7. No discharge is sent on a ground check that's found to be over 5 seconds old.
+8. A run that's refused moves no jig, and changes no byte of an existing log.
 
 ## Other rules
 - No jig moves unless every device answers at the start. Each gets 10 s to connect and 10 s to answer.
 - The second connection to the tester gets 2 s to open, and its `RELEASE` gets 2 s more. A tester
   that leaves it waiting delays the start by that long, and may carry it out once the run has ended.
 - The log gets its header once every device has answered, and no jig moves unless that's saved.
-  A run that fails before then leaves the log empty, so the same command can be tried again.
+  A run that's refused before then leaves a new log as an empty file.
+- A log that already has its header is refused if its disk has no free space, or it may not grow.
 - A run opens every relay before it starts, and refuses a jig whose relay isn't the one in the plan.
 - A command that fails is never sent again, since it may have been carried out.
 - A jig that fails stops only its own fixture. The cycle that it was in gets no row.

@@ -57,8 +57,9 @@ of `fixtures`, each with these fields:
 | `limit_milliohms` | The highest good reading, with up to three decimal places. |
 
 ## The wear log
-LOG has to be a new or empty file, and not one that the command's output is redirected to. Each
-finished cycle adds a row of CSV, with the time in UTC:
+LOG has to be a new or empty file, and not one that the command's output is redirected to. A file
+with exactly the header line below and its LF counts as empty. Each finished cycle adds a row of
+CSV, with the time in UTC:
 
     time,fixture,cycle,milliohms,discharge
     2027-01-07T08:13:27.213617Z,usb-a,1,10.001,not_due
@@ -142,10 +143,13 @@ turns have sent. The proof is about that record, and the compiler checks that no
   the reason for a stop did happen.
 
 **For the command:**
-- No jig moves until the tester has confirmed `RELEASE`, each jig has named the plan's relay, and a
-  first write to the log has been synced.
+- No jig moves until the tester has confirmed `RELEASE`, each jig has named the plan's relay, and
+  the log has been synced after taking its header. If the header was there already, the disk is
+  asked for room in place of that write. Judging its answer is only tested.
 - Nor does any move until a second connection to the tester has been tried, and sent `RELEASE` if
   it opened. The run is refused if that's confirmed. Waiting 2 seconds for it is only tested.
+- A log is accepted only if it's empty or just the header line. Before the fixtures start, nothing
+  is written to one that has any bytes. That both kinds are accepted is only tested.
 - Each command is sent once, as the line in the table above, on its own device's connection. Only
   the answer `OK` confirms one, and only `CLOSED` counts as a closed ground.
 - The summary is made from every fixture's outcome. The exit code that's chosen is 2 exactly when

@@ -50,8 +50,13 @@ fn run(options: Options) -> List<Outcome> {
     any devices.connect(lab) returned _ { fixtures == lab.fixtures() }
   }
 
-  // Nor does any move until the disk has taken a write to the log.
-  claim before fixture.run_all { io.Appender.add returned _ and io.Appender.sync returned _ }
+  // Nor does any move until the log has been synced, and has taken a write or has room for one.
+  claim before fixture.run_all {
+    (io.Appender.add returned _ or wear_log.can_grow returned true) and io.Appender.sync returned _
+  }
+
+  // A run that's refused has written nothing, unless it was refused as it began the log.
+  claim if fails { wear_log.EmptyLog.begin never returned _ }
 
   claim if succeeds { fixture.run_all returned result }
 

@@ -223,6 +223,21 @@ test "a run that stopped before its first row can be tried again" with scenarios
   })
 }
 
+test "a run that a device refuses leaves a log with just its header as it was" with scenarios {
+  (plan_text, connections, message) = each(
+    (good_plan.replace(":7000", ":7009"), 1, "the tester isn't ready"),
+    (good_plan.replace(":7002", ":7009"), 1, "usb-b isn't ready"),
+    (good_plan, 2, "more than one connection"),
+  )
+
+  with_tester(() => bench.serve(:tester, listen(7000), 1s, connections), plan_text, () => {
+    write_file("wear.csv", header)
+    refused = run_command("plan.json wear.csv")
+    expect refused.exit_code == 2 and refused.stderr.contains(message)
+    expect not has_moved_a_jig() and read_file("wear.csv") == header
+  })
+}
+
 test "a second run gets neither the log nor the tester" with scenarios {
   with_plan(good_plan.replace(`"cycles": 4`, `"cycles": 10`), () => {
     first = start_command("plan.json wear.csv")
@@ -364,11 +379,12 @@ test "a tester whose ground checks are both too old has failed" with scenarios {
 
 test "no jig moves if the log can't be written from the start" with scenarios {
   with_plan(good_plan, () => {
-    write_file("wear.csv", "")
+    found = each("", header)
+    write_file("wear.csv", found)
     set_disk_fault(:full)
     refused = run_command("plan.json wear.csv")
     expect refused.exit_code == 2 and refused.stderr.contains("the disk is full")
-    expect not has_moved_a_jig()
+    expect not has_moved_a_jig() and read_file("wear.csv") == found
 
     set_disk_fault(:ok)
     expect run_command("plan.json wear.csv").exit_code == 1 and logged("usb-a").size == 4

@@ -3,7 +3,9 @@ import csv
 import error
 import io
 import semaphore
+import system { Disk }
 import tasks
+import unix { Process }
 import ./plan { Count, Milliohms, Name }
 
 const header = "time,fixture,cycle,milliohms,discharge\n"
@@ -38,21 +40,29 @@ fn OpenLog.take_out(edit self) -> io.Appender? { @file.take() }
 
 fn OpenLog.put_back(edit self, take file: io.Appender) { @file = file }
 
-// A log that this run has to itself, and hasn't written to.
+// A log with no rows, which this run has to itself and hasn't written to. It may have the header.
 pub type EmptyLog { file: io.Appender }
 
 // Opens a new or empty file, and keeps other runs out of it. A second run's rows would start again
-// from cycle 1, so it fails if the file has anything in it.
+// from cycle 1, so it fails if the file has anything in it but the header.
 pub fn open(path: Path) -> EmptyLog {
-  claim if succeeds { result.file.size == 0 }
+  claim never uses files except [files.read, io.open_appender]
+  claim if succeeds and result.file.size > 0 {
+    result.file.size == header.size
+      and any io.File.read_exact(_, at, _) returned found { at == 0 and found == header.bytes }
+  }
 
   file = io.open_appender(path, wait: 0s)
-  if file.size > 0 { fail io.error(path, :exists) }
+  if file.size > 0 and not has_only_header(file) { fail io.error(path, :exists) }
   if is_printed_to(path) {
     fail error.other("the log is also where this command prints")
   }
 
   EmptyLog { file }
+}
+
+fn has_only_header(log: io.Appender) -> Bool {
+  log.size == header.size and log.file.read_exact(0, header.size) == header.bytes
 }
 
 // A warning that landed among the rows would stop every fixture.
@@ -62,14 +72,25 @@ fn is_printed_to(path: Path) -> Bool {
   }
 }
 
-// Saves the header, and so fails if the disk is already full.
+// Saves the header unless it's there. Either way, it fails if the disk is already full.
 pub fn EmptyLog.begin(take self) -> OpenLog {
-  claim before io.Appender.add(_, bytes) { bytes == header.bytes and io.Appender.add never called }
+  // It writes only the header, and only to a file that has nothing in it.
+  claim never uses files except [files.read, io.Appender.add, io.Appender.sync]
+  claim before io.Appender.add(log, bytes) {
+    log.size == 0 and bytes == header.bytes and io.Appender.add never called
+  }
 
   var file = take @file
-  file.add(header)
+  if file.size == 0 { file.add(header) } else if not can_grow(file) { fail file.file.error(:full) }
+
   file.sync()
   OpenLog { file }
+}
+
+// This asks, since a trial write could leave the log changed by a run that's then refused.
+fn can_grow(log: io.Appender) -> Bool {
+  if Disk.free_space(log.file.handle) is :ok(0) { return false }
+  not (Process.resource_limit(:file_size) is :ok(limit, _) and limit <= log.size)
 }
 
 // Returns true once the entry is on the disk. A cancel doesn't stop it, as the cycle has been run.

@@ -1,6 +1,9 @@
 import system { FakeDisk }
+import unix { FakeProcess }
 
-with Fs, Disk, FileInfo, FileControl = FakeDisk.new(), Line = semaphore.Semaphore.new(1)
+with Fs, Disk, FileInfo, FileControl = FakeDisk.new(),
+  Line = semaphore.Semaphore.new(1),
+  Process = FakeProcess.new()
 
 fn entry(fixture: Name, cycle: Count) -> Entry {
   Entry { fixture, cycle, reading: :milliohms(12.5), discharge: :not_due }
@@ -70,6 +73,44 @@ test "a file is taken exactly if it's empty or just the header line, and else is
     expect open("wear.csv") fails io.Error { reason: :exists, .. }
     expect io.read("wear.csv") == found
   }
+}
+
+test "a file that's nearly the header line is refused" {
+  found = each(
+    header_line.upper_ascii(),
+    header_line.trim(),
+    header_line.replace("\n", "\r"),
+    header_line.replace("\n", "\r\n"),
+    header_line + "\n",
+    header_line + header_line,
+    header_line + "2027-01-07T08:13:27.213617Z,a,1,10.001,not_due\n",
+  )
+
+  io.save("wear.csv", found)
+  expect open("wear.csv") fails io.Error { reason: :exists, .. }
+  expect io.read_text("wear.csv") == found
+}
+
+test "a log with just its header can't begin if it may not grow" {
+  io.save("wear.csv", header_line)
+  Process.limits[:file_size] = (each(0, header_line.size), 1000)
+  expect open("wear.csv").begin() fails io.Error { reason: :full, .. }
+}
+
+test "a log with just its header can't begin if it has been added to since it was opened" {
+  io.save("wear.csv", header_line)
+  log = open("wear.csv")
+  io.open_to_write("wear.csv").add("a note\n")
+  expect log.begin() fails io.Error { reason: :changed, .. }
+}
+
+test "whatever the disk does, beginning leaves a log with just its header as it was" {
+  io.save("wear.csv", header_line)
+  simulate(() => {
+    _ = open("wear.csv").begin() catch _ { return }
+  })
+
+  expect io.read_text("wear.csv") == header_line
 }
 
 test "a log that has rows, or is in use, is refused" {
