@@ -122,6 +122,7 @@ table Mistake    | good: Str              | bad: Str               | message: St
   no_jig         | ":7002"                | ":7009"                | "usb-b isn't ready"
   no_tester      | ":7000"                | ":7009"                | "the tester isn't ready"
   same_name      | "usb-b"                | "usb-a"                | "two fixtures are named usb-a"
+  stray_space    | "usb-b"                | "usb-a "               | "two fixtures are named usb-a"
   same_relay     | `"relay": 2`           | `"relay": 1`           | "two fixtures are on relay 1"
 }
 
