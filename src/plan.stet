@@ -3,6 +3,7 @@ import format
 import json { Json }
 import settings { Peer }
 import system { Setting }
+import unicode
 
 pub type Milliohms = Decimal(3)
 pub type Resistance = Milliohms where it >= 0
@@ -91,10 +92,12 @@ fn check(fixtures: [Fixture]) {
   }
 }
 
+// Names that differ only by spaces at their ends are the same name.
 pub spec fn are_distinct(fixtures: [Fixture]) -> Bool {
   every i in 0..fixtures.size {
     every j in 0..i {
-      fixtures[j].name != fixtures[i].name and fixtures[j].relay != fixtures[i].relay
+      unicode.trim(fixtures[j].name) != unicode.trim(fixtures[i].name)
+        and fixtures[j].relay != fixtures[i].relay
     }
   }
 }
