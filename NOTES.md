@@ -1,8 +1,7 @@
 # Notes
 
 ## Open questions
-1. **Are names that look alike the same?** Here only identical ones are. `a` and `a ` can share a
-   plan, and so can `7` and `007`, which a spreadsheet may show as one fixture.
+None.
 
 ## Rules that must always hold
 1. No discharge reaches a fixture whose most recent ground check reads open.
@@ -46,3 +45,4 @@
 - A signal that comes while the devices are being greeted gets the same notice, and no jig moves.
 - A name can't be blank or have control characters. In the log, one that a spreadsheet would run as
   a formula gets a ' in front.
+- When names are compared, any Unicode space at an end is left out, such as a no-break space.

@@ -49,7 +49,7 @@ of `fixtures`, each with these fields:
 
 | Field | Meaning |
 |-|-|
-| `name` | What the log and the summary call it. No two can be the same. |
+| `name` | What the log and the summary call it. No two can be the same, or differ only by spaces at their ends. |
 | `address` | Its jig's HOST:PORT. |
 | `relay` | The relay that switches the tester to it. No two can be the same. |
 | `cycles` | Its total, at least 1. |
@@ -124,7 +124,8 @@ Each turn sends its commands through a single key (src/interlock.stet), which re
 turns have sent. The proof is about that record, and the compiler checks that no turn avoids it.
 
 **For each fixture:**
-- It's run once, and shares its name and its relay with no other.
+- It's run once, and shares its name and its relay with no other. Spaces at the ends of a name don't
+  make it another.
 - A discharge is due exactly at the positive multiples of the interval, up to the total. A cycle
   asks for one only when it's due and the pins are mated, once, and isn't finished without asking.
 - The tester is told to fire at most once in a turn, and exactly when the turn's last ground check

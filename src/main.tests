@@ -126,6 +126,13 @@ table Mistake    | good: Str              | bad: Str               | message: St
   same_relay     | `"relay": 2`           | `"relay": 1`           | "two fixtures are on relay 1"
 }
 
+test "a lone name keeps its spaces" with scenarios {
+  with_plan(good_plan.replace("usb-b", " usb-b "), () => {
+    expect run_command("plan.json wear.csv").stdout.contains(":\n   usb-b : 1, first at cycle 3")
+    expect logged(`" usb-b "`).size == 3  // CSV quotes a cell with spaces at its ends.
+  })
+}
+
 test "a mistake in the plan is named, and nothing is run" with scenarios {
   mistake = each(Mistake.all)
   with_plan(good_plan.replace(mistake.good, mistake.bad), () => {

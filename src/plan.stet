@@ -85,8 +85,9 @@ fn check(fixtures: [Fixture]) {
 
   if fixtures.is_empty() { fail Problem.no_fixtures }
   for at, fixture in fixtures {
+    name = unicode.trim(fixture.name)
     for earlier in fixtures[..at] {
-      if earlier.name == fixture.name { fail Problem.same_name(fixture.name) }
+      if unicode.trim(earlier.name) == name { fail Problem.same_name(name) }
       if earlier.relay == fixture.relay { fail Problem.same_relay(fixture.relay) }
     }
   }

@@ -31,3 +31,16 @@ test "fixtures need names and relays of their own" {
   expect check([fixture("a", 1), fixture("b", 2), fixture("a", 3)]) fails :same_name("a")
   expect check([fixture("a", 1), fixture("b", 2), fixture("c", 1)]) fails :same_relay(1)
 }
+
+fn accepts(names: List<Name>) -> Bool {
+  check(List.filled_by(names.size, at => fixture(names[at], at))) catch _ { return false }
+  true
+}
+
+test accepts {
+  ["a", "a "]                      => false
+  ["  usb a", "hdmi", "usb a "]    => false
+  ["a", "a\u{a0}"]                 => false
+  ["7", "007", " usb a", "usb  a"] => true
+  ["a", "A"]                       => true
+}
