@@ -246,6 +246,34 @@ test "a run that a device refuses leaves a log with just its header as it was" w
   })
 }
 
+// Runs fixtures with these names on this log, with no devices to reach.
+fn expect_refusal(names: [Text], log: Text?, reason: Str) {
+  entries = List.filled_by(names.size, at => """
+    \{"name": "{names[at]}", "address": "127.0.0.1:{at + 2}", "relay": {at + 1}, "cycles": 3,
+      "discharge_every": 2, "limit_milliohms": 30}
+    """)
+
+  with_plan(`{"tester": "127.0.0.1:1", "fixtures": [` + entries.join(",") + "]}", () => {
+    if log is some(found) { write_file("wear.csv", found) }
+    refused = run_command("plan.json wear.csv")
+    expect refused.exit_code == 2 and refused.stdout == "" and refused.stderr.contains(reason)
+    expect log is none or read_file("wear.csv") == log
+  })
+}
+
+test "the names and the log are judged before any device is tried" with scenarios {
+  row = "2027-01-07T08:13:27.213617Z,a,1,10.001,not_due\n"
+  match each(0..7) {
+    0 => expect_refusal(["a"], header, "tester")
+    1 => expect_refusal(["a"], header + row, "exists")
+    2 => expect_refusal(["a"], header.trim(), "exists")
+    3 => expect_refusal(["a"], header.upper_ascii(), "exists")
+    4 => expect_refusal(["a", "a "], none, "named")
+    5 => expect_refusal(["  usb a", "hdmi", "usb a "], none, "named")
+    else => expect_refusal(["7", "007", " usb a", "usb  a"], none, "tester")
+  }
+}
+
 test "a second run gets neither the log nor the tester" with scenarios {
   with_plan(good_plan.replace(`"cycles": 4`, `"cycles": 10`), () => {
     first = start_command("plan.json wear.csv")
