@@ -1,7 +1,9 @@
 # Notes
 
 ## Open questions
-None.
+- Should a run without `--resume` still take a log that has just its header? It does, as the last
+  mend asked. But it's then a new run, so a fixture with an interval of 1 that was zapped and got no
+  row is zapped at cycle 1 again. `--resume` takes such a log too, and doesn't do that.
 
 ## Rules that must always hold
 1. No discharge reaches a fixture whose most recent ground check reads open.
@@ -14,6 +16,10 @@ None.
    a stopped fixture or a withheld discharge as a clean run.
 7. No discharge is sent on a ground check that's found to be over 5 seconds old.
 8. A run that's refused moves no jig, and changes no byte of an existing log.
+9. However often a run is stopped, killed and resumed, no fixture is zapped twice in one cycle, and
+   its rows rise by one with no gaps.
+10. A resumed run's summary never hides drift or a missed discharge that's in the log.
+11. No byte that's already in the log ever changes, except that a resumed run removes a torn row.
 
 ## Other rules
 - No jig moves unless every device answers at the start. Each gets 10 s to connect and 10 s to answer.
@@ -39,10 +45,21 @@ None.
   fixture stops after the cycle that it's in. A power cut or a failing disk can tear the last row.
 - After Ctrl-C, SIGTERM or SIGHUP, a turn at the tester that has begun is finished, and no other
   begins. The program then ends by that signal.
-- A run that was stopped can't resume yet. Every run counts from cycle 1, in a log of its own.
 - If standard error stops taking text, as after Ctrl-S, the next warning pauses every fixture until
   it's read. The notice of a signal doesn't, and is dropped if it can't be printed within 1 s.
 - A signal that comes while the devices are being greeted gets the same notice, and no jig moves.
 - A name can't be blank or have control characters. In the log, one that a spreadsheet would run as
   a formula gets a ' in front.
 - When names are compared, any Unicode space at an end is left out, such as a no-break space.
+- `--resume` refuses a log of no bytes as empty, and one whose header has no line ending at line 1.
+- A row is as the program writes them only if its quotes, digits and LF are, so a log that a
+  spreadsheet has saved is usually refused. A time has three or six decimal places.
+- `--resume` needs to lock the log and open it for writing, even if every fixture is finished.
+- A discharge that's due in a fixture's first cycle of a resumed run is `unknown` even after a clean
+  stop, and even if the fixture was only just added to the plan.
+- A torn row stays if every fixture is finished. Once it's removed the run isn't refused, so a disk
+  that fails just then stops each fixture after one cycle, as a row that can't be saved does.
+- A skipped or unknown discharge is counted once its row is saved. An open ground or a discharge
+  that got no row is only in that run's summary, and its cycle is logged as `unknown` on resuming.
+- A fixture whose last cycle is logged as `skipped` stopped early in that run, and is finished in
+  the next.
