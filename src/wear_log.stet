@@ -5,6 +5,7 @@ import io
 import semaphore
 import system { Disk }
 import tasks
+import time
 import unix { Process }
 import ./plan { Count, Milliohms, Name }
 
@@ -118,21 +119,49 @@ fn append(entry: Entry) -> Bool {
   }
 
   var file = Shelf.take_out() else return false
-  file.add(row(entry, Clock.now()))
+  file.add(row(entry, "{Clock.now()}"))
   file.sync()
   Shelf.put_back(file)
   true
 }
 
 // The last cell is always a word, so that a reader can spot a row that a power cut has torn.
-fn row(entry: Entry, now: Moment) -> Text {
+fn row(entry: Entry, written_at: Str) -> Text {
   var writer = csv.Writer.for_people(',', line_ending: :lf)
   writer.write_row([
-    "{now}",
+    written_at,
     entry.fixture,
     "{entry.cycle}",
     "{entry.reading}",
     entry.discharge.name,
   ])
   writer.take_text()
+}
+
+// Reads a line without its LF. It returns none unless `row` would write exactly that line.
+pub fn parse_row(line: [u8]) -> Entry? {
+  text = try line.utf8()
+  rows = csv.rows(text, ',') catch _ { return none }
+  [[written_at, name, cycle, reading, discharge]] = rows else return none
+  entry = Entry {
+    fixture: try Name.of(csv.unescape_formula(name)),
+    cycle: try Count.of(try cycle.to_int()),
+    reading: try parse_reading(reading),
+    discharge: try Discharge.from_name(discharge),
+  }
+
+  if is_time(written_at) and row(entry, written_at) == "{text}\n" { entry } else { none }
+}
+
+fn parse_reading(cell: Str) -> Reading? {
+  if cell == "open_circuit" { return :open_circuit }
+  amount = try Milliohms.read(cell)
+  if amount < 0 { none } else { :milliohms(amount) }
+}
+
+// A time is in UTC, to three or six places.
+fn is_time(cell: Str) -> Bool {
+  moment = time.parse(cell) else return false
+  shortest = "{moment}"
+  cell == shortest or (moment.micros() % 1000 == 0 and cell == shortest.replace("Z", "000Z"))
 }
