@@ -174,6 +174,8 @@ fn run_cycle(fixture: Fixture, cycle: Count, edit outcome: Outcome) {
     fail Stop.log_failed
   }
 
+  outcome.add_missed(cycle, discharge)
+
   // More cycles would wear out the sample without the discharges that its plan calls for.
   if turn is some(:locked_out) { fail Stop.tester_locked_out }
   if turn is some(:canceled) { fail Stop.interrupted_in_line }
@@ -189,6 +191,7 @@ spec fn is_what_happened(discharge: Discharge) -> Bool {
     :delivered => tester.discharge returned :delivered
     :ground_open => tester.discharge returned :ground_open
     :skipped => tester.discharge returned :canceled | :locked_out
+    :unknown => false
   }
 }
 

@@ -22,12 +22,16 @@ pub data Stopped { cycle: Count, reason: Stop }
 // The readings that were past the limit.
 pub data Drift { first_cycle: Count, readings: Count, worst: Reading }
 
+// The rows whose discharge was skipped or is in doubt.
+pub data Missed { first_cycle: Count, skipped: Int = 0, unknown: Int = 0 }
+
 pub type Outcome {
   pub readonly fixture: Fixture,
   pub readonly cycles_run: Int = 0,
   pub readonly delivered: Int = 0,
   pub readonly withheld_at: List<Count> = [],
   pub readonly drift: Drift? = none,
+  pub readonly missed: Missed? = none,
   pub readonly stopped: Stopped? = none,
 }
 
@@ -37,7 +41,7 @@ pub fn Outcome.add_discharge(edit self, cycle: Count, discharge: Discharge) {
   match discharge {
     :delivered => @delivered += 1
     :ground_open => @withheld_at.push(cycle)
-    :not_due | :skipped => {}
+    :not_due | :skipped | :unknown => {}
   }
 }
 
@@ -50,6 +54,14 @@ pub fn Outcome.add_reading(edit self, cycle: Count, reading: Reading) {
   } else {
     @drift = Drift { first_cycle: cycle, readings: 1, worst: reading }
   }
+}
+
+// Unlike what the tester or a jig answered, these are counted only once they have a row.
+pub fn Outcome.add_missed(edit self, cycle: Count, discharge: Discharge) {
+  if discharge is not :skipped | :unknown { return }
+  var missed = @missed else Missed { first_cycle: cycle }
+  if discharge is :skipped { missed.skipped += 1 } else { missed.unknown += 1 }
+  @missed = missed
 }
 
 pub fn Outcome.stop(edit self, cycle: Count, reason: Stop) { @stopped = Stopped { cycle, reason } }

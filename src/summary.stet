@@ -1,20 +1,25 @@
 // What the technician reads after a run.
 import ./outcome { Outcome }
 
-pub fn text(outcomes: [Outcome]) -> Text {
+pub fn text(outcomes: [Outcome], is_resumed: Bool = false) -> Text {
   finished = outcomes.count(outcome => outcome.stopped is none)
   cycles = outcomes.sum(outcome => outcome.cycles_run).with_noun("cycle", "cycles")
   delivered = outcomes.sum(outcome => outcome.delivered).with_noun("discharge", "discharges")
+  missed = section("Discharges skipped or in doubt", outcomes.filter_map(missed_line))
 
   "Fixtures finished: {finished} of {outcomes.size} ({cycles}, {delivered})\n"
     + section("Drifted past their limit", outcomes.filter_map(drift_line))
     + section("Discharges withheld for an open ground", outcomes.filter_map(withheld_line))
+    + (if is_resumed { missed } else { "" })
     + section("Stopped early", outcomes.filter_map(stop_line))
 }
 
 pub fn exit_code(outcomes: [Outcome]) -> u8 {
   claim (result == 0) == every outcome in outcomes {
-    outcome.stopped is none and outcome.drift is none and outcome.withheld_at.size == 0
+    outcome.stopped is none
+      and outcome.drift is none
+      and outcome.withheld_at.size == 0
+      and outcome.missed is none
   }
 
   claim (result == 3) == any outcome in outcomes { outcome.stopped is not none }
@@ -22,6 +27,7 @@ pub fn exit_code(outcomes: [Outcome]) -> u8 {
 
   if outcomes.any(outcome => outcome.stopped is not none) { return 3 }
   if outcomes.any(outcome => outcome.drift is not none or outcome.withheld_at.size > 0) { return 1 }
+  if outcomes.any(outcome => outcome.missed is not none) { return 1 }
   0
 }
 
@@ -39,6 +45,12 @@ fn drift_line(outcome: Outcome) -> Text? {
 fn withheld_line(outcome: Outcome) -> Text? {
   first = try outcome.withheld_at.first()
   "{outcome.fixture.name}: {outcome.withheld_at.size}, first at cycle {first}"
+}
+
+fn missed_line(outcome: Outcome) -> Text? {
+  missed = try outcome.missed
+  "{outcome.fixture.name}: {missed.skipped} skipped, {missed.unknown} unknown, "
+    + "first at cycle {missed.first_cycle}"
 }
 
 fn stop_line(outcome: Outcome) -> Text? {

@@ -45,3 +45,30 @@ test "a withheld discharge alone isn't a clean run" {
   loose.add_discharge(2, :ground_open)
   expect exit_code([loose]) == 1
 }
+
+test "a resumed run's summary also lists the discharges that were skipped or are in doubt" {
+  var gappy = clean("gappy")
+  gappy.add_missed(2, :unknown)
+  gappy.add_missed(3, :skipped)
+  gappy.add_missed(4, :unknown)
+  expect text([clean("good"), gappy], is_resumed: true) == """
+    Fixtures finished: 2 of 2 (2 cycles, 2 discharges)
+    Drifted past their limit: none
+    Discharges withheld for an open ground: none
+    Discharges skipped or in doubt:
+      gappy: 1 skipped, 2 unknown, first at cycle 2
+    Stopped early: none
+
+    """
+  expect text([clean("good")], is_resumed: true).contains("skipped or in doubt: none\n")
+  expect not text([gappy]).contains("in doubt")
+}
+
+test "a discharge that was skipped or is in doubt isn't a clean run" {
+  var gappy = clean("gappy")
+  gappy.add_missed(2, each(:skipped, :unknown))
+  expect exit_code([gappy]) == 1
+
+  gappy.stop(3, :insert_failed)
+  expect exit_code([gappy]) == 3
+}

@@ -23,8 +23,8 @@ pub Reading is Shown {
   }
 }
 
-// What became of a cycle's discharge.
-pub type Discharge = not_due | delivered | ground_open | skipped
+// What became of a cycle's discharge. It's unknown if an earlier run may have given it.
+pub type Discharge = not_due | delivered | ground_open | skipped | unknown
 
 pub data Entry { fixture: Name, cycle: Count, reading: Reading, discharge: Discharge }
 
