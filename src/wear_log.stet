@@ -9,7 +9,7 @@ import time
 import unix { Process }
 import ./plan { Count, Milliohms, Name }
 
-const header = "time,fixture,cycle,milliohms,discharge\n"
+pub const header = "time,fixture,cycle,milliohms,discharge\n"
 
 // A contact that has worn through has no resistance to measure.
 pub type Reading = milliohms(Milliohms) | open_circuit
