@@ -14,65 +14,77 @@ pub port Jigs {
   withdraw(relay: Relay, cycle: Count) within 1m -> measured(Reading) | failed
 }
 
-// Runs every fixture at once, and returns their outcomes in the plan's order. The tester's relays
-// have to be open. After a cancel, each fixture finishes its cycle and stops.
-pub fn run_all(fixtures: [Fixture], take log: wear_log.OpenLog) -> List<Outcome> {
+// Runs every fixture at once, each from its outcome so far, and returns their outcomes in the same
+// order. The tester's relays have to be open. After a cancel, each finishes its cycle and stops.
+pub fn run_all(starts: [Outcome], is_resumed: Bool, take log: wear_log.OpenLog) -> List<Outcome> {
   // A fixture's claims are about its own jig and its own rows, so no other may share those.
-  proved require plan.are_distinct(fixtures)
+  proved require plan.are_distinct(starts.map(start => start.fixture))
+  proved require every start in starts { start.can_go_on() }
 
   // Each fixture is run once, and the outcomes are the ones that those runs gave.
-  claim if succeeds {
-    run.calls.size == fixtures.size and result.size == fixtures.size
-  }
+  claim if succeeds { run.calls.size == starts.size and result.size == starts.size }
 
   claim every at, outcome in result {
-    outcome.fixture == fixtures[at] and run(fixtures[at]) returned outcome
+    outcome.fixture == starts[at].fixture and run(starts[at], is_resumed) returned outcome
   }
 
   with tester.Line = semaphore.Semaphore.new(1),
       Interlock = Latch.new(),
       wear_log.Line = semaphore.Semaphore.new(1),
       wear_log.Shelf = log {
-    tasks.map(fixtures, fixture => run(fixture))
+    tasks.map(starts, start => run(start, is_resumed))
   }
 }
 
-fn run(fixture: Fixture) -> Outcome {
-  // The entries count up from 1, and none is sent after one that the log didn't take.
+fn run(start: Outcome, is_resumed: Bool) -> Outcome {
+  proved require start.can_go_on()
+
+  // The entries count on from the log's, and none is sent after one that the log didn't take.
   claim before wear_log.record(entry) {
-    entry.fixture == fixture.name
-      and entry.cycle == wear_log.record.calls.size + 1
+    entry.fixture == start.fixture.name
+      and entry.cycle == start.cycles_run + wear_log.record.calls.size + 1
       and wear_log.record never returned false
   }
 
   // No cycle is run twice or left out, and none begins until the one before it has been logged.
-  claim before run_cycle(planned, cycle, _) {
-    planned == fixture
-      and cycle == run_cycle.calls.size + 1
-      and cycle == wear_log.record.calls.size + 1
-      and cycle <= fixture.cycles
+  claim before run_cycle(planned, cycle, may_be_repeat, _) {
+    planned == start.fixture
+      and cycle == start.cycles_run + run_cycle.calls.size + 1
+      and cycle == start.cycles_run + wear_log.record.calls.size + 1
+      and cycle <= start.fixture.cycles
+      and may_be_repeat == (is_resumed and run_cycle never called)
       and wear_log.record never returned false
   }
 
+  // An earlier run can't have got further than one cycle past its last row. So a resumed fixture is
+  // zapped only once it has saved a row of its own, in a cycle that no other run has reached.
+  claim before tester.discharge(_) { not is_resumed or wear_log.record returned true }
+
   // A fixture that isn't reported as stopped has had every cycle logged.
   claim if result.stopped is none {
-    wear_log.record.calls.size == fixture.cycles and wear_log.record never returned false
+    start.cycles_run + wear_log.record.calls.size == start.fixture.cycles
+      and wear_log.record never returned false
   }
 
   // The jig stays still after a turn that may have left the tester switched to it.
   claim before Jigs.insert(_, _) { tester.discharge never returned :failed(_) }
   claim before Jigs.withdraw(_, _) { tester.discharge never returned :failed(_) }
 
-  // It's reported as drifted exactly when it gave a reading that's past its limit.
+  // It's reported as drifted exactly when it had been, or gave a reading that's past its limit.
   claim (result.drift is not none)
-    == any Jigs.withdraw(_, _) returned answer {
-      answer is :measured(reading) and is_past_limit(reading, fixture)
-    }
+    == (start.drift is not none
+      or any Jigs.withdraw(_, _) returned answer {
+        answer is :measured(reading) and is_past_limit(reading, start.fixture)
+      })
 
-  // It's reported as having a discharge withheld exactly when the tester found its ground open.
-  claim (result.withheld_at.size > 0) == Tester.check_ground returned :open
+  // The same goes for a discharge that's withheld, and one that's logged as skipped or unknown.
+  claim (result.withheld_at.size > 0)
+    == (start.withheld_at.size > 0 or Tester.check_ground returned :open)
+  claim (result.missed is not none)
+    == (start.missed is not none
+      or any wear_log.record(entry) returned true { entry.discharge is :skipped | :unknown })
 
-  // It's reported as stopped if it missed a discharge in any other way.
+  // It's reported as stopped if it asked for a discharge and missed it in any other way.
   claim if result.stopped is none {
     tester.discharge never returned :canceled | :locked_out | :failed(_)
   }
@@ -81,12 +93,14 @@ fn run(fixture: Fixture) -> Outcome {
   claim if result.stopped is some(stopped) { has_happened(stopped.reason) }
   claim (result.stopped?.reason is some(:tester_failed)) == tester.discharge returned :failed(_)
 
-  claim result.fixture == fixture
+  claim result.fixture == start.fixture
 
-  var outcome = Outcome.new(fixture)
-  for done in 0..fixture.cycles {
+  fixture = start.fixture
+  var outcome = start
+  for done in start.cycles_run..fixture.cycles {
     cycle = done + 1
-    run_cycle(fixture, cycle, edit outcome) catch stop {
+    may_be_repeat = is_resumed and done == start.cycles_run
+    run_cycle(fixture, cycle, may_be_repeat, edit outcome) catch stop {
       outcome.stop(cycle, stop)
       Log.line("matecycle: {fixture.name} stopped at cycle {cycle}: {stop}")
       break
@@ -96,19 +110,21 @@ fn run(fixture: Fixture) -> Outcome {
   outcome
 }
 
-fn run_cycle(fixture: Fixture, cycle: Count, edit outcome: Outcome) {
+// A cycle that may be a repeat may already have been zapped, by a run that didn't live to log it.
+fn run_cycle(fixture: Fixture, cycle: Count, may_be_repeat: Bool, edit outcome: Outcome) {
   // It asks for a discharge only when one is due, once, and while the pins are mated.
   claim before tester.discharge(relay) {
     relay == fixture.relay
       and fixture.is_discharge_due(cycle)
+      and not may_be_repeat
       and tester.discharge never called
       and Jigs.insert(relay, cycle) returned :done
       and Jigs.withdraw never called
   }
 
-  // A cycle is never finished without asking for the discharge that's due.
+  // No other cycle is finished without asking for the discharge that's due.
   claim before Jigs.withdraw(_, _) {
-    tester.discharge returned _ or not fixture.is_discharge_due(cycle)
+    tester.discharge returned _ or not fixture.is_discharge_due(cycle) or may_be_repeat
   }
 
   // It moves only its own jig, in and then out, once each, and under this cycle's number.
@@ -128,7 +144,7 @@ fn run_cycle(fixture: Fixture, cycle: Count, edit outcome: Outcome) {
     entry.fixture == fixture.name
       and entry.cycle == cycle
       and Jigs.withdraw returned :measured(entry.reading)
-      and is_what_happened(entry.discharge)
+      and is_what_happened(entry.discharge, fixture.is_discharge_due(cycle))
   }
 
   // The outcome counts what the tester answered, whatever fails afterwards.
@@ -145,14 +161,15 @@ fn run_cycle(fixture: Fixture, cycle: Count, edit outcome: Outcome) {
   :done =
     tasks.uncanceled(forever, () => Jigs.insert(fixture.relay, cycle)) else fail Stop.insert_failed
 
-  turn: tester.Turn? = if fixture.is_discharge_due(cycle) {
+  is_due = fixture.is_discharge_due(cycle)
+  turn: tester.Turn? = if is_due and not may_be_repeat {
     tester.discharge(fixture.relay)
   } else {
     none
   }
 
   discharge: Discharge = match turn {
-    none => :not_due
+    none => if is_due { :unknown } else { :not_due }
     some(:delivered | :failed(:delivered)) => :delivered
     some(:ground_open | :failed(:ground_open)) => :ground_open
     some(:canceled | :locked_out) => :skipped
@@ -162,6 +179,12 @@ fn run_cycle(fixture: Fixture, cycle: Count, edit outcome: Outcome) {
   outcome.add_discharge(cycle, discharge)
   if discharge is :ground_open {
     Log.line("matecycle: {fixture.name} has an open ground at cycle {cycle}, so it wasn't zapped")
+  }
+
+  if discharge is :unknown {
+    Log.line(
+      "matecycle: {fixture.name} may already have been zapped at cycle {cycle}, so it wasn't now"
+    )
   }
 
   // The pins may be live, so they stay mated.
@@ -185,13 +208,13 @@ spec fn is_past_limit(reading: Reading, fixture: Fixture) -> Bool {
   not (reading is :milliohms(amount) and amount <= fixture.limit_milliohms)
 }
 
-spec fn is_what_happened(discharge: Discharge) -> Bool {
+spec fn is_what_happened(discharge: Discharge, is_due: Bool) -> Bool {
   match discharge {
-    :not_due => tester.discharge never called
+    :not_due => not is_due and tester.discharge never called
     :delivered => tester.discharge returned :delivered
     :ground_open => tester.discharge returned :ground_open
     :skipped => tester.discharge returned :canceled | :locked_out
-    :unknown => false
+    :unknown => is_due and tester.discharge never called
   }
 }
 

@@ -5,7 +5,7 @@ import sim { always }
 import system { FakeDisk }
 import unix { FakeProcess, Process }
 import ./fakes { FakeLab }
-import ./outcome { Drift, Stopped }
+import ./outcome { Drift, Missed, Stopped }
 import ./tester { Tester }
 
 with Tester, Jigs = FakeLab {},
@@ -16,8 +16,12 @@ fn planned(relay: Relay, cycles: Count, discharge_every: Count) -> Fixture {
   Fixture { name: "f{relay}", relay, cycles, discharge_every, limit_milliohms: 30 }
 }
 
+fn new_starts(fixtures: [Fixture]) -> List<Outcome> {
+  fixtures.map(fixture => Outcome.new(fixture))
+}
+
 fn run_plan(fixtures: [Fixture]) -> List<Outcome> {
-  run_all(fixtures, wear_log.open("wear.csv").begin())
+  run_all(new_starts(fixtures), false, wear_log.open("wear.csv").begin())
 }
 
 // Returns a fixture's whole rows, each as its cycle and discharge.
@@ -35,6 +39,41 @@ test "an open ground withholds one discharge, and the fixture carries on" {
   expect logged(fixture) == ["1 not_due", "2 ground_open", "3 not_due", "4 delivered", "5 not_due"]
   expect Tester.zapped_cycles == [(1, 4)]
   expect outcome.withheld_at == [2] and outcome.delivered == 1 and outcome.stopped is none
+}
+
+// Resumes a fixture that has run this many cycles, with a log of just the new rows.
+fn resume_after(cycles_run: Int, fixture: Fixture) -> Outcome {
+  var start = Outcome.new(fixture)
+  for cycle in 1..=cycles_run { start.add_reading(cycle, :milliohms(10)) }
+  run_all([start], true, wear_log.open("wear.csv").begin())[0]
+}
+
+test "a discharge that's due in a resumed fixture's first cycle isn't given, or made up" {
+  fixture = planned(1, 6, 2)
+  outcome = resume_after(1, fixture)
+  expect logged(fixture) == ["2 unknown", "3 not_due", "4 delivered", "5 not_due", "6 delivered"]
+  expect Tester.zapped_cycles == [(1, 4), (1, 6)] and Tester.select.calls.size == 2
+  expect outcome.missed == Missed { first_cycle: 2, unknown: 1 }
+  expect outcome.cycles_run == 6 and outcome.delivered == 2 and outcome.stopped is none
+}
+
+test "a discharge in any later cycle of a resumed fixture is given" {
+  fixture = planned(1, 4, 2)
+  expect resume_after(2, fixture).missed is none
+  expect logged(fixture) == ["3 not_due", "4 delivered"]
+}
+
+test "a resumed fixture with no rows may have been zapped at cycle 1" {
+  fixture = planned(1, 2, 1)
+  _ = resume_after(0, fixture)
+  expect logged(fixture) == ["1 unknown", "2 delivered"] and Tester.zapped_cycles == [(1, 2)]
+}
+
+test "a discharge in doubt isn't counted if its cycle gets no row" {
+  Jigs.withdraw.answer_next(:failed)
+  outcome = resume_after(1, planned(1, 6, 2))
+  expect outcome.stopped == Stopped { cycle: 2, reason: :withdraw_failed }
+  expect outcome.missed is none and outcome.cycles_run == 1
 }
 
 test "fixtures cycle at the same time" {
@@ -90,7 +129,9 @@ test "whatever fails, the hardware is safe at every step and the log has no gaps
   var log: wear_log.OpenLog? = wear_log.open("wear.csv").begin()
   outcomes = always(
     () => Tester.is_safe(),
-    () => simulate(() => run_all(fixtures, log.take() else panic("this runs once"))),
+    () => simulate(
+      () => run_all(new_starts(fixtures), false, log.take() else panic("this runs once"))
+    ),
   )
 
   // Each discharge hit mated pins, in a cycle when one was due, and none hit twice.
@@ -181,7 +222,7 @@ fn recorded_cycles(fixture: Fixture) -> List<concurrency_check.Call<Step, Bool>>
   for cycle in 1..=fixture.cycles {
     call = concurrency_check.call(Step.turn(fixture.relay, cycle), pace, _ => {
       var outcome = Outcome.new(fixture)
-      run_cycle(fixture, cycle, edit outcome) catch _ { return false }
+      run_cycle(fixture, cycle, false, edit outcome) catch _ { return false }
       true
     })
 

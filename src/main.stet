@@ -46,8 +46,8 @@ Options is cli.Cli { plan as "PLAN", log as "LOG" }
 fn run(options: Options) -> List<Outcome> {
   // It fails only before any jig has moved, and none moves until every device has been greeted.
   claim fails == fixture.run_all never called
-  claim before fixture.run_all(fixtures, _) {
-    any devices.connect(lab) returned _ { fixtures == lab.fixtures() }
+  claim before fixture.run_all(starts, _, _) {
+    any devices.connect(lab) returned _ { starts.map(start => start.fixture) == lab.fixtures() }
   }
 
   // Nor does any move until the log has been synced, and has taken a write or has room for one.
@@ -68,7 +68,8 @@ fn run(options: Options) -> List<Outcome> {
 
   // This comes last, so that a run that can't start leaves the log empty for the next try.
   log = empty_log.begin()
-  with Tester = real_tester, Jigs = real_jigs { fixture.run_all(lab.fixtures(), log) }
+  starts = lab.fixtures().map(planned => Outcome.new(planned))
+  with Tester = real_tester, Jigs = real_jigs { fixture.run_all(starts, false, log) }
 }
 
 fn run_and_report(options: Options) -> u8 {

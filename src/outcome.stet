@@ -1,4 +1,4 @@
-// What happened to one fixture in a run.
+// What happened to one fixture in a run, and in any that it resumes.
 import ./plan { Count, Fixture, Milliohms }
 import ./wear_log { Discharge, Reading }
 
@@ -34,8 +34,11 @@ pub type Outcome {
   pub readonly missed: Missed? = none,
   pub readonly stopped: Stopped? = none,
 }
+  claim @cycles_run >= 0
 
 pub fn Outcome.new(take fixture: Fixture) -> Outcome { Outcome { fixture } }
+
+pub spec fn Outcome.can_go_on(self) -> Bool { @stopped is none and @cycles_run <= @fixture.cycles }
 
 pub fn Outcome.add_discharge(edit self, cycle: Count, discharge: Discharge) {
   match discharge {
