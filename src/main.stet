@@ -24,7 +24,7 @@ claim never uses network except [devices.connect, devices.Link.ask, notice.print
 claim never uses wear_log.record except [fixture.run_cycle]
 claim never uses wear_log.append except [wear_log.record]
 claim never uses wear_log.Shelf except [wear_log.append]
-claim never uses files except [files.read, wear_log.open, wear_log.EmptyLog.begin, wear_log.append]
+claim never uses files except [files.read, wear_log.open, wear_log.HeldLog.begin, wear_log.append]
 claim never uses fixture.run_cycle except [fixture.run]
 claim never uses fixture.run except [fixture.run_all]
 
@@ -56,7 +56,7 @@ fn run(options: Options) -> List<Outcome> {
   }
 
   // A run that's refused has written nothing, unless it was refused as it began the log.
-  claim if fails { wear_log.EmptyLog.begin never returned _ }
+  claim if fails { wear_log.HeldLog.begin never returned _ }
 
   claim if succeeds { fixture.run_all returned result }
 

@@ -41,25 +41,51 @@ fn OpenLog.take_out(edit self) -> io.Appender? { @file.take() }
 
 fn OpenLog.put_back(edit self, take file: io.Appender) { @file = file }
 
-// A log with no rows, which this run has to itself and hasn't written to. It may have the header.
-pub type EmptyLog { file: io.Appender }
+// A log that this run has to itself, and hasn't changed. Any bytes past `whole_size` are a torn
+// row.
+pub type HeldLog { file: io.Appender, pub readonly whole_size: Size }
 
 // Opens a new or empty file, and keeps other runs out of it. A second run's rows would start again
 // from cycle 1, so it fails if the file has anything in it but the header.
-pub fn open(path: Path) -> EmptyLog {
+pub fn open(path: Path) -> HeldLog {
   claim never uses files except [files.read, io.open_appender]
   claim if succeeds and result.file.size > 0 {
     result.file.size == header.size
       and any io.File.read_exact(_, at, _) returned found { at == 0 and found == header.bytes }
   }
 
+  claim if succeeds { result.whole_size == result.file.size }
+
   file = io.open_appender(path, wait: 0s)
   if file.size > 0 and not has_only_header(file) { fail io.error(path, :exists) }
-  if is_printed_to(path) {
-    fail error.other("the log is also where this command prints")
+  refuse_if_printed_to(path)
+  HeldLog { whole_size: file.size, file }
+}
+
+// Opens an earlier run's log, keeps other runs out of it, and returns it with its contents.
+pub fn reopen(path: Path) -> (HeldLog, List<u8>) {
+  claim never uses files except [files.read, io.open_appender]
+  claim before io.open_appender { io.exists returned true }
+  claim if succeeds {
+    any io.File.read_all(_) returned found { found == result.1 and found.size > 0 }
   }
 
-  EmptyLog { file }
+  // Only what follows the last line ending counts as torn.
+  claim if succeeds {
+    every at, byte in result.1 { byte != '\n' or at < result.0.whole_size }
+  }
+
+  if not io.exists(path) { fail io.error(path, :missing) }  // Opening it would create it.
+  file = io.open_appender(path, wait: 0s)
+  refuse_if_printed_to(path)
+
+  contents = file.file.read_all()
+  if contents.is_empty() {
+    fail error.other("{path.display()} is empty, so there's nothing to resume")
+  }
+
+  whole_size = if contents.find_last('\n') is some(at) { at + 1 } else { 0 }
+  (HeldLog { file, whole_size }, contents)
 }
 
 fn has_only_header(log: io.Appender) -> Bool {
@@ -67,24 +93,58 @@ fn has_only_header(log: io.Appender) -> Bool {
 }
 
 // A warning that landed among the rows would stop every fixture.
-fn is_printed_to(path: Path) -> Bool {
-  (io.is_same_file(path, "/dev/stdout") or io.is_same_file(path, "/dev/stderr")) catch _ {
+fn refuse_if_printed_to(path: Path) {
+  is_printed_to = (io.is_same_file(path, "/dev/stdout")
+      or io.is_same_file(path, "/dev/stderr")) catch _ {
     false  // An output that can't be looked up is no reason to refuse the run.
+  }
+
+  if is_printed_to {
+    fail error.other("the log is also where this command prints")
   }
 }
 
-// Saves the header unless it's there. Either way, it fails if the disk is already full.
-pub fn EmptyLog.begin(take self) -> OpenLog {
+// Saves the header unless it's there, and removes any torn row. It fails if the disk is full.
+pub fn HeldLog.begin(take self) -> OpenLog {
   // It writes only the header, and only to a file that has nothing in it.
-  claim never uses files except [files.read, io.Appender.add, io.Appender.sync]
+  claim never uses files except [files.read, io.Appender.add, io.Appender.sync, io.Appender.cut_to]
   claim before io.Appender.add(log, bytes) {
     log.size == 0 and bytes == header.bytes and io.Appender.add never called
   }
 
+  // It removes only a torn row, and only once the rest is on the disk.
+  claim before io.Appender.cut_to(_, size) {
+    size == @whole_size and size < @file.size and io.Appender.sync returned _
+  }
+
+  is_torn = @file.size > @whole_size
   var file = take @file
   if file.size == 0 { file.add(header) } else if not can_grow(file) { fail file.file.error(:full) }
 
+  // A run that was killed may not have synced its last row. If a power cut lost that row, the next
+  // run would take the cycle after it for a new one, and could zap it again.
   file.sync()
+  if is_torn { remove_torn_row(file, @whole_size) } else { OpenLog { file } }
+}
+
+// A refused run leaves the log as it was. So this fails only if the row is still there, and after
+// any other failure it returns a log that takes no rows.
+fn remove_torn_row(take file: io.Appender, whole_size: Size) -> OpenLog {
+  claim if fails {
+    any io.File.size(_) returned size { size > whole_size }
+  }
+
+  {
+    file.cut_to(whole_size)
+    Log.line("matecycle: removed a torn row from the end of the log")
+    file.sync()
+  } catch e {
+    is_still_there = (file.file.size() > whole_size) catch _ { false }
+    if is_still_there { fail e }
+    Log.line("matecycle: the wear log failed as its torn row was removed: {e}")
+    return OpenLog { file: none }
+  }
+
   OpenLog { file }
 }
 

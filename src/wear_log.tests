@@ -193,3 +193,54 @@ test "whatever the disk does, each confirmed row is kept and no row follows a ga
     for place, cycle in cycles { expect cycle == "{place + 1}" }
   }
 }
+
+test "reopening refuses a log that's missing, empty or in use, and creates nothing" {
+  expect reopen("wear.csv") fails io.Error { reason: :missing, .. }
+  expect not io.exists("wear.csv")
+
+  io.save("wear.csv", "")
+  expect reopen("wear.csv") fails error.Error { .. }
+  with Shelf = open("wear.csv").begin() {
+    expect reopen("wear.csv") fails io.Error { reason: :busy, .. }
+  }
+}
+
+const one_row = header_line + good_row + "\n"
+
+test "a torn row stays until the log begins, and new rows then follow the whole ones" (
+  tail: List<u8>,
+) {
+  whole = each(header_line, one_row)
+  found = concat([whole, each("", good_row), tail.filter(byte => byte != '\n')])
+  io.save("wear.csv", found)
+  (log, contents) = reopen("wear.csv")
+  expect contents == found and io.read("wear.csv") == found
+
+  with Shelf = log.begin() {
+    expect io.read_text("wear.csv") == whole
+    expect record(entry("b", 1))
+  }
+
+  expect io.read_text("wear.csv").starts_with(whole) and logged_cycles("b") == ["1"]
+}
+
+test "whatever the disk does, a log that fails to begin keeps even its torn row" {
+  io.save("wear.csv", one_row + "2027")
+  begun: OpenLog? = simulate(() => reopen("wear.csv").0.begin() catch _ { return none })
+  text = io.read_text("wear.csv")
+  match begun {
+    none => expect text == one_row + "2027"
+    some(OpenLog { file: some(_) }) => expect text == one_row
+
+    // The disk failed during the cut, so no row may follow it.
+    some(OpenLog { file: none }) => expect text == one_row or text == one_row + "2027"
+  }
+}
+
+test "a row that's added after the log was read isn't cut off as torn" {
+  io.save("wear.csv", one_row + "2027")
+  (log, _) = reopen("wear.csv")
+  io.open_to_write("wear.csv").add("\n")
+  expect log.begin() fails io.Error { reason: :changed, .. }
+  expect io.read_text("wear.csv") == one_row + "2027\n"
+}
