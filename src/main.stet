@@ -1,14 +1,16 @@
 import cli
+import error
 import io
 import settings
 import sockets
 import tasks
 import ./devices
 import ./fixture { Jigs }
+import ./history
 import ./interlock { Interlock, Key, Latch }
 import ./notice
 import ./outcome { Outcome }
-import ./plan
+import ./plan { Fixture, Plan, Station }
 import ./summary
 import ./tester { Tester }
 import ./wear_log
@@ -24,7 +26,15 @@ claim never uses network except [devices.connect, devices.Link.ask, notice.print
 claim never uses wear_log.record except [fixture.run_cycle]
 claim never uses wear_log.append except [wear_log.record]
 claim never uses wear_log.Shelf except [wear_log.append]
-claim never uses files except [files.read, wear_log.open, wear_log.HeldLog.begin, wear_log.append]
+
+claim never uses files except [
+  files.read,
+  wear_log.open,
+  wear_log.reopen,
+  wear_log.HeldLog.begin,
+  wear_log.append,
+]
+
 claim never uses fixture.run_cycle except [fixture.run]
 claim never uses fixture.run except [fixture.run_all]
 
@@ -38,16 +48,20 @@ claim never uses Tester.release except [Key.release]
 // Runs the plan's fixtures at once, logs every cycle, and prints a summary.
 data Options {
   plan: cli.File,  // the plan, in JSON
-  log: cli.File,   // the wear log to write, which has to be new or empty
+  log: cli.File,   // the wear log to write, which has to be new or empty without --resume
+  resume: Bool,    // go on from each fixture's last row in the log
 }
 
 Options is cli.Cli { plan as "PLAN", log as "LOG" }
 
 fn run(options: Options) -> List<Outcome> {
-  // It fails only before any jig has moved, and none moves until every device has been greeted.
-  claim fails == fixture.run_all never called
+  // It fails only before any jig has moved, and none moves until its device has been greeted.
+  claim if fails { fixture.run_all never called }
   claim before fixture.run_all(starts, _, _) {
-    any devices.connect(lab) returned _ { starts.map(start => start.fixture) == lab.fixtures() }
+    any devices.connect(lab) returned _ {
+      lab.fixtures()
+        == starts.filter(start => not start.has_run_every_cycle()).map(start => start.fixture)
+    }
   }
 
   // Nor does any move until the log has been synced, and has taken a write or has room for one.
@@ -58,18 +72,43 @@ fn run(options: Options) -> List<Outcome> {
   // A run that's refused has written nothing, unless it was refused as it began the log.
   claim if fails { wear_log.HeldLog.begin never returned _ }
 
-  claim if succeeds { fixture.run_all returned result }
+  claim if succeeds and not options.resume { fixture.run_all returned result }
 
   lab = settings.load(() => plan.read(cli.given<Options>().plan.path()))
 
   // This comes first, so that a command that's started twice doesn't reach the devices again.
-  empty_log = wear_log.open(options.log.path())
-  (real_tester, real_jigs) = devices.connect(lab)
+  (held_log, starts) = open_log(options, lab.fixtures())
+  if starts.all(start => start.has_run_every_cycle()) { return starts }
+  (real_tester, real_jigs) = devices.connect(without_finished(lab, starts))
 
-  // This comes last, so that a run that can't start leaves the log empty for the next try.
-  log = empty_log.begin()
-  starts = lab.fixtures().map(planned => Outcome.new(planned))
-  with Tester = real_tester, Jigs = real_jigs { fixture.run_all(starts, false, log) }
+  // This comes last, so that a run that can't start leaves the log as it was for the next try.
+  log = held_log.begin()
+  with Tester = real_tester, Jigs = real_jigs { fixture.run_all(starts, options.resume, log) }
+}
+
+// Returns the log, and each fixture's outcome so far.
+fn open_log(options: Options, fixtures: [Fixture]) -> (wear_log.HeldLog, List<Outcome>) {
+  path = options.log.path()
+  if options.resume {
+    (log, contents) = wear_log.reopen(path)
+    return (log, history.read(fixtures, contents))
+  }
+
+  log = wear_log.open(path) catch io.Error { reason: :exists, .. } {
+    fail error.other("{io.error(path, :exists)}. To go on with a run that stopped, use --resume")
+  }
+
+  (log, fixtures.map(planned => Outcome.new(planned)))
+}
+
+// A finished fixture's jig may be switched off.
+fn without_finished(lab: Plan, starts: [Outcome]) -> Plan {
+  var stations = List<Station>()
+  for at, station in lab.stations {
+    if not starts[at].has_run_every_cycle() { stations.push(station) }
+  }
+
+  Plan { tester: lab.tester, stations }
 }
 
 fn run_and_report(options: Options) -> u8 {
@@ -81,12 +120,13 @@ fn run_and_report(options: Options) -> u8 {
     if io.write_stdout failed _ {
       result == 3
     } else {
-      result == summary.exit_code(outcomes) and io.printed() == summary.text(outcomes).bytes
+      result == summary.exit_code(outcomes)
+        and io.printed() == summary.text(outcomes, options.resume).bytes
     }
   }
 
   outcomes = run(options) catch e { return io.report(2, "matecycle: {e}") }
-  tasks.uncanceled(forever, () => io.write_stdout(summary.text(outcomes))) catch e {
+  tasks.uncanceled(forever, () => io.write_stdout(summary.text(outcomes, options.resume))) catch e {
     return io.report(3, "matecycle: the summary was lost: {e}")
   }
 

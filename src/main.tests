@@ -210,7 +210,9 @@ test "a log that has rows is left alone" with scenarios {
   with_plan(good_plan, () => {
     expect run_command("plan.json wear.csv").exit_code == 1
     first_log = read_file("wear.csv")
-    expect run_command("plan.json wear.csv").exit_code == 2
+    refused = run_command("plan.json wear.csv")
+    expect refused.exit_code == 2
+    expect refused.stderr.contains("exists") and refused.stderr.contains("use --resume")
     expect run_command("plan.json plan.json").exit_code == 2
     expect read_file("wear.csv") == first_log and read_file("plan.json") == good_plan
   })
@@ -662,5 +664,126 @@ test "the log, the zaps, the summary and the exit code match a model" (samples: 
     expect ended.stdout == expected_summary(samples)
     expect ended.exit_code == if is_clean { 0 } else { 1 }
     expect Bench.hazards() == 0 and Bench.is_at_rest()
+  })
+}
+
+const resume = "--resume plan.json wear.csv"
+
+test "a fixture whose jig failed goes on from that cycle, which isn't zapped again" with scenarios {
+  Bench.set_answer(:jig(1), "WITHDRAW 2", "ERROR")
+  with_plan(lone_plan(1, cycles: 6).replace(`every": 1`, `every": 2`), () => {
+    expect run_command("plan.json wear.csv").exit_code == 3 and Bench.zaps() == [(1, 2)]
+    first_log = read_file("wear.csv") else ""
+
+    Bench.set_answer(:jig(1), "WITHDRAW 2", "10.002")
+    expect run_command(resume) == CommandResult {
+      exit_code: 1,
+      stdout: """
+        Fixtures finished: 1 of 1 (6 cycles, 2 discharges)
+        Drifted past their limit: none
+        Discharges withheld for an open ground: none
+        Discharges skipped or in doubt:
+          f1: 0 skipped, 1 unknown, first at cycle 2
+        Stopped early: none
+
+        """,
+      stderr: "matecycle: f1 may already have been zapped at cycle 2, so it wasn't now\n",
+    }
+
+    expect (read_file("wear.csv") else "").starts_with(first_log)
+    expect logged("f1") == [
+      "1,10.001,not_due", "2,10.002,unknown", "3,10.003,not_due", "4,10.004,delivered",
+      "5,10.005,not_due", "6,10.006,delivered",
+    ]
+    expect Bench.zaps() == [(1, 2), (1, 4), (1, 6)] and Bench.hazards() == 0 and Bench.is_at_rest()
+  })
+}
+
+test "a log with just its header is resumed from cycle 1, which isn't zapped again" with scenarios {
+  Bench.set_answer(:jig(1), "WITHDRAW 1", "ERROR")
+  with_plan(lone_plan(1, cycles: 2), () => {
+    expect run_command("plan.json wear.csv").exit_code == 3 and read_file("wear.csv") == header
+
+    Bench.set_answer(:jig(1), "WITHDRAW 1", "10")
+    expect run_command(resume).exit_code == 1
+    expect logged("f1") == ["1,10.000,unknown", "2,10.002,delivered"]
+    expect Bench.zaps() == [(1, 1), (1, 2)]
+  })
+}
+
+// Returns a log with these rows, each given from its fixture's name on.
+fn log_of(rows: [Text]) -> Text {
+  header + rows.map(row => "2027-01-07T08:13:10.213617Z,{row}\n").join("")
+}
+
+// In this log of the good plan, usb-b is finished, and usb-a has a torn row.
+const whole_log = log_of([
+  "usb-b,1,10.001,not_due", "usb-a,1,10.001,not_due", "usb-b,2,10.002,not_due",
+  "usb-a,2,10.002,delivered", "usb-b,3,10.003,delivered",
+])
+
+const torn_log = whole_log + "2027-01-07T08:13:11.213617Z,usb-a,3,99.000,not_due"
+
+test "a torn row is removed and run again, and a finished fixture's jig may be off" with scenarios {
+  with_plan(good_plan.replace(":7002", each(":7002", ":7009")), () => {
+    write_file("wear.csv", torn_log)
+    ended = run_command(resume)
+    expect ended.exit_code == 0 and ended.stdout.contains("2 of 2 (7 cycles, 3 discharges)")
+    expect ended.stderr == "matecycle: removed a torn row from the end of the log\n"
+    expect (read_file("wear.csv") else "").starts_with(whole_log)
+    expect logged("usb-a")[2..] == ["3,10.003,not_due", "4,10.004,delivered"]
+    expect Bench.answer_as_jig(2) never called and Bench.zaps() == [(1, 4)]
+  })
+}
+
+test "a resumed run that's refused leaves even a torn row" with scenarios {
+  (plan_text, connections, message) = each(
+    (good_plan.replace(":7000", ":7009"), 1, "the tester isn't ready"),
+    (good_plan.replace(":7001", ":7009"), 1, "usb-a isn't ready"),
+    (good_plan, 2, "more than one connection"),
+    (good_plan, 1, "the disk is full"),
+  )
+
+  with_tester(() => bench.serve(:tester, listen(7000), 1s, connections), plan_text, () => {
+    write_file("wear.csv", torn_log)
+    if message == "the disk is full" { set_disk_fault(:full) }
+    refused = run_command(resume)
+    expect refused.exit_code == 2 and refused.stderr.contains(message)
+    expect not refused.stderr.contains("torn")
+    expect not has_moved_a_jig() and read_file("wear.csv") == torn_log
+  })
+}
+
+test "if every fixture is finished, no device is contacted and a torn row stays" with scenarios {
+  with_plan(good_plan.replace(`"cycles": 4`, `"cycles": 2`), () => {
+    write_file("wear.csv", torn_log)
+    set_disk_fault(each(:ok, :full), optional: true)
+    ended = run_command(resume)
+    expect ended.exit_code == 0 and ended.stderr == ""
+    expect ended.stdout.contains("2 of 2 (5 cycles, 2 discharges)")
+    expect Bench.answer_as_tester never called and Bench.answer_as_jig never called
+    expect read_file("wear.csv") == torn_log
+  })
+}
+
+test "a log that's missing or empty is named, and nothing is created" with scenarios {
+  with_plan(good_plan, () => {
+    found: Text? = each(none, "")
+    if found is some(text) { write_file("wear.csv", text) }
+    refused = run_command(resume)
+    expect refused.exit_code == 2 and refused.stdout == "" and refused.stderr.contains("wear.csv")
+    expect read_file("wear.csv") == found and Bench.answer_as_tester never called
+  })
+}
+
+test "a log that another run is using can't be resumed" with scenarios {
+  with_plan(good_plan, () => {
+    write_file("wear.csv", header)
+    first = start_command(each("plan.json wear.csv", resume))
+    wait(each(500ms, greeted_by + 2500ms))
+    refused = run_command(resume)
+    expect refused.exit_code == 2 and refused.stderr.contains("wear.csv")
+    expect first.wait_for_exit(1m) == 1
+    expect logged("usb-a").size == 4 and logged("usb-b").size == 3 and Bench.hazards() == 0
   })
 }
