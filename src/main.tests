@@ -787,3 +787,115 @@ test "a log that another run is using can't be resumed" with scenarios {
     expect logged("usb-a").size == 4 and logged("usb-b").size == 3 and Bench.hazards() == 0
   })
 }
+
+// A fixture's name, total, interval and limit.
+type Planned = (Text, Int, Int, Text)
+
+// Resumes these fixtures with no devices to reach, and checks that the log is left as it was.
+fn resume_offline(fixtures: [Planned], log: Text?, check: fn(CommandResult)) {
+  entries = List.filled_by(fixtures.size, at => {
+    (name, cycles, interval, limit) = fixtures[at]
+    """
+      \{"name": "{name}", "address": "127.0.0.1:{at + 2}", "relay": {at + 1}, "cycles": {cycles},
+        "discharge_every": {interval}, "limit_milliohms": {limit}}
+      """
+  })
+
+  with_plan(`{"tester": "127.0.0.1:1", "fixtures": [` + entries.join(",") + "]}", () => {
+    if log is some(found) { write_file("wear.csv", found) }
+    check(run_command(resume))
+    expect read_file("wear.csv") == log
+  })
+}
+
+const clean_log = log_of(["a,1,10.001,not_due", "a,2,30.000,delivered", "a,3,10.003,not_due"])
+
+test "a finished log that's clean exits with 0" with scenarios {
+  resume_offline([("a", 3, 2, "30")], clean_log, ended => {
+    expect ended == CommandResult {
+      stdout: """
+        Fixtures finished: 1 of 1 (3 cycles, 1 discharge)
+        Drifted past their limit: none
+        Discharges withheld for an open ground: none
+        Discharges skipped or in doubt: none
+        Stopped early: none
+
+        """,
+    }
+  })
+}
+
+test "a finished log's summary has all that went wrong in it" with scenarios {
+  log = """
+    time,fixture,cycle,milliohms,discharge
+    "2027-01-07T08:13:10.213617Z","'-12V","1","10.000","not_due"
+    2027-01-07T08:13:11.213617Z,"lot 4, left",1,12.500,delivered
+    2027-01-07T08:13:12.213617Z,b,1,9.000,not_due
+    "2027-01-07T08:13:13.213617Z","'-12V","2","open_circuit","ground_open"
+    2027-01-07T08:13:14.213617Z,"lot 4, left",2,12.501,unknown
+    2027-01-07T08:13:15.213617Z,"lot 4, left",3,100.000,skipped
+    "2027-01-07T08:13:16.213617Z","'-12V","3","31.000","not_due"
+    2027-01-07T08:13:17.213617Z,"lot 4, left",4,13.000,unknown
+    "2027-01-07T08:13:18.213617Z","'-12V","4","29.000","delivered"
+
+    """
+  fixtures: List<Planned> = [("lot 4, left", 4, 1, "12.5"), ("-12V", 4, 2, "30"), ("b", 1, 5, "30")]
+  resume_offline(fixtures, log, ended => {
+    expect ended == CommandResult {
+      exit_code: 1,
+      stdout: """
+        Fixtures finished: 3 of 3 (9 cycles, 2 discharges)
+        Drifted past their limit:
+          lot 4, left: 3 readings above 12.500 milliohms, first at cycle 2, worst 100.000
+          -12V: 2 readings above 30.000 milliohms, first at cycle 2, worst open_circuit
+        Discharges withheld for an open ground:
+          -12V: 1, first at cycle 2
+        Discharges skipped or in doubt:
+          lot 4, left: 1 skipped, 2 unknown, first at cycle 2
+        Stopped early: none
+
+        """,
+    }
+  })
+}
+
+test "a finished log with a skipped discharge exits with 1" with scenarios {
+  resume_offline(
+    [("a", 2, 2, "30")],
+    log_of(["a,1,10.001,not_due", "a,2,10.002,skipped"]),
+    ended => {
+      expect ended == CommandResult {
+        exit_code: 1,
+        stdout: """
+          Fixtures finished: 1 of 1 (2 cycles, 0 discharges)
+          Drifted past their limit: none
+          Discharges withheld for an open ground: none
+          Discharges skipped or in doubt:
+            a: 1 skipped, 0 unknown, first at cycle 2
+          Stopped early: none
+
+          """,
+      }
+    },
+  )
+}
+
+fn expect_no_resume(fixtures: [Planned], log: Text?, reason: Str) {
+  resume_offline(fixtures, log, refused => {
+    expect refused.exit_code == 2 and refused.stdout == "" and refused.stderr.contains(reason)
+  })
+}
+
+test "a log to resume is judged before any device is tried" with scenarios {
+  gappy = log_of([
+    "a,1,10.001,not_due", "b,1,10.000,not_due", "a,2,30.000,delivered", "b,3,10.000,not_due",
+  ])
+  match each(0..6) {
+    0 => expect_no_resume([("a", 3, 2, "30")], copy clean_log.trim(), "tester")
+    1 => expect_no_resume([("a", 3, 2, "30"), ("b", 3, 5, "30")], gappy, "line 5")
+    2 => expect_no_resume([("a", 6, 3, "30")], clean_log, "line 3")
+    3 => expect_no_resume([("A", 6, 2, "30")], clean_log, "line 2")
+    4 => expect_no_resume([("a", 3, 2, "30")], copy header.trim(), "line 1")
+    else => expect_no_resume([("a", 3, 2, "30")], none, "wear.csv")
+  }
+}
