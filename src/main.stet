@@ -31,6 +31,7 @@ claim never uses files except [
   files.read,
   wear_log.open,
   wear_log.reopen,
+  wear_log.HeldLog.close_unchanged,
   wear_log.HeldLog.begin,
   wear_log.append,
 ]
@@ -78,7 +79,11 @@ fn run(options: Options) -> List<Outcome> {
 
   // This comes first, so that a command that's started twice doesn't reach the devices again.
   (held_log, starts) = open_log(options, lab.fixtures())
-  if starts.all(start => start.has_run_every_cycle()) { return starts }
+  if starts.all(start => start.has_run_every_cycle()) {
+    held_log.close_unchanged()
+    return starts
+  }
+
   (real_tester, real_jigs) = devices.connect(without_finished(lab, starts))
 
   // This comes last, so that a run that can't start leaves the log as it was for the next try.

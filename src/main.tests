@@ -627,10 +627,11 @@ fn expected_summary(samples: [Sample]) -> Text {
     """
 }
 
-test "the log, the zaps, the summary and the exit code match a model" (samples: [Sample; 3])
-    with scenarios {
-  // No fixture's relay is its place in the plan, so the two can't be mixed up unnoticed.
-  wiring: List<(plan.Relay, Int)> = [(2, 7002), (0, 7003), (1, 7001)]
+// No fixture's relay is its place in the plan, so the two can't be mixed up unnoticed.
+const wiring: List<(plan.Relay, Int)> = [(2, 7002), (0, 7003), (1, 7001)]
+
+// Puts the samples on the bench, and returns their plan.
+fn mount(samples: [Sample]) -> Text {
   var entries = List<Text>()
   for at, sample in samples {
     (relay, port) = wiring[at]
@@ -650,7 +651,12 @@ test "the log, the zaps, the summary and the exit code match a model" (samples: 
       """)
   }
 
-  with_plan(`{"tester": "127.0.0.1:7000", "fixtures": [` + entries.join(",") + "]}", () => {
+  `{"tester": "127.0.0.1:7000", "fixtures": [` + entries.join(",") + "]}"
+}
+
+test "the log, the zaps, the summary and the exit code match a model" (samples: [Sample; 3])
+    with scenarios {
+  with_plan(mount(samples), () => {
     ended = run_command("plan.json wear.csv")
     var is_clean = true
     for at, sample in samples {
@@ -898,4 +904,124 @@ test "a log to resume is judged before any device is tried" with scenarios {
     4 => expect_no_resume([("a", 3, 2, "30")], copy header.trim(), "line 1")
     else => expect_no_resume([("a", 3, 2, "30")], none, "wear.csv")
   }
+}
+
+// Returns each of a fixture's rows' last cell.
+fn logged_discharges(at: Int) -> List<Text> {
+  logged("f{at}").map(row => copy (row.cut_last(',').1 else panic("a row has cells")))
+}
+
+// Checks a resumed run that finished against the samples and what the bench saw, by the ticket's
+// words. Which discharges were missed depends on the stops, so that's taken from the log.
+fn expect_finished(samples: [Sample], ended: CommandResult) {
+  var drifted = "", withheld = "", missed = "", cycles = 0, delivered = 0
+  for at, sample in samples {
+    words = logged_discharges(at)
+    expect words.size == sample.readings.size
+    for done, word in words {
+      cycle = done + 1
+      expect logged("f{at}")[done] == "{cycle},{shown(sample.readings[done])},{word}"
+      expect (word == "not_due") == (cycle % sample.interval != 0)
+      zaps = Bench.zaps().count(zap => zap.0 == wiring[at].0 and zap.1 == cycle)
+      match word {
+        "delivered" => expect zaps == 1
+        "unknown" => expect zaps <= 1
+        else => expect zaps == 0
+      }
+    }
+
+    cycles += words.size
+    delivered += words.count(word => word == "delivered")
+    if sample.readings.find_where(level => level > sample.limit) is some(first) {
+      count = sample.readings.count(level => level > sample.limit).with_noun("reading", "readings")
+      worst = shown(sample.readings.max() else panic("there's a reading"))
+      drifted.add("\n  f{at}: {count} above {sample.limit}.000 milliohms, ")
+      drifted.add("first at cycle {first + 1}, worst {worst}")
+    }
+
+    if words.find("ground_open") is some(first) {
+      count = words.count(word => word == "ground_open")
+      withheld.add("\n  f{at}: {count}, first at cycle {first + 1}")
+    }
+
+    if words.find_where(word => word is "skipped" | "unknown") is some(first) {
+      missed.add("\n  f{at}: {words.count(word => word == "skipped")} skipped, ")
+      missed.add("{words.count(word => word == "unknown")} unknown, first at cycle {first + 1}")
+    }
+  }
+
+  expect ended.stdout == """
+    Fixtures finished: 3 of 3 ({cycles} cycles, {delivered.with_noun("discharge", "discharges")})
+    Drifted past their limit:{if drifted == "" { " none" } else { drifted }}
+    Discharges withheld for an open ground:{if withheld == "" { " none" } else { withheld }}
+    Discharges skipped or in doubt:{if missed == "" { " none" } else { missed }}
+    Stopped early: none
+
+    """
+  expect ended.exit_code == if drifted + withheld + missed == "" { 0 } else { 1 }
+  expect Bench.hazards() == 0
+}
+
+// The devices finish what they were sent, and give up on a run that never hung up.
+fn let_devices_settle() {
+  wait(5s)
+  fake_net.reset_connections()
+}
+
+type Ending = ctrl_c | killed | power_cut
+data Interruption { after_greeting: Tenths, ending: Ending }
+type Interruptions = List<Interruption> where 1 <= it.size <= 4
+
+test "however often a run is stopped and resumed, it ends as the model says" (
+  samples: [Sample; 3],
+  interruptions: Interruptions,
+) with scenarios {
+  with_plan(mount(samples), () => {
+    var first_cycles = Set<(Int, Int)>()
+    for earlier_runs, interruption in interruptions {
+      found = read_file("wear.csv") else ""
+      process = start_command(if earlier_runs == 0 { "plan.json wear.csv" } else { resume })
+      wait(greeted_by + 1s + 100ms * interruption.after_greeting)
+      match interruption.ending {
+        :ctrl_c => process.signal(:int)
+        :killed => process.signal(:kill)
+        :power_cut => scenarios.power_loss()
+      }
+
+      _ = process.wait_for_exit(1m)
+      let_devices_settle()
+      expect (read_file("wear.csv") else "").starts_with(found.cut_last('\n').0)
+      for at in 0..3 { first_cycles.add((at, logged("f{at}").size + 1)) }
+    }
+
+    expect_finished(samples, run_command(resume))
+    for at, sample in samples {
+      for done, word in logged_discharges(at) {
+        is_due = (done + 1) % sample.interval == 0
+        expect (word == "unknown") == (is_due and first_cycles.has((at, done + 1)))
+      }
+    }
+  })
+}
+
+const zapped_samples: List<Sample> = [
+  Sample { readings: [1, 3, 1, 1], interval: 1, limit: 2, grounds: [true] },
+  Sample { readings: [1, 1, 1], interval: 1, limit: 2, grounds: [false, true] },
+  Sample { readings: [1, 5], interval: 2, limit: 2, grounds: [true] },
+]
+
+test "whatever fails in a run or in resuming it, it can be finished with no cycle zapped twice"
+    with scenarios {
+  is_resumed = each(false, true)
+  with_plan(mount(zapped_samples), () => {
+    write_file("wear.csv", if is_resumed { header + "2027-01-07T08:13:" } else { header })
+    always(
+      () => Bench.hazards() == 0 and Set.of(Bench.zaps()).size == Bench.zaps().size,
+      () => {
+        _ = simulate(() => run_command(if is_resumed { resume } else { "plan.json wear.csv" }))
+        let_devices_settle()
+        expect_finished(zapped_samples, run_command(resume))
+      },
+    )
+  })
 }

@@ -104,6 +104,15 @@ fn refuse_if_printed_to(path: Path) {
   }
 }
 
+// A run that was killed may not have synced its last row, which a power cut could still lose.
+pub fn HeldLog.close_unchanged(take self) {
+  claim never uses files except [files.read, io.Appender.sync]
+  claim if succeeds { io.Appender.sync returned _ }
+
+  var file = take @file
+  file.sync()
+}
+
 // Saves the header unless it's there, and removes any torn row. It fails if the disk is full.
 pub fn HeldLog.begin(take self) -> OpenLog {
   // It writes only the header, and only to a file that has nothing in it.
