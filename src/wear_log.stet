@@ -65,7 +65,7 @@ pub fn open(path: Path) -> HeldLog {
 // Opens an earlier run's log, keeps other runs out of it, and returns it with its contents.
 pub fn reopen(path: Path) -> (HeldLog, List<u8>) {
   claim never uses files except [files.read, io.open_appender]
-  claim before io.open_appender { io.exists returned true }
+  claim before io.open_appender { io.stat returned some(_) }
   claim if succeeds {
     any io.File.read_all(_) returned found { found == result.1 and found.size > 0 }
   }
@@ -75,7 +75,8 @@ pub fn reopen(path: Path) -> (HeldLog, List<u8>) {
     every at, byte in result.1 { byte != '\n' or at < result.0.whole_size }
   }
 
-  if not io.exists(path) { fail io.error(path, :missing) }  // Opening it would create it.
+  // Opening a missing log would create it, even through a link.
+  if io.stat(path) is none { fail io.error(path, :missing) }
   file = io.open_appender(path, wait: 0s)
   refuse_if_printed_to(path)
 

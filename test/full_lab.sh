@@ -1,5 +1,6 @@
 #!/bin/sh
-# Runs four dozen fixtures at once on the built program. CYCLES sets how long.
+# Runs four dozen fixtures at once on the built program, and then resumes them from a log of
+# 240,000 rows. CYCLES sets how long the first run is.
 set -eu
 . "$(dirname "$0")/helpers.sh"
 
@@ -27,3 +28,19 @@ awk -F, 'NR > 1 {
   expected = $3 % $2 ? "not_due" : is_open ? "ground_open" : "delivered"
   if ($5 != expected) { print "expected " expected ": " $0; exit 1 }
 }' wear.csv
+
+# This log is one cycle short of 5,001, and ends in a torn row.
+sed 's/"cycles": [0-9]*/"cycles": 5001/' plan.json > long.json
+awk 'BEGIN {
+  print "time,fixture,cycle,milliohms,discharge"
+  for (cycle = 1; cycle <= 5000; cycle++) for (n = 1; n <= 48; n++)
+    print "2027-01-07T08:13:27.213617Z," n "," cycle ",10.000," (cycle % n ? "not_due" : "delivered")
+}' > whole.csv
+{ cat whole.csv; printf '2027-01-07T08:13:'; } > long.csv
+expect_exit 1 "$PROGRAM" --resume long.json long.csv
+grep -q 'Fixtures finished: 48 of 48 (240,048 cycles' out
+grep -q 'removed a torn row' err
+[ "$(grep -c '0 skipped, 1 unknown, first at cycle 5001' out)" = 2 ]  # Their intervals are 1 and 3.
+head -n 240001 long.csv | cmp - whole.csv
+[ "$(wc -l < long.csv)" -eq 240049 ]
+expect_rules_kept long.csv
