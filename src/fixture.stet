@@ -28,6 +28,8 @@ pub fn run_all(starts: [Outcome], is_resumed: Bool, take log: wear_log.OpenLog) 
     outcome.fixture == starts[at].fixture and run(starts[at], is_resumed) returned outcome
   }
 
+  claim every at, outcome in result { keeps_marks(starts[at], outcome) }
+
   with tester.Line = semaphore.Semaphore.new(1),
       Interlock = Latch.new(),
       wear_log.Line = semaphore.Semaphore.new(1),
@@ -93,7 +95,7 @@ fn run(start: Outcome, is_resumed: Bool) -> Outcome {
   claim if result.stopped is some(stopped) { has_happened(stopped.reason) }
   claim (result.stopped?.reason is some(:tester_failed)) == tester.discharge returned :failed(_)
 
-  claim result.fixture == start.fixture
+  claim result.fixture == start.fixture and keeps_marks(start, result)
 
   fixture = start.fixture
   var outcome = start
@@ -204,8 +206,14 @@ fn run_cycle(fixture: Fixture, cycle: Count, may_be_repeat: Bool, edit outcome: 
   if turn is some(:canceled) { fail Stop.interrupted_in_line }
 }
 
-spec fn is_past_limit(reading: Reading, fixture: Fixture) -> Bool {
+pub spec fn is_past_limit(reading: Reading, fixture: Fixture) -> Bool {
   not (reading is :milliohms(amount) and amount <= fixture.limit_milliohms)
+}
+
+spec fn keeps_marks(start: Outcome, outcome: Outcome) -> Bool {
+  (outcome.drift is not none or start.drift is none)
+    and (outcome.withheld_at.size > 0 or start.withheld_at.size == 0)
+    and (outcome.missed is not none or start.missed is none)
 }
 
 spec fn is_what_happened(discharge: Discharge, is_due: Bool) -> Bool {

@@ -1,4 +1,5 @@
 // Checks the log of a run that's being resumed, and works out from it where each fixture stands.
+import ./fixture { is_past_limit }
 import ./outcome { Outcome }
 import ./plan { Count, Fixture, Name }
 import ./wear_log { Entry }
@@ -39,14 +40,55 @@ pub BadLine is Shown {
 
 // Returns each fixture's outcome so far, in the plan's order. What follows the last LF is left out.
 pub fn read(fixtures: [Fixture], log: [u8]) -> List<Outcome> {
+  proved require plan.are_distinct(fixtures)
+  claim if succeeds { result.size == fixtures.size }
+  claim if succeeds {
+    every at, outcome in result {
+      outcome.fixture == fixtures[at] and outcome.can_go_on() and is_as_logged(outcome)
+    }
+  }
+
   if not log.starts_with(wear_log.header) { fail BadLine { number: 1, problem: :wrong_header } }
   lines = log.split('\n').list()
   replay(fixtures, lines[1..lines.size - 1])
 }
 
 fn replay(fixtures: [Fixture], rows: [[u8]]) -> List<Outcome> {
+  proved require plan.are_distinct(fixtures)
+  claim if succeeds {
+    result.size == fixtures.size and wear_log.parse_row.calls.size == rows.size
+  }
+
+  claim if succeeds {
+    every at, outcome in result {
+      outcome.fixture == fixtures[at] and outcome.can_go_on() and is_as_logged(outcome)
+    }
+  }
+
+  // No row is passed over as nobody's.
+  claim if succeeds {
+    every wear_log.parse_row(_) returned found {
+      any planned in fixtures { found?.fixture == planned.name }
+    }
+  }
+
+  // Each row is read once, in order.
+  claim before wear_log.parse_row(line) { rows.get(wear_log.parse_row.calls.size) == line }
+
+  prove every i in 0..fixtures.size {
+    every j in 0..fixtures.size { i == j or fixtures[i].name != fixtures[j].name }
+  }
+
   var outcomes = fixtures.map(fixture => Outcome.new(fixture))
   for at, row in rows {
+    invariant outcomes.size == fixtures.size and wear_log.parse_row.calls.size == at
+    invariant every place, outcome in outcomes {
+      outcome.fixture == fixtures[place] and outcome.can_go_on()
+    }
+
+    invariant every outcome in outcomes { is_at_last_row(outcome) }
+    invariant every outcome in outcomes { has_logged_marks(outcome) }
+
     add_row(edit outcomes, row) catch problem { fail BadLine { number: at + 2, problem } }
   }
 
@@ -61,6 +103,23 @@ fn add_row(edit outcomes: [Outcome], row: [u8]) {
 }
 
 fn add_entry(edit outcome: Outcome, entry: Entry) {
+  // A row is taken exactly if it's the fixture's next, and its discharge fits the plan.
+  claim succeeds
+    == (entry.cycle == old outcome.cycles_run + 1
+      and entry.cycle <= outcome.fixture.cycles
+      and (entry.discharge is not :not_due) == outcome.fixture.is_discharge_due(entry.cycle))
+
+  claim outcome.fixture == old outcome.fixture and outcome.stopped == old outcome.stopped
+  claim if succeeds {
+    outcome.cycles_run == entry.cycle
+      and (outcome.drift is not none)
+        == (old outcome.drift is not none or is_past_limit(entry.reading, outcome.fixture))
+      and (outcome.withheld_at.size > 0)
+        == (old outcome.withheld_at.size > 0 or entry.discharge is :ground_open)
+      and (outcome.missed is not none)
+        == (old outcome.missed is not none or entry.discharge is :skipped | :unknown)
+  }
+
   expected = outcome.cycles_run + 1
   if entry.cycle != expected { fail Problem.out_of_order(entry, expected) }
   if entry.cycle > outcome.fixture.cycles { fail Problem.past_total(entry, outcome.fixture.cycles) }
@@ -72,4 +131,32 @@ fn add_entry(edit outcome: Outcome, entry: Entry) {
   outcome.add_discharge(entry.cycle, entry.discharge)
   outcome.add_reading(entry.cycle, entry.reading)
   outcome.add_missed(entry.cycle, entry.discharge)
+}
+
+pub spec fn is_as_logged(outcome: Outcome) -> Bool {
+  is_at_last_row(outcome) and has_logged_marks(outcome)
+}
+
+spec fn is_at_last_row(outcome: Outcome) -> Bool {
+  name = outcome.fixture.name
+  every wear_log.parse_row(_) returned found {
+    found is some(entry) and (entry.fixture != name or entry.cycle <= outcome.cycles_run)
+  }
+    and (outcome.cycles_run > 0) == any wear_log.parse_row(_) returned some(entry) {
+      entry.fixture == name and entry.cycle == outcome.cycles_run
+    }
+}
+
+// The outcome has each mark exactly if one of its fixture's rows calls for it.
+spec fn has_logged_marks(outcome: Outcome) -> Bool {
+  name = outcome.fixture.name
+  (outcome.drift is not none) == any wear_log.parse_row(_) returned some(entry) {
+    entry.fixture == name and is_past_limit(entry.reading, outcome.fixture)
+  }
+    and (outcome.withheld_at.size > 0) == any wear_log.parse_row(_) returned some(entry) {
+      entry.fixture == name and entry.discharge is :ground_open
+    }
+    and (outcome.missed is not none) == any wear_log.parse_row(_) returned some(entry) {
+      entry.fixture == name and entry.discharge is :skipped | :unknown
+    }
 }

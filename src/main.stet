@@ -60,9 +60,26 @@ fn run(options: Options) -> List<Outcome> {
   claim if fails { fixture.run_all never called }
   claim before fixture.run_all(starts, _, _) {
     any devices.connect(lab) returned _ {
-      lab.fixtures()
-        == starts.filter(start => not start.has_run_every_cycle()).map(start => start.fixture)
+      every start in starts {
+        start.has_run_every_cycle() or has_station(lab, start.fixture)
+      }
     }
+  }
+
+  // A finished fixture's jig isn't contacted, and if all are finished then nothing is.
+  claim before devices.connect(lab) {
+    lab.stations.size > 0 and any open_log(_, _) returned opened {
+      every station in lab.stations { is_unfinished(station.fixture, opened.1) }
+    }
+  }
+
+  // Each of the plan's fixtures starts where its log left it.
+  claim before fixture.run_all(starts, is_resumed, _) {
+    is_resumed == options.resume and any open_log(_, _) returned opened { starts == opened.1 }
+  }
+
+  claim before open_log(given, fixtures) {
+    given.resume == options.resume and any plan.read(_) returned lab { fixtures == lab.fixtures() }
   }
 
   // Nor does any move until the log has been synced, and has taken a write or has room for one.
@@ -73,7 +90,19 @@ fn run(options: Options) -> List<Outcome> {
   // A run that's refused has written nothing, unless it was refused as it began the log.
   claim if fails { wear_log.HeldLog.begin never returned _ }
 
-  claim if succeeds and not options.resume { fixture.run_all returned result }
+  // The outcomes are the run's, unless the log shows that there was nothing left to run.
+  claim if succeeds {
+    fixture.run_all returned result
+      or (options.resume
+        and wear_log.HeldLog.begin never called
+        and any open_log(_, _) returned opened { result == opened.1 }
+        and every outcome in result { outcome.has_run_every_cycle() })
+  }
+
+  // Whatever happens in this run, no drift or missed discharge that was in the log is left out.
+  claim if succeeds and options.resume {
+    every outcome in result { hides_no_row(outcome) }
+  }
 
   lab = settings.load(() => plan.read(cli.given<Options>().plan.path()))
 
@@ -93,6 +122,24 @@ fn run(options: Options) -> List<Outcome> {
 
 // Returns the log, and each fixture's outcome so far.
 fn open_log(options: Options, fixtures: [Fixture]) -> (wear_log.HeldLog, List<Outcome>) {
+  proved require plan.are_distinct(fixtures)
+  claim if succeeds { result.1.size == fixtures.size }
+  claim if succeeds {
+    every at, start in result.1 { start.fixture == fixtures[at] and start.can_go_on() }
+  }
+
+  claim if succeeds and options.resume {
+    every start in result.1 { history.is_as_logged(start) }
+  }
+
+  claim before history.read(_, contents) {
+    any wear_log.reopen(_) returned opened { contents == opened.1 }
+  }
+
+  claim if succeeds and not options.resume {
+    wear_log.open returned _ and every start in result.1 { start == Outcome.new(start.fixture) }
+  }
+
   path = options.log.path()
   if options.resume {
     (log, contents) = wear_log.reopen(path)
@@ -108,12 +155,49 @@ fn open_log(options: Options, fixtures: [Fixture]) -> (wear_log.HeldLog, List<Ou
 
 // A finished fixture's jig may be switched off.
 fn without_finished(lab: Plan, starts: [Outcome]) -> Plan {
+  proved require starts.size == lab.stations.size
+  proved require every at, start in starts { start.fixture == lab.stations[at].fixture }
+  claim result.tester == lab.tester
+  claim every start in starts {
+    start.has_run_every_cycle() or has_station(result, start.fixture)
+  }
+
+  claim every station in result.stations {
+    lab.stations.has(station) and is_unfinished(station.fixture, starts)
+  }
+
   var stations = List<Station>()
   for at, station in lab.stations {
+    invariant every start in starts[..at] {
+      start.has_run_every_cycle() or any kept in stations { kept.fixture == start.fixture }
+    }
+
+    invariant every kept in stations {
+      lab.stations.has(kept) and is_unfinished(kept.fixture, starts)
+    }
+
     if not starts[at].has_run_every_cycle() { stations.push(station) }
   }
 
   Plan { tester: lab.tester, stations }
+}
+
+spec fn has_station(lab: Plan, planned: Fixture) -> Bool {
+  any station in lab.stations { station.fixture == planned }
+}
+
+spec fn is_unfinished(planned: Fixture, starts: [Outcome]) -> Bool {
+  any start in starts { start.fixture == planned and not start.has_run_every_cycle() }
+}
+
+spec fn hides_no_row(outcome: Outcome) -> Bool {
+  every wear_log.parse_row(_) returned found {
+    if found is some(entry) and entry.fixture == outcome.fixture.name {
+      (outcome.drift is not none or not fixture.is_past_limit(entry.reading, outcome.fixture))
+        and (outcome.withheld_at.size > 0 or entry.discharge is not :ground_open)
+        and (outcome.missed is not none or entry.discharge is not :skipped | :unknown)
+    }
+  }
 }
 
 fn run_and_report(options: Options) -> u8 {
