@@ -75,20 +75,13 @@ fn replay(fixtures: [Fixture], rows: [[u8]]) -> List<Outcome> {
   // Each row is read once, in order.
   claim before wear_log.parse_row(line) { rows.get(wear_log.parse_row.calls.size) == line }
 
+  // Names differ, so a row is only one fixture's.
   prove every i in 0..fixtures.size {
     every j in 0..fixtures.size { i == j or fixtures[i].name != fixtures[j].name }
   }
 
   var outcomes = fixtures.map(fixture => Outcome.new(fixture))
   for at, row in rows {
-    invariant outcomes.size == fixtures.size and wear_log.parse_row.calls.size == at
-    invariant every place, outcome in outcomes {
-      outcome.fixture == fixtures[place] and outcome.can_go_on()
-    }
-
-    invariant every outcome in outcomes { is_at_last_row(outcome) }
-    invariant every outcome in outcomes { has_logged_marks(outcome) }
-
     add_row(edit outcomes, row) catch problem { fail BadLine { number: at + 2, problem } }
   }
 

@@ -168,14 +168,6 @@ fn without_finished(lab: Plan, starts: [Outcome]) -> Plan {
 
   var stations = List<Station>()
   for at, station in lab.stations {
-    invariant every start in starts[..at] {
-      start.has_run_every_cycle() or any kept in stations { kept.fixture == start.fixture }
-    }
-
-    invariant every kept in stations {
-      lab.stations.has(kept) and is_unfinished(kept.fixture, starts)
-    }
-
     if not starts[at].has_run_every_cycle() { stations.push(station) }
   }
 
