@@ -54,7 +54,8 @@
 - `--resume` refuses a log of no bytes as empty, and one whose header has no line ending at line 1.
 - A row is as the program writes them only if its quotes, digits and LF are, so a log that a
   spreadsheet has saved is usually refused. A time has three or six decimal places.
-- `--resume` needs to lock the log and open it for writing, even if every fixture is finished.
+- `--resume` has to open the log for writing, lock it and sync it, even if every fixture is
+  finished.
 - A discharge that's due in a fixture's first cycle of a resumed run is `unknown` even after a clean
   stop, and even if the fixture was only just added to the plan.
 - A torn row stays if every fixture is finished. Once it's removed the run isn't refused, so a disk

@@ -4,6 +4,7 @@ one discharge tester and one wear log. At the end it prints which fixtures drift
 resistance limit.
 
     matecycle PLAN LOG
+    matecycle --resume PLAN LOG
 
 **It hasn't met real hardware.** The protocol below is this program's own, so check the devices
 against it first.
@@ -35,13 +36,52 @@ It warns of each open ground as it goes, and then prints:
 | Exit code | Meaning |
 |-|-|
 | 0 | Every fixture finished within its limit, and got every discharge. |
-| 1 | Every fixture finished, but one drifted or had a discharge withheld. |
+| 1 | Every fixture finished, but one drifted or had a discharge withheld, skipped or in doubt. |
 | 2 | The plan, the log or a device wasn't usable. No jig has moved. |
 | 3 | A fixture stopped early, or the summary couldn't be printed. |
 
 Ctrl-C, SIGTERM or SIGHUP prints a notice at once, lets each fixture finish its cycle, and prints
 the summary. A second Ctrl-C ends the program at once, which can leave the tester switched to mated
 pins until the next run starts.
+
+## Resuming a run
+After a jig fault, Ctrl-C or a power cut, add `--resume`. Each fixture goes on from the cycle after
+its last row, or from 1 if it has none, in the same log. A resumed run can itself be resumed.
+
+To try it, leave the stand-in running, and copy the rows that a run would have left if it had been
+cut off in cycle 500. Or start the stand-in with `--delay 5ms`, and stop a new run with Ctrl-C.
+
+    awk -F, 'NR == 1 || $3 < 500' tmp/wear.csv > tmp/stopped.csv
+    tmp/matecycle --resume example/plan.json tmp/stopped.csv
+
+It warns that usb-a may already have been zapped at cycle 500, and then prints:
+
+    Fixtures finished: 3 of 3 (6,000 cycles, 6 discharges)
+    Drifted past their limit:
+      usb-b: 500 readings above 12.500 milliohms, first at cycle 2501, worst 13.000
+    Discharges withheld for an open ground:
+      hdmi: 2, first at cycle 400
+    Discharges skipped or in doubt:
+      usb-a: 0 skipped, 1 unknown, first at cycle 500
+    Stopped early: none
+
+- **The log is checked first,** before any device is contacted. It's refused if it's missing or has
+  no bytes, or at the first line that isn't as the program writes it or doesn't fit the plan's
+  names, totals and intervals. So don't save it from a spreadsheet. Between runs you may raise a
+  total, change a limit, address or relay, or add a fixture.
+- **A torn row,** which is anything after the last line ending, doesn't count. It's removed just
+  before the jigs start, with a message.
+- **A discharge that's due in a fixture's first cycle isn't given,** since that cycle may have been
+  zapped and not logged. Its row says `unknown`. No missed discharge is made up.
+- **A finished fixture's jig isn't contacted.** If all are finished, no device is, and the log is
+  left as it is.
+- **The summary** covers the whole log and this run, by this plan's limits. `Stopped early` is about
+  this run alone.
+
+Its limits:
+- It trusts that the log is the latest. From an older copy, cycles would be run and zapped again.
+- It trusts that the samples in the jigs are the same ones.
+- A cycle that got no row is repeated, so each stop may mate a sample once more than the log shows.
 
 ## The plan
 [example/plan.json](example/plan.json) is a whole one. It has the `tester`'s HOST:PORT, and a list
@@ -57,16 +97,17 @@ of `fixtures`, each with these fields:
 | `limit_milliohms` | The highest good reading, with up to three decimal places. |
 
 ## The wear log
-LOG has to be a new or empty file, and not one that the command's output is redirected to. A file
-with exactly the header line below and its LF counts as empty. Each finished cycle adds a row of
-CSV, with the time in UTC:
+Without `--resume`, LOG has to be a new or empty file, and one with exactly the header line below
+and its LF counts as empty. It can't be a file that the command's output is redirected to. Each
+finished cycle adds a row of CSV, with the time in UTC:
 
     time,fixture,cycle,milliohms,discharge
     2027-01-07T08:13:27.213617Z,usb-a,1,10.001,not_due
 
 `milliohms` is a number or `open_circuit`. `discharge` is `not_due`, `delivered`, `ground_open`
-(withheld) or `skipped` (the run was interrupted, or the tester had failed). You can read the log
-during a run, but moving it or saving over it stops every fixture.
+(withheld), `skipped` (the run was interrupted, or the tester had failed) or `unknown` (an earlier
+run may have given it). You can read the log during a run, but moving it or saving over it stops
+every fixture.
 
 ## The devices' protocol
 Each device listens on TCP, and keeps one connection open for the whole run. Each must serve
@@ -128,38 +169,54 @@ turns have sent. The proof is about that record, and the compiler checks that no
   make it another.
 - A discharge is due exactly at the positive multiples of the interval, up to the total. A cycle
   asks for one only when it's due and the pins are mated, once, and isn't finished without asking.
+  The exception is its first cycle of a resumed run, which never asks.
 - The tester is told to fire at most once in a turn, and exactly when the turn's last ground check
   read closed and was then found to be at most 5 seconds old. The ground is checked a second time
   exactly when the first check read closed and was too old, and never a third time.
 - Its jig is told to insert and then to withdraw, under that cycle's number. After a turn that
   switched to it, the jig gets another command only if every relay is confirmed open.
-- It hands the log its cycles as 1, 2, 3 and so on. Each entry has the reading that its own jig gave
-  in that cycle, and what happened in that cycle's turn. No cycle begins until the row of the one
-  before has been written and synced, and one that isn't marked as stopped has had every row saved.
-- It's marked as drifted exactly when its jig gave a reading past its limit.
-- It's marked as having a discharge withheld exactly when the tester found its ground open. If it
-  misses a discharge in any other way, it's marked as stopped.
+- It hands the log its cycles one by one, from 1 or from the one after its last row. Each entry has
+  the reading that its own jig gave in that cycle, and what happened in that cycle's turn. No cycle
+  begins until the row of the one before has been written and synced, and one that isn't marked as
+  stopped has had every row saved.
+- It's marked as drifted exactly when its jig gave a reading past its limit, or the log had one.
+- It's marked as having a discharge withheld exactly when the tester found its ground open, or the
+  log said so. If it asks for a discharge and misses it in any other way, it's marked as stopped.
+- It's marked as having a discharge skipped or in doubt exactly when it saved such a row, or the log
+  had one.
 - It's marked with the warning about live pins exactly when the tester failed in its turn, by not
   confirming a command or by two ground checks that were too old. Any other failure that's given as
   the reason for a stop did happen.
 
 **For the command:**
-- No jig moves until the tester has confirmed `RELEASE`, each jig has named the plan's relay, and
-  the log has been synced after taking its header. If the header was there already, the disk is
-  asked for room in place of that write. Judging its answer is only tested.
+- No jig moves until the tester has confirmed `RELEASE`, each unfinished fixture's jig has named the
+  plan's relay, and the log has been synced after taking its header. If the header was there
+  already, the disk is asked for room in place of that write. Judging its answer is only tested.
 - Nor does any move until a second connection to the tester has been tried, and sent `RELEASE` if
   it opened. The run is refused if that's confirmed. Waiting 2 seconds for it is only tested.
-- A log is accepted only if it's empty or just the header line. Before the fixtures start, nothing
-  is written to one that has any bytes. That both kinds are accepted is only tested.
+- Without `--resume`, a log is accepted only if it's empty or just the header line. That both kinds
+  are accepted is only tested. Before the fixtures start, nothing is added to any log that has
+  bytes.
 - Each command is sent once, as the line in the table above, on its own device's connection. Only
   the answer `OK` confirms one, and only `CLOSED` counts as a closed ground.
 - The summary is made from every fixture's outcome. The exit code that's chosen is 2 exactly when
   the run couldn't start, and then no jig has moved. Otherwise it's 3 if a fixture is marked as
   stopped or the summary was lost, 0 if no fixture has any mark, and 1 in every other case.
 
+**For a resumed run,** given the rows as they were parsed:
+- A row is accepted exactly if it's its fixture's next cycle, is within the total, and says
+  `not_due` just where no discharge is due. Every row belongs to one of the plan's fixtures.
+- A fixture isn't zapped until it has saved a row in this run.
+- Whatever happens in the run, a fixture is marked for any drift, and any withheld, skipped or
+  unknown discharge, that its rows had.
+- Only unfinished fixtures' jigs are greeted. If there are none, no device is.
+- The log is cut only after the last line ending that was read, and only once it has been synced.
+
 ## Where the proofs stop
 - They take the devices at their word: that `RELEASE OK` means that every relay is open, that a jig
   is wired to the relay that it names, and that nothing else commands them. They're about one run.
+  That no cycle is zapped twice across runs follows, if the disk keeps what it has synced, since no
+  run gets more than one cycle past a fixture's last row. That step is only tested.
 - A ground check's age is the one that the clock gives before `FIRE` is sent. They say nothing of
   the time from then until the discharge.
 - They rely on `Latch.new` being the only code in src/interlock.stet that builds a key. No other
@@ -175,9 +232,12 @@ turns have sent. The proof is about that record, and the compiler checks that no
 - The rules again, as the hardware sees them. Simulations check at every step, with lost and late
   commands, kills and a failing disk, and check that the tester and the log saw the cycles in some
   sequential order. Other tests have the devices give bad answers to the commands of a cycle.
+- Resuming: splitting the log into rows and parsing them, the refusals and their line numbers, and
+  runs that are stopped, killed or lose power at any point and are then finished.
 - That a good answer or reading is accepted. The proofs would allow a fixture to stop at one.
 - Reading the plan, gathering an answer's bytes from the connection, the text of the log's rows and
   of the summary, the summary's counts and cycle numbers, what's on the disk after a failed write,
   the warnings, the order of turns, a second run, and Ctrl-C and its notice.
 
-Against the stand-in, 48 fixtures of 5,000 cycles each took about a minute and 14 MB.
+Against the stand-in, 48 fixtures of 5,000 cycles each took about a minute and 14 MB. Checking
+their log of 240,000 rows to resume it took 0.3 seconds and 20 MB.
