@@ -1,9 +1,9 @@
 # Notes
 
 ## Open questions
-- Should a run without `--resume` still take a log that has just its header? It does, as the last
-  mend asked. But it's then a new run, so a fixture with an interval of 1 that was zapped and got no
-  row is zapped at cycle 1 again. `--resume` takes such a log too, and doesn't do that.
+- Which exit code should a run have if a fixture that's left out still has cycles to run? The ticket
+  doesn't say. It's 3, since 0 and 1 both say that every fixture finished, and a script would take
+  the test for complete. So the code alone doesn't tell whether one of the others stopped early.
 
 ## Rules that must always hold
 1. No discharge reaches a fixture whose most recent ground check reads open.
@@ -20,9 +20,12 @@
    its rows rise by one with no gaps.
 10. A resumed run's summary never hides drift or a missed discharge that's in the log.
 11. No byte that's already in the log ever changes, except that a resumed run removes a torn row.
+12. A fixture that's left out is never contacted, switched to or zapped, and gets no row.
+13. Without `--without`, no fixture is left out, and the summary has no section for that.
 
 ## Other rules
-- No jig moves unless every device answers at the start. Each gets 10 s to connect and 10 s to answer.
+- No jig moves unless every device that the run needs answers at the start. Each gets 10 s to
+  connect and 10 s to answer.
 - The second connection to the tester gets 2 s to open, and its `RELEASE` gets 2 s more. A tester
   that leaves it waiting delays the start by that long, and may carry it out once the run has ended.
 - The log gets its header once every device has answered, and no jig moves unless that's saved.
@@ -55,12 +58,19 @@
 - A row is as the program writes them only if its quotes, digits and LF are, so a log that a
   spreadsheet has saved is usually refused. A time has three or six decimal places.
 - `--resume` has to open the log for writing, lock it and sync it, even if every fixture is
-  finished.
+  finished or left out.
 - A discharge that's due in a fixture's first cycle of a resumed run is `unknown` even after a clean
-  stop, and even if the fixture was only just added to the plan.
-- A torn row stays if every fixture is finished. Once it's removed the run isn't refused, so a disk
-  that fails just then stops each fixture after one cycle, as a row that can't be saved does.
+  stop, and even if the fixture was only just added to the plan or has been left out of every run.
+- A torn row stays if every fixture is finished or left out. Otherwise it's removed, whoever's it
+  was. Once it's removed the run isn't refused, so a disk that fails just then stops each fixture
+  after one cycle, as a row that can't be saved does.
 - A skipped or unknown discharge is counted once its row is saved. An open ground or a discharge
   that got no row is only in that run's summary, and its cycle is logged as `unknown` on resuming.
 - A fixture whose last cycle is logged as `skipped` stopped early in that run, and is finished in
   the next.
+- A run without `--resume` is a new test, even on a log that has just its header. So it can zap a
+  fixture with an interval of 1 at cycle 1 again.
+- A fixture that's left out is still in the summary, with all that the log has of it. It counts as
+  finished only if the log has all its cycles, and is never listed as stopped early.
+- The word after `--without` is always the name, even if it starts with a dash. If several names
+  aren't in the plan, the refusal gives the first.
