@@ -62,8 +62,8 @@ fn run(start: Outcome, is_resumed: Bool) -> Outcome {
   // zapped only once it has saved a row of its own, in a cycle that no other run has reached.
   claim before tester.discharge(_) { not is_resumed or wear_log.record returned true }
 
-  // A fixture that isn't reported as stopped has had every cycle logged.
-  claim if result.stopped is none {
+  // A fixture that isn't reported as stopped or left out has had every cycle logged.
+  claim if result.stopped is none and not result.is_left_out {
     start.cycles_run + wear_log.record.calls.size == start.fixture.cycles
       and wear_log.record never returned false
   }
@@ -96,6 +96,8 @@ fn run(start: Outcome, is_resumed: Bool) -> Outcome {
   claim (result.stopped?.reason is some(:tester_failed)) == tester.discharge returned :failed(_)
 
   claim result.fixture == start.fixture and keeps_marks(start, result)
+
+  if start.is_left_out { return start }
 
   fixture = start.fixture
   var outcome = start

@@ -69,6 +69,18 @@ test "a resumed fixture with no rows may have been zapped at cycle 1" {
   expect logged(fixture) == ["1 unknown", "2 delivered"] and Tester.zapped_cycles == [(1, 2)]
 }
 
+test "a fixture that's left out gets no command and no row, and the other runs as usual" {
+  absent = planned(1, 4, 1)
+  present = planned(2, 2, 2)
+  var starts = new_starts([absent, present])
+  starts[0].leave_out()
+  outcomes = run_all(starts, each(false, true), wear_log.open("wear.csv").begin())
+  expect Jigs.insert(1) never called and Jigs.withdraw(1) never called
+  expect Tester.select(1) never called and Tester.zapped_cycles == [(2, 2)]
+  expect logged(absent).is_empty() and logged(present) == ["1 not_due", "2 delivered"]
+  expect outcomes[0] == starts[0] and not outcomes[1].is_left_out
+}
+
 test "a discharge in doubt isn't counted if its cycle gets no row" {
   Jigs.withdraw.answer_next(:failed)
   outcome = resume_after(1, planned(1, 6, 2))

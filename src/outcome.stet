@@ -33,6 +33,7 @@ pub type Outcome {
   pub readonly drift: Drift? = none,
   pub readonly missed: Missed? = none,
   pub readonly stopped: Stopped? = none,
+  pub readonly is_left_out: Bool = false,
 }
   claim @cycles_run >= 0
 
@@ -71,6 +72,8 @@ pub fn Outcome.add_missed(edit self, cycle: Count, discharge: Discharge) {
 }
 
 pub fn Outcome.stop(edit self, cycle: Count, reason: Stop) { @stopped = Stopped { cycle, reason } }
+
+pub fn Outcome.leave_out(edit self) { @is_left_out = true }
 
 fn is_above(reading: Reading, limit: Milliohms) -> Bool {
   match reading {

@@ -72,3 +72,35 @@ test "a discharge that was skipped or is in doubt isn't a clean run" {
   gappy.stop(3, :insert_failed)
   expect exit_code([gappy]) == 3
 }
+
+fn left_out_after(cycles_run: Int, name: Name) -> Outcome {
+  var outcome = clean(name)
+  for cycle in 2..=cycles_run { outcome.add_reading(cycle, :milliohms(30)) }
+  outcome.leave_out()
+  outcome
+}
+
+test "fixtures that were left out are listed last, with all that's known of them above" {
+  var worn = left_out_after(1, "worn")
+  worn.add_reading(2, :milliohms(30.5))
+  expect text([worn, clean("good"), left_out_after(3, "done")]) == """
+    Fixtures finished: 2 of 3 (6 cycles, 3 discharges)
+    Drifted past their limit:
+      worn: 1 reading above 30.000 milliohms, first at cycle 2, worst 30.500
+    Discharges withheld for an open ground: none
+    Stopped early: none
+    Left out of this run:
+      worn
+      done
+
+    """
+}
+
+test "a fixture that was left out changes the exit code only if it's unfinished" {
+  expect exit_code([clean("good"), left_out_after(2, "away")]) == 3
+  expect exit_code([clean("good"), left_out_after(3, "done")]) == 0
+
+  var gappy = left_out_after(3, "gappy")
+  gappy.add_missed(2, :unknown)
+  expect exit_code([clean("good"), gappy]) == 1
+}
