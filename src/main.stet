@@ -49,11 +49,12 @@ claim never uses Tester.release except [Key.release]
 // Runs the plan's fixtures at once, logs every cycle, and prints a summary.
 data Options {
   plan: cli.File,  // the plan, in JSON
-  log: cli.File,   // the wear log to write, which has to be new or empty without --resume
-  resume: Bool,    // go on from each fixture's last row in the log
+  log: cli.File,  // the wear log to write, which has to be new or empty without --resume
+  resume: Bool,  // go on from each fixture's last row in the log
+  without: List<cli.AnyText>,  // leave this fixture out of the run
 }
 
-Options is cli.Cli { plan as "PLAN", log as "LOG" }
+Options is cli.Cli { plan as "PLAN", log as "LOG", without as "--without NAME" }
 
 fn run(options: Options) -> List<Outcome> {
   // It fails only before any jig has moved, and none moves until its device has been greeted.
@@ -105,15 +106,18 @@ fn run(options: Options) -> List<Outcome> {
   }
 
   lab = settings.load(() => plan.read(cli.given<Options>().plan.path()))
+  left_out = options.without.map(name => name.text())
+  plan.check_left_out(lab.fixtures(), left_out)
 
   // This comes first, so that a command that's started twice doesn't reach the devices again.
-  (held_log, starts) = open_log(options, lab.fixtures())
-  if starts.all(start => start.has_run_every_cycle()) {
+  (held_log, logged) = open_log(options, lab.fixtures())
+  starts = leave_out(logged, left_out)
+  if not starts.any(start => start.needs_jig()) {
     held_log.close_unchanged()
     return starts
   }
 
-  (real_tester, real_jigs) = devices.connect(without_finished(lab, starts))
+  (real_tester, real_jigs) = devices.connect(needed_part(lab, starts))
 
   // This comes last, so that a run that can't start leaves the log as it was for the next try.
   log = held_log.begin()
@@ -153,8 +157,17 @@ fn open_log(options: Options, fixtures: [Fixture]) -> (wear_log.HeldLog, List<Ou
   (log, fixtures.map(planned => Outcome.new(planned)))
 }
 
-// A finished fixture's jig may be switched off.
-fn without_finished(lab: Plan, starts: [Outcome]) -> Plan {
+fn leave_out(logged: [Outcome], names: [Text]) -> List<Outcome> {
+  var starts = copy logged
+  for edit start in starts {
+    if names.has(start.fixture.name) { start.leave_out() }
+  }
+
+  starts
+}
+
+// The jig of a fixture that's finished or left out may be switched off.
+fn needed_part(lab: Plan, starts: [Outcome]) -> Plan {
   proved require starts.size == lab.stations.size
   proved require every at, start in starts { start.fixture == lab.stations[at].fixture }
   claim result.tester == lab.tester
@@ -168,7 +181,7 @@ fn without_finished(lab: Plan, starts: [Outcome]) -> Plan {
 
   var stations = List<Station>()
   for at, station in lab.stations {
-    if not starts[at].has_run_every_cycle() { stations.push(station) }
+    if starts[at].needs_jig() { stations.push(station) }
   }
 
   Plan { tester: lab.tester, stations }

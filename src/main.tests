@@ -1025,3 +1025,109 @@ test "whatever fails in a run or in resuming it, it can be finished with no cycl
     )
   })
 }
+
+// Nothing reached this relay's fixture, from its jig or from the tester.
+fn is_untouched(relay: plan.Relay) -> Bool {
+  not Bench.answer_as_jig.calls.any(call => call.args.relay == relay)
+    and not Bench.answer_as_tester.calls.any(call => call.args.command.ends_with(" {relay}"))
+}
+
+test "a fixture sits a new run out, whether or not its jig is there, and is resumed later"
+    with scenarios {
+  with_plan(good_plan.replace(":7002", each(":7002", ":7009")), () => {
+    expect run_command("--without usb-b plan.json wear.csv") == CommandResult {
+      exit_code: 3,
+      stdout: """
+        Fixtures finished: 1 of 2 (4 cycles, 2 discharges)
+        Drifted past their limit: none
+        Discharges withheld for an open ground: none
+        Stopped early: none
+        Left out of this run:
+          usb-b
+
+        """,
+    }
+
+    expect is_untouched(2) and logged("usb-b").is_empty() and logged("usb-a").size == 4
+
+    write_file("plan.json", good_plan)
+    ended = run_command(resume)
+    expect ended.exit_code == 1 and ended.stdout.contains("2 of 2 (7 cycles, 2 discharges)")
+    expect ended.stdout.ends_with("Stopped early: none\n")
+    expect logged("usb-b") == ["1,10.001,not_due", "2,10.002,not_due", "3,10.003,ground_open"]
+    expect Bench.zaps() == [(1, 2), (1, 4)] and Bench.hazards() == 0 and Bench.is_at_rest()
+  })
+}
+
+test "a resumed run goes on without a dead jig, and still reports what its rows had"
+    with scenarios {
+  with_plan(good_plan.replace(":7001", ":7009"), () => {
+    rows = log_of(["usb-a,1,31.000,not_due", "usb-b,1,10.001,not_due", "usb-a,2,10.002,skipped"])
+    write_file("wear.csv", rows + "2027-01-07T08:13:11.213617Z,usb-a,3,")
+    expect run_command(resume).exit_code == 2
+
+    ended = run_command("--without usb-a {resume}")
+    expect ended.exit_code == 3 and ended.stderr.contains("removed a torn row")
+    expect ended.stdout == """
+      Fixtures finished: 1 of 2 (5 cycles, 0 discharges)
+      Drifted past their limit:
+        usb-a: 1 reading above 30.000 milliohms, first at cycle 1, worst 31.000
+      Discharges withheld for an open ground:
+        usb-b: 1, first at cycle 3
+      Discharges skipped or in doubt:
+        usb-a: 1 skipped, 0 unknown, first at cycle 2
+      Stopped early: none
+      Left out of this run:
+        usb-a
+
+      """
+    expect (read_file("wear.csv") else "").starts_with(rows)
+    expect is_untouched(1) and logged("usb-a").size == 2 and logged("usb-b").size == 3
+  })
+}
+
+test "if all the others are finished, no device is contacted and a torn row stays" with scenarios {
+  with_plan(good_plan, () => {
+    write_file("wear.csv", torn_log)
+    ended = run_command("--without usb-a {resume}")
+    expect ended.exit_code == 3 and ended.stderr == ""
+    expect ended.stdout.contains("1 of 2 (5 cycles, 2 discharges)")
+    expect ended.stdout.ends_with("Stopped early: none\nLeft out of this run:\n  usb-a\n")
+    expect Bench.answer_as_tester never called and Bench.answer_as_jig never called
+    expect read_file("wear.csv") == torn_log
+  })
+}
+
+test "the names to leave out are judged before the log or any device" with scenarios {
+  (names, message) = each(
+    ("--without usb-a --without usb", "no fixture named usb to"),
+    ("--without usb-b --without usb-a", "every fixture is left out"),
+  )
+
+  with_plan(good_plan, () => {
+    found: Text? = each(none, "not a log")
+    if found is some(text) { write_file("wear.csv", text) }
+    refused = run_command("{names} {each(resume, "plan.json wear.csv")}")
+    expect refused.exit_code == 2 and refused.stdout == "" and refused.stderr.contains(message)
+    expect read_file("wear.csv") == found
+    expect Bench.answer_as_tester never called and Bench.answer_as_jig never called
+  })
+}
+
+test "any name can be left out, even one that looks like an option" with scenarios {
+  name = each("-north", "--resume", "-12V", " b ", "a=b", "Ω 4, left")
+  with_plan(good_plan.replace("usb-b", name), () => {
+    ended = run_command("--without '{name}' plan.json wear.csv")
+    expect ended.exit_code == 3 and ended.stdout.ends_with("Left out of this run:\n  {name}\n")
+    expect is_untouched(2) and logged("usb-a").size == 4
+  })
+}
+
+test "the plan's entry for a fixture that's left out is still checked" with scenarios {
+  mistake = each(Mistake.no_interval, :negative_limit, :no_port, :same_relay)
+  with_plan(good_plan.replace(mistake.good, mistake.bad), () => {
+    refused = run_command("--without usb-b plan.json wear.csv")
+    expect refused.exit_code == 2 and refused.stderr.contains(mistake.message)
+    expect read_file("wear.csv") is none and Bench.answer_as_tester never called
+  })
+}

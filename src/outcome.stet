@@ -42,6 +42,8 @@ pub fn Outcome.new(take fixture: Fixture) -> Outcome { Outcome { fixture } }
 // Before a run, this means that the log has a row for every cycle.
 pub fn Outcome.has_run_every_cycle(self) -> Bool { @cycles_run == @fixture.cycles }
 
+pub fn Outcome.needs_jig(self) -> Bool { not @is_left_out and not @has_run_every_cycle() }
+
 pub spec fn Outcome.can_go_on(self) -> Bool { @stopped is none and @cycles_run <= @fixture.cycles }
 
 pub fn Outcome.add_discharge(edit self, cycle: Count, discharge: Discharge) {

@@ -48,7 +48,13 @@ pub fn Fixture.is_discharge_due(self, cycle: Int) -> Bool {
   1 <= cycle <= @cycles and cycle % @discharge_every == 0
 }
 
-pub type Problem = no_fixtures | same_name(Text) | same_relay(Relay) | bad_address(Text)
+pub type Problem =
+  | no_fixtures
+  | same_name(Text)
+  | same_relay(Relay)
+  | bad_address(Text)
+  | unknown_name(Text)
+  | all_left_out
 
 pub Problem is Shown {
   fn text(self) -> LogLine {
@@ -57,6 +63,8 @@ pub Problem is Shown {
       :same_name(name) => "two fixtures are named {name}"
       :same_relay(relay) => "two fixtures are on relay {relay}"
       :bad_address(address) => "{address} isn't an address of the form HOST:PORT"
+      :unknown_name(name) => "the plan has no fixture named {name} to leave out"
+      :all_left_out => "every fixture is left out"
     }
   }
 }
@@ -91,6 +99,15 @@ fn check(fixtures: [Fixture]) {
       if earlier.relay == fixture.relay { fail Problem.same_relay(fixture.relay) }
     }
   }
+}
+
+// Fails unless each name is exactly a fixture's, and some fixture isn't named.
+pub fn check_left_out(fixtures: [Fixture], names: [Text]) {
+  for name in names {
+    if not fixtures.any(fixture => fixture.name == name) { fail Problem.unknown_name(name) }
+  }
+
+  if fixtures.all(fixture => names.has(fixture.name)) { fail Problem.all_left_out }
 }
 
 // Names that differ only by spaces at their ends are the same name.

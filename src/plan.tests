@@ -44,3 +44,15 @@ test accepts {
   ["7", "007", " usb a", "usb  a"] => true
   ["a", "A"]                       => true
 }
+
+test "only the plan's exact names can be left out, and not all of them" {
+  fixtures = [fixture("a", 1), fixture(" b", 2)]
+  expect check_left_out(fixtures, []) succeeds
+  expect check_left_out(fixtures, ["a", "a"]) succeeds
+  expect check_left_out(fixtures, [" b"]) succeeds
+  expect check_left_out(fixtures, [" b", "a"]) fails :all_left_out
+  expect check_left_out(fixtures, ["a", " b", "c", "d"]) fails :unknown_name("c")
+
+  near_miss = each("A", "a ", "b", "")
+  expect check_left_out(fixtures, [near_miss]) fails :unknown_name(_)
+}
