@@ -797,8 +797,8 @@ test "a log that another run is using can't be resumed" with scenarios {
 // A fixture's name, total, interval and limit.
 type Planned = (Text, Int, Int, Text)
 
-// Resumes these fixtures with no devices to reach, and checks that the log is left as it was.
-fn resume_offline(fixtures: [Planned], log: Text?, check: fn(CommandResult)) {
+// Nothing listens at any of its addresses.
+fn offline_plan(fixtures: [Planned]) -> Text {
   entries = List.filled_by(fixtures.size, at => {
     (name, cycles, interval, limit) = fixtures[at]
     """
@@ -807,7 +807,12 @@ fn resume_offline(fixtures: [Planned], log: Text?, check: fn(CommandResult)) {
       """
   })
 
-  with_plan(`{"tester": "127.0.0.1:1", "fixtures": [` + entries.join(",") + "]}", () => {
+  `{"tester": "127.0.0.1:1", "fixtures": [` + entries.join(",") + "]}"
+}
+
+// Resumes these fixtures with no devices to reach, and checks that the log is left as it was.
+fn resume_offline(fixtures: [Planned], log: Text?, check: fn(CommandResult)) {
+  with_plan(offline_plan(fixtures), () => {
     if log is some(found) { write_file("wear.csv", found) }
     check(run_command(resume))
     expect read_file("wear.csv") == log
@@ -1129,5 +1134,83 @@ test "the plan's entry for a fixture that's left out is still checked" with scen
     refused = run_command("--without usb-b plan.json wear.csv")
     expect refused.exit_code == 2 and refused.stderr.contains(mistake.message)
     expect read_file("wear.csv") is none and Bench.answer_as_tester never called
+  })
+}
+
+const trio: List<Planned> = [
+  ("usb-a", 2, 2, "30"),
+  ("lot 4, left", 1, 5, "30"),
+  ("hdmi", 2, 1, "30"),
+]
+
+const trio_log = log_of([
+  "hdmi,1,10.000,delivered",
+  "usb-a,1,10.001,not_due",
+  `"lot 4, left",1,30.000,not_due`,
+  "usb-a,2,10.002,delivered",
+  "hdmi,2,10.004,delivered",
+])
+
+test "naming a finished fixture only adds it to the list" with scenarios {
+  with_plan(offline_plan(trio), () => {
+    write_file("wear.csv", trio_log)
+    expect run_command("--resume --without 'lot 4, left' plan.json wear.csv") == CommandResult {
+      stdout: """
+        Fixtures finished: 3 of 3 (5 cycles, 3 discharges)
+        Drifted past their limit: none
+        Discharges withheld for an open ground: none
+        Discharges skipped or in doubt: none
+        Stopped early: none
+        Left out of this run:
+          lot 4, left
+
+        """,
+    }
+  })
+}
+
+test "the list has each name once, in the plan's order, and is only about that run" with scenarios {
+  usual = """
+    Fixtures finished: 3 of 3 (5 cycles, 3 discharges)
+    Drifted past their limit:
+      lot 4, left: 1 reading above 30.000 milliohms, first at cycle 1, worst 30.001
+    Discharges withheld for an open ground: none
+    Discharges skipped or in doubt: none
+    Stopped early: none
+
+    """
+  with_plan(offline_plan(trio), () => {
+    write_file("wear.csv", trio_log.replace("30.000", "30.001"))
+    expect run_command("--resume --without hdmi --without usb-a --without hdmi plan.json wear.csv")
+      == CommandResult { exit_code: 1, stdout: usual + "Left out of this run:\n  usb-a\n  hdmi\n" }
+    expect run_command(resume) == CommandResult { exit_code: 1, stdout: usual }
+  })
+}
+
+fn expect_refused(options: Str, reason: Str) {
+  refused = run_command("{options} plan.json wear.csv")
+  expect refused.exit_code == 2 and refused.stdout == "" and refused.stderr.contains(reason)
+}
+
+test "a run that leaves fixtures out is refused for its names, its log or its tester"
+    with scenarios {
+  with_plan(offline_plan(trio), () => {
+    expect_refused("--without HDMI", "HDMI")
+    expect_refused("--resume", "no such file")
+    expect_refused("--without hdmi", "tester")
+
+    write_file("wear.csv", trio_log)
+    expect_refused(
+      "--resume --without hdmi --without usb-a --without 'lot 4, left'",
+      "every fixture is left out",
+    )
+
+    write_file("wear.csv", log_of([
+      "hdmi,1,10.000,delivered",
+      `"lot 4, left",1,30.000,not_due`,
+      "usb-a,2,10.002,delivered",
+      "hdmi,2,10.004,delivered",
+    ]))
+    expect_refused("--resume --without usb-a", "line 4")
   })
 }
