@@ -977,6 +977,15 @@ type Ending = ctrl_c | killed | power_cut
 data Interruption { after_greeting: Tenths, ending: Ending }
 type Interruptions = List<Interruption> where 1 <= it.size <= 4
 
+fn interrupt(process: HostProcess, interruption: Interruption) {
+  wait(greeted_by + 1s + 100ms * interruption.after_greeting)
+  match interruption.ending {
+    :ctrl_c => process.signal(:int)
+    :killed => process.signal(:kill)
+    :power_cut => scenarios.power_loss()
+  }
+}
+
 test "however often a run is stopped and resumed, it ends as the model says" (
   samples: [Sample; 3],
   interruptions: Interruptions,
@@ -986,13 +995,7 @@ test "however often a run is stopped and resumed, it ends as the model says" (
     for earlier_runs, interruption in interruptions {
       found = read_file("wear.csv") else ""
       process = start_command(if earlier_runs == 0 { "plan.json wear.csv" } else { resume })
-      wait(greeted_by + 1s + 100ms * interruption.after_greeting)
-      match interruption.ending {
-        :ctrl_c => process.signal(:int)
-        :killed => process.signal(:kill)
-        :power_cut => scenarios.power_loss()
-      }
-
+      interrupt(process, interruption)
       _ = process.wait_for_exit(1m)
       let_devices_settle()
       expect (read_file("wear.csv") else "").starts_with(found.cut_last('\n').0)
@@ -1031,11 +1034,13 @@ test "whatever fails in a run or in resuming it, it can be finished with no cycl
   })
 }
 
-// Nothing reached this relay's fixture, from its jig or from the tester.
-fn is_untouched(relay: plan.Relay) -> Bool {
-  not Bench.answer_as_jig.calls.any(call => call.args.relay == relay)
-    and not Bench.answer_as_tester.calls.any(call => call.args.command.ends_with(" {relay}"))
+// Counts the commands that this relay's jig has had, and those to the tester that named it.
+fn commands_for(relay: plan.Relay) -> Int {
+  Bench.answer_as_jig.calls.count(call => call.args.relay == relay)
+    + Bench.answer_as_tester.calls.count(call => call.args.command.ends_with(" {relay}"))
 }
+
+fn is_untouched(relay: plan.Relay) -> Bool { commands_for(relay) == 0 }
 
 test "a fixture sits a new run out, whether or not its jig is there, and is resumed later"
     with scenarios {
@@ -1212,5 +1217,62 @@ test "a run that leaves fixtures out is refused for its names, its log or its te
       "hdmi,2,10.004,delivered",
     ]))
     expect_refused("--resume --without usb-a", "line 4")
+  })
+}
+
+// A run of three samples that leaves out one or two, by their places in the plan.
+type Place = Int where 0 <= it <= 2
+data Shift { left_out: [Place; 2], interruption: Interruption? }
+type Shifts = List<Shift> where 1 <= it.size <= 3
+
+// Changes whenever a sample gets a command or a row.
+fn traces_of(at: Place) -> (Int, List<Text>) { (commands_for(wiring[at].0), logged("f{at}")) }
+
+test "whichever fixtures sit each run out, they're left alone, and can all be finished" (
+  samples: [Sample; 3],
+  shifts: Shifts,
+) with scenarios {
+  with_plan(mount(samples), () => {
+    for earlier_runs, shift in shifts {
+      traces = shift.left_out.map(at => traces_of(at))
+      options = shift.left_out.map(at => "--without f{at} ").join("")
+      process =
+        start_command(options + if earlier_runs == 0 { "plan.json wear.csv" } else { resume })
+      if shift.interruption is some(interruption) { interrupt(process, interruption) }
+      exit_code = process.wait_for_exit(10m)
+      let_devices_settle()
+      expect shift.left_out.map(at => traces_of(at)) == traces
+      if shift.interruption is not none { continue }
+
+      var finished = 0, listed = ""
+      for at in 0..3 {
+        is_finished = logged("f{at}").size == samples[at].readings.size
+        if is_finished { finished += 1 }
+        if shift.left_out.has(at) { listed.add("  f{at}\n") } else { expect is_finished }
+      }
+
+      expect (exit_code == 3) == (finished < 3)
+      expect process.stdout().starts_with("Fixtures finished: {finished} of 3 (")
+      expect process.stdout().ends_with("Stopped early: none\nLeft out of this run:\n{listed}")
+    }
+
+    expect_finished(samples, run_command(resume))
+  })
+}
+
+test "whatever fails, a fixture that's left out is left alone, and can be finished later"
+    with scenarios {
+  with_plan(mount(zapped_samples), () => {
+    write_file("wear.csv", log_of(["f0,1,1.000,skipped"]) + "2027-01-07T08:13:")
+    always(
+      () => Bench.hazards() == 0 and Bench.zaps().all(zap => zap.0 != wiring[0].0),
+      () => {
+        _ = simulate(() => run_command("--without f0 {resume}"))
+        let_devices_settle()
+      },
+    )
+
+    expect traces_of(0) == (0, ["1,1.000,skipped"])
+    expect_finished(zapped_samples, run_command(resume))
   })
 }
