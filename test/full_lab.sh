@@ -44,3 +44,11 @@ grep -q 'removed a torn row' err
 head -n 240001 long.csv | cmp - whole.csv
 [ "$(wc -l < long.csv)" -eq 240049 ]
 expect_rules_kept long.csv
+
+# The same log is resumed without every second fixture.
+cp whole.csv half.csv
+expect_exit 3 "$PROGRAM" --resume $(seq -f '--without %g' 47 -2 1) long.json half.csv
+grep -q 'Fixtures finished: 24 of 48 (240,024 cycles' out
+[ "$(sed '1,/^Left out of this run:$/d' out)" = "$(seq -f '  %g' 1 2 47)" ]
+[ "$(tail -n +240002 half.csv | cut -d, -f2 | sort -n)" = "$(seq 2 2 48)" ]
+expect_rules_kept half.csv
