@@ -1110,7 +1110,8 @@ test "if all the others are finished, no device is contacted and a torn row stay
 
 test "the names to leave out are judged before the log or any device" with scenarios {
   (names, message) = each(
-    ("--without usb-a --without usb", "no fixture named usb to"),
+    ("--without usb-a --without usb", "no fixture named 'usb' to"),
+    (`--without '1/4" jack'`, `1/4" jack`),
     ("--without usb-b --without usb-a", "every fixture is left out"),
   )
 

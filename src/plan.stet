@@ -2,7 +2,7 @@
 import format
 import json { Json }
 import settings { Peer }
-import system { Setting }
+import system { Setting, unquoted_line }
 import unicode
 
 pub type Milliohms = Decimal(3)
@@ -63,7 +63,7 @@ pub Problem is Shown {
       :same_name(name) => "two fixtures are named {name}"
       :same_relay(relay) => "two fixtures are on relay {relay}"
       :bad_address(address) => "{address} isn't an address of the form HOST:PORT"
-      :unknown_name(name) => "the plan has no fixture named {name} to leave out"
+      :unknown_name(name) => "the plan has no fixture named '{unquoted_line(name)}' to leave out"
       :all_left_out => "every fixture is left out"
     }
   }

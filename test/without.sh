@@ -11,7 +11,7 @@ sed "s/:$((PORT + 3))/:1/" plan.json > away.json  # Nothing listens at hdmi's ad
 start_stand_in plan.json --open-ground 3
 
 expect_exit 2 "$PROGRAM" --without HDMI away.json wear.csv
-grep -q 'no fixture named HDMI' err
+grep -q "no fixture named 'HDMI'" err
 [ ! -e wear.csv ]
 
 expect_exit 3 "$PROGRAM" --without hdmi away.json wear.csv
