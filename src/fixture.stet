@@ -29,6 +29,7 @@ pub fn run_all(starts: [Outcome], is_resumed: Bool, take log: wear_log.OpenLog) 
   }
 
   claim every at, outcome in result { keeps_marks(starts[at], outcome) }
+  claim every at, outcome in result { outcome.is_left_out == starts[at].is_left_out }
 
   with tester.Line = semaphore.Semaphore.new(1),
       Interlock = Latch.new(),
@@ -40,6 +41,10 @@ pub fn run_all(starts: [Outcome], is_resumed: Bool, take log: wear_log.OpenLog) 
 
 fn run(start: Outcome, is_resumed: Bool) -> Outcome {
   proved require start.can_go_on()
+
+  // A fixture that's left out gets no command and no row, and stays as its log had it.
+  claim result.is_left_out == start.is_left_out
+  claim if start.is_left_out { run_cycle never called and result == start }
 
   // The entries count on from the log's, and none is sent after one that the log didn't take.
   claim before wear_log.record(entry) {

@@ -44,7 +44,10 @@ pub fn read(fixtures: [Fixture], log: [u8]) -> List<Outcome> {
   claim if succeeds { result.size == fixtures.size }
   claim if succeeds {
     every at, outcome in result {
-      outcome.fixture == fixtures[at] and outcome.can_go_on() and is_as_logged(outcome)
+      outcome.fixture == fixtures[at]
+        and outcome.can_go_on()
+        and not outcome.is_left_out
+        and is_as_logged(outcome)
     }
   }
 
@@ -61,7 +64,10 @@ fn replay(fixtures: [Fixture], rows: [[u8]]) -> List<Outcome> {
 
   claim if succeeds {
     every at, outcome in result {
-      outcome.fixture == fixtures[at] and outcome.can_go_on() and is_as_logged(outcome)
+      outcome.fixture == fixtures[at]
+        and outcome.can_go_on()
+        and not outcome.is_left_out
+        and is_as_logged(outcome)
     }
   }
 
@@ -103,6 +109,7 @@ fn add_entry(edit outcome: Outcome, entry: Entry) {
       and (entry.discharge is not :not_due) == outcome.fixture.is_discharge_due(entry.cycle))
 
   claim outcome.fixture == old outcome.fixture and outcome.stopped == old outcome.stopped
+  claim outcome.is_left_out == old outcome.is_left_out
   claim if succeeds {
     outcome.cycles_run == entry.cycle
       and (outcome.drift is not none)

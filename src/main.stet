@@ -62,7 +62,7 @@ fn run(options: Options) -> List<Outcome> {
   claim before fixture.run_all(starts, _, _) {
     any devices.connect(lab) returned _ {
       every start in starts {
-        start.has_run_every_cycle() or has_station(lab, start.fixture)
+        start.has_run_every_cycle() or start.is_left_out or has_station(lab, start.fixture)
       }
     }
   }
@@ -74,9 +74,25 @@ fn run(options: Options) -> List<Outcome> {
     }
   }
 
-  // Each of the plan's fixtures starts where its log left it.
+  // Nor is the jig of one that's left out.
+  claim before devices.connect(lab) {
+    every station in lab.stations { not is_named(station.fixture, options) }
+  }
+
+  // Each of the plan's fixtures starts where its log left it, and is left out exactly if it's
+  // named.
   claim before fixture.run_all(starts, is_resumed, _) {
-    is_resumed == options.resume and any open_log(_, _) returned opened { starts == opened.1 }
+    is_resumed == options.resume
+      and any open_log(_, _) returned opened { are_marked(starts, opened.1, options) }
+  }
+
+  claim if succeeds {
+    every outcome in result { outcome.is_left_out == is_named(outcome.fixture, options) }
+  }
+
+  // The log isn't opened, nor any device contacted, unless the plan has each name and one more.
+  claim before open_log(_, fixtures) {
+    plan.can_leave_out(fixtures, options.without.map(name => name.text()))
   }
 
   claim before open_log(given, fixtures) {
@@ -96,8 +112,8 @@ fn run(options: Options) -> List<Outcome> {
     fixture.run_all returned result
       or (options.resume
         and wear_log.HeldLog.begin never called
-        and any open_log(_, _) returned opened { result == opened.1 }
-        and every outcome in result { outcome.has_run_every_cycle() })
+        and any open_log(_, _) returned opened { are_marked(result, opened.1, options) }
+        and every outcome in result { outcome.has_run_every_cycle() or outcome.is_left_out })
   }
 
   // Whatever happens in this run, no drift or missed discharge that was in the log is left out.
@@ -129,7 +145,9 @@ fn open_log(options: Options, fixtures: [Fixture]) -> (wear_log.HeldLog, List<Ou
   proved require plan.are_distinct(fixtures)
   claim if succeeds { result.1.size == fixtures.size }
   claim if succeeds {
-    every at, start in result.1 { start.fixture == fixtures[at] and start.can_go_on() }
+    every at, start in result.1 {
+      start.fixture == fixtures[at] and start.can_go_on() and not start.is_left_out
+    }
   }
 
   claim if succeeds and options.resume {
@@ -158,6 +176,12 @@ fn open_log(options: Options, fixtures: [Fixture]) -> (wear_log.HeldLog, List<Ou
 }
 
 fn leave_out(logged: [Outcome], names: [Text]) -> List<Outcome> {
+  proved require every start in logged { not start.is_left_out }
+  claim result.size == logged.size
+  claim every at, start in result {
+    start.has_history_of(logged[at]) and start.is_left_out == names.has(start.fixture.name)
+  }
+
   var starts = copy logged
   for edit start in starts {
     if names.has(start.fixture.name) { start.leave_out() }
@@ -172,11 +196,13 @@ fn needed_part(lab: Plan, starts: [Outcome]) -> Plan {
   proved require every at, start in starts { start.fixture == lab.stations[at].fixture }
   claim result.tester == lab.tester
   claim every start in starts {
-    start.has_run_every_cycle() or has_station(result, start.fixture)
+    start.has_run_every_cycle() or start.is_left_out or has_station(result, start.fixture)
   }
 
   claim every station in result.stations {
-    lab.stations.has(station) and is_unfinished(station.fixture, starts)
+    lab.stations.has(station)
+      and is_unfinished(station.fixture, starts)
+      and any start in starts { start.fixture == station.fixture and not start.is_left_out }
   }
 
   var stations = List<Station>()
@@ -193,6 +219,16 @@ spec fn has_station(lab: Plan, planned: Fixture) -> Bool {
 
 spec fn is_unfinished(planned: Fixture, starts: [Outcome]) -> Bool {
   any start in starts { start.fixture == planned and not start.has_run_every_cycle() }
+}
+
+spec fn is_named(planned: Fixture, options: Options) -> Bool {
+  any name in options.without { name.text() == planned.name }
+}
+
+spec fn are_marked(starts: [Outcome], logged: [Outcome], options: Options) -> Bool {
+  starts.size == logged.size and every at, start in starts {
+    start.has_history_of(logged[at]) and start.is_left_out == is_named(start.fixture, options)
+  }
 }
 
 spec fn hides_no_row(outcome: Outcome) -> Bool {

@@ -46,6 +46,11 @@ pub fn Outcome.needs_jig(self) -> Bool { not @is_left_out and not @has_run_every
 
 pub spec fn Outcome.can_go_on(self) -> Bool { @stopped is none and @cycles_run <= @fixture.cycles }
 
+// The two differ in nothing but whether they're left out.
+pub spec fn Outcome.has_history_of(self, other: Outcome) -> Bool {
+  self == Outcome { ..other, is_left_out: @is_left_out }
+}
+
 pub fn Outcome.add_discharge(edit self, cycle: Count, discharge: Discharge) {
   match discharge {
     :delivered => @delivered += 1

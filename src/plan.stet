@@ -103,11 +103,22 @@ fn check(fixtures: [Fixture]) {
 
 // Fails unless each name is exactly a fixture's, and some fixture isn't named.
 pub fn check_left_out(fixtures: [Fixture], names: [Text]) {
+  claim succeeds == can_leave_out(fixtures, names)
+
   for name in names {
     if not fixtures.any(fixture => fixture.name == name) { fail Problem.unknown_name(name) }
   }
 
   if fixtures.all(fixture => names.has(fixture.name)) { fail Problem.all_left_out }
+}
+
+pub spec fn can_leave_out(fixtures: [Fixture], names: [Text]) -> Bool {
+  every name in names {
+    any fixture in fixtures { fixture.name == name }
+  }
+    and any fixture in fixtures {
+      every name in names { fixture.name != name }
+    }
 }
 
 // Names that differ only by spaces at their ends are the same name.
