@@ -90,6 +90,15 @@ fn run(options: Options) -> List<Outcome> {
     every outcome in result { outcome.is_left_out == is_named(outcome.fixture, options) }
   }
 
+  // Whatever the marks say, no row has a name that was given, and no move or turn has its relay.
+  claim before wear_log.record(entry) {
+    every name in options.without { name.text() != entry.fixture }
+  }
+
+  claim before Jigs.insert(relay, _) { is_taking_part(relay, options) }
+  claim before Jigs.withdraw(relay, _) { is_taking_part(relay, options) }
+  claim before tester.discharge(relay) { is_taking_part(relay, options) }
+
   // The log isn't opened, nor any device contacted, unless the plan has each name and one more.
   claim before open_log(_, fixtures) {
     plan.can_leave_out(fixtures, options.without.map(name => name.text()))
@@ -116,7 +125,7 @@ fn run(options: Options) -> List<Outcome> {
         and every outcome in result { outcome.has_run_every_cycle() or outcome.is_left_out })
   }
 
-  // Whatever happens in this run, no drift or missed discharge that was in the log is left out.
+  // Whatever happens in this run, no drift or missed discharge that was in the log is hidden.
   claim if succeeds and options.resume {
     every outcome in result { hides_no_row(outcome) }
   }
@@ -223,6 +232,14 @@ spec fn is_unfinished(planned: Fixture, starts: [Outcome]) -> Bool {
 
 spec fn is_named(planned: Fixture, options: Options) -> Bool {
   any name in options.without { name.text() == planned.name }
+}
+
+spec fn is_taking_part(relay: plan.Relay, options: Options) -> Bool {
+  any plan.read(_) returned lab {
+    every station in lab.stations {
+      station.fixture.relay != relay or not is_named(station.fixture, options)
+    }
+  }
 }
 
 spec fn are_marked(starts: [Outcome], logged: [Outcome], options: Options) -> Bool {
