@@ -5,6 +5,7 @@ resistance limit.
 
     matecycle PLAN LOG
     matecycle --resume PLAN LOG
+    matecycle [--resume] --without NAME PLAN LOG
 
 **It hasn't met real hardware.** The protocol below is this program's own, so check the devices
 against it first.
@@ -37,8 +38,8 @@ It warns of each open ground as it goes, and then prints:
 |-|-|
 | 0 | Every fixture finished within its limit, and got every discharge. |
 | 1 | Every fixture finished, but one drifted or had a discharge withheld, skipped or in doubt. |
-| 2 | The plan, the log or a device wasn't usable. No jig has moved. |
-| 3 | A fixture stopped early, or the summary couldn't be printed. |
+| 2 | The plan, a name to leave out, the log or a device wasn't usable. No jig has moved. |
+| 3 | A fixture stopped early or was left out unfinished, or the summary couldn't be printed. |
 
 Ctrl-C, SIGTERM or SIGHUP prints a notice at once, lets each fixture finish its cycle, and prints
 the summary. A second Ctrl-C ends the program at once, which can leave the tester switched to mated
@@ -47,6 +48,10 @@ pins until the next run starts.
 ## Resuming a run
 After a jig fault, Ctrl-C or a power cut, add `--resume`. Each fixture goes on from the cycle after
 its last row, or from 1 if it has none, in the same log. A resumed run can itself be resumed.
+
+**Go on with `--resume` after any stop, even one that left no rows.** Without it, a log that has
+only its header starts a new test, which can zap a fixture at cycle 1 again. If the log is refused
+as empty, the run stopped before any jig moved, so start it again without `--resume`.
 
 To try it, leave the stand-in running, and copy the rows that a run would have left if it had been
 cut off in cycle 500. Or start the stand-in with `--delay 5ms`, and stop a new run with Ctrl-C.
@@ -82,6 +87,35 @@ Its limits:
 - It trusts that the log is the latest. From an older copy, cycles would be run and zapped again.
 - It trusts that the samples in the jigs are the same ones.
 - A cycle that got no row is repeated, so each stop may mate a sample once more than the log shows.
+
+## Leaving a fixture out
+While a jig is away for repair, keep it in the plan and add `--without NAME`. That fixture is never
+contacted, switched to or zapped, and gets no row. The others run as usual. It works with or without
+`--resume`, and you can give it once for each fixture. With the stand-in still running:
+
+    tmp/matecycle --without hdmi example/plan.json tmp/partial.csv
+
+It prints:
+
+    Fixtures finished: 2 of 3 (5,000 cycles, 7 discharges)
+    Drifted past their limit:
+      usb-b: 500 readings above 12.500 milliohms, first at cycle 2501, worst 13.000
+    Discharges withheld for an open ground: none
+    Stopped early: none
+    Left out of this run:
+      hdmi
+
+When the jig is back, a `--resume` that doesn't leave it out picks it up like any other:
+
+    tmp/matecycle --resume example/plan.json tmp/partial.csv
+
+- **NAME is exactly a name in the plan,** and at least one fixture has to be left in. Otherwise the
+  run is refused before the log is opened or any device is contacted.
+- **The whole plan and the whole log are still checked,** and the summary still has all that the log
+  says of a fixture that's left out.
+- **The exit code is 3 while that fixture has cycles to run,** even if the others all finish. Naming
+  a finished one only adds it to the list.
+- **If all the others are finished,** no device is contacted, and the log is left as it is.
 
 ## The plan
 [example/plan.json](example/plan.json) is a whole one. It has the `tester`'s HOST:PORT, and a list
@@ -178,7 +212,7 @@ turns have sent. The proof is about that record, and the compiler checks that no
 - It hands the log its cycles one by one, from 1 or from the one after its last row. Each entry has
   the reading that its own jig gave in that cycle, and what happened in that cycle's turn. No cycle
   begins until the row of the one before has been written and synced, and one that isn't marked as
-  stopped has had every row saved.
+  stopped or left out has had every row saved.
 - It's marked as drifted exactly when its jig gave a reading past its limit, or the log had one.
 - It's marked as having a discharge withheld exactly when the tester found its ground open, or the
   log said so. If it asks for a discharge and misses it in any other way, it's marked as stopped.
@@ -189,9 +223,10 @@ turns have sent. The proof is about that record, and the compiler checks that no
   the reason for a stop did happen.
 
 **For the command:**
-- No jig moves until the tester has confirmed `RELEASE`, each unfinished fixture's jig has named the
-  plan's relay, and the log has been synced after taking its header. If the header was there
-  already, the disk is asked for room in place of that write. Judging its answer is only tested.
+- No jig moves until the tester has confirmed `RELEASE`, the jig of each fixture that's neither
+  finished nor left out has named the plan's relay, and the log has been synced after taking its
+  header. If the header was there already, the disk is asked for room in place of that write.
+  Judging its answer is only tested.
 - Nor does any move until a second connection to the tester has been tried, and sent `RELEASE` if
   it opened. The run is refused if that's confirmed. Waiting 2 seconds for it is only tested.
 - Without `--resume`, a log is accepted only if it's empty or just the header line. That both kinds
@@ -201,7 +236,8 @@ turns have sent. The proof is about that record, and the compiler checks that no
   the answer `OK` confirms one, and only `CLOSED` counts as a closed ground.
 - The summary is made from every fixture's outcome. The exit code that's chosen is 2 exactly when
   the run couldn't start, and then no jig has moved. Otherwise it's 3 if a fixture is marked as
-  stopped or the summary was lost, 0 if no fixture has any mark, and 1 in every other case.
+  stopped, one is left out unfinished, or the summary was lost. If not, it's 1 if a fixture is marked
+  for drift or for a discharge that was withheld, skipped or in doubt, and 0 if none is.
 
 **For a resumed run,** given the rows as they were parsed:
 - A row is accepted exactly if it's its fixture's next cycle, is within the total, and says
@@ -211,6 +247,13 @@ turns have sent. The proof is about that record, and the compiler checks that no
   unknown discharge, that its rows had.
 - Only unfinished fixtures' jigs are greeted. If there are none, no device is.
 - The log is cut only after the last line ending that was read, and only once it has been synced.
+
+**For `--without`,** given the names as they were read from the command line:
+- A fixture is left out exactly if it's named. So without the option, none is.
+- Its jig isn't greeted or told to move, it gets no turn at the tester, and no row has its name. If
+  all the others are finished, no device is contacted.
+- The log isn't opened, and no device is contacted, unless each name is exactly one of the plan's
+  and some fixture isn't named.
 
 ## Where the proofs stop
 - They take the devices at their word: that `RELEASE OK` means that every relay is open, that a jig
@@ -234,6 +277,8 @@ turns have sent. The proof is about that record, and the compiler checks that no
   sequential order. Other tests have the devices give bad answers to the commands of a cycle.
 - Resuming: splitting the log into rows and parsing them, the refusals and their line numbers, and
   runs that are stopped, killed or lose power at any point and are then finished.
+- Leaving fixtures out: reading the names, the refusals' messages, the summary's list, and that the
+  others finish and a later run picks the fixture up, with stops and faults at any point.
 - That a good answer or reading is accepted. The proofs would allow a fixture to stop at one.
 - Reading the plan, gathering an answer's bytes from the connection, the text of the log's rows and
   of the summary, the summary's counts and cycle numbers, what's on the disk after a failed write,
