@@ -236,8 +236,8 @@ turns have sent. The proof is about that record, and the compiler checks that no
   the answer `OK` confirms one, and only `CLOSED` counts as a closed ground.
 - The summary is made from every fixture's outcome. The exit code that's chosen is 2 exactly when
   the run couldn't start, and then no jig has moved. Otherwise it's 3 if a fixture is marked as
-  stopped, one is left out unfinished, or the summary was lost. If not, it's 1 if a fixture is marked
-  for drift or for a discharge that was withheld, skipped or in doubt, and 0 if none is.
+  stopped, one is left out unfinished, or the summary was lost. If not, it's 1 if a fixture is
+  marked for drift or for a discharge that was withheld, skipped or in doubt, and 0 if none is.
 
 **For a resumed run,** given the rows as they were parsed:
 - A row is accepted exactly if it's its fixture's next cycle, is within the total, and says
