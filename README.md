@@ -189,85 +189,94 @@ This only catches a tester that plainly serves two. It can't catch:
 - A jig that serves more than one connection. The jigs aren't checked.
 
 ## What's proved
-**Across all the fixtures at once,** in any order and whichever commands fail:
-- The tester is switched to at most one fixture at a time. No relay is closed until the tester has
-  confirmed that the last one is open, and none ever again after a command that wasn't confirmed.
-- The tester is told to fire only at the one relay that's closed, and only as the next command after
-  that relay's ground check read closed.
+The proofs are about one run: what it tells the devices, and what it hands to the log and the
+summary. **Reading the plan, the command line and the log's rows, and printing the rows and the
+summary, are only tested.** So where a fixture is *marked* below, it's proved that the summary is
+given that fact, and only tested that it prints it.
 
-Each turn sends its commands through a single key (src/interlock.stet), which records what all the
-turns have sent. The proof is about that record, and the compiler checks that no turn avoids it.
+**The tester,** with all the fixtures running, in any order and whichever commands fail:
+- It's switched to at most one fixture at a time. No relay is closed until it has confirmed that the
+  last one is open. Once it fails to confirm a command, none is closed again in that run.
+- It's told to fire only at the one relay that's closed, and only as the next command after that
+  relay's ground check read closed.
+- It's told to fire at most once in a turn, and exactly when the turn's last ground check read
+  closed and was then found to be at most 5 seconds old.
+- The ground is checked a second time exactly when the first check read closed but was too old, and
+  never a third time.
 
-**For each fixture:**
+**Each fixture's cycles:**
 - It's run once, and shares its name and its relay with no other. Spaces at the ends of a name don't
   make it another.
-- A discharge is due exactly at the positive multiples of the interval, up to the total. A cycle
-  asks for one only when it's due and the pins are mated, once, and isn't finished without asking.
-  The exception is its first cycle of a resumed run, which never asks.
-- The tester is told to fire at most once in a turn, and exactly when the turn's last ground check
-  read closed and was then found to be at most 5 seconds old. The ground is checked a second time
-  exactly when the first check read closed and was too old, and never a third time.
-- Its jig is told to insert and then to withdraw, under that cycle's number. After a turn that
-  switched to it, the jig gets another command only if every relay is confirmed open.
-- It hands the log its cycles one by one, from 1 or from the one after its last row. Each entry has
-  the reading that its own jig gave in that cycle, and what happened in that cycle's turn. No cycle
-  begins until the row of the one before has been written and synced, and one that isn't marked as
-  stopped or left out has had every row saved.
-- It's marked as drifted exactly when its jig gave a reading past its limit, or the log had one.
-- It's marked as having a discharge withheld exactly when the tester found its ground open, or the
-  log said so. If it asks for a discharge and misses it in any other way, it's marked as stopped.
-- It's marked as having a discharge skipped or in doubt exactly when it saved such a row, or the log
-  had one.
-- It's marked with the warning about live pins exactly when the tester failed in its turn, by not
-  confirming a command or by two ground checks that were too old. Any other failure that's given as
-  the reason for a stop did happen.
+- A discharge is due exactly at the positive multiples of the interval, up to the total.
+- It asks for a discharge only when one is due and its pins are mated, and only once in that cycle.
+  It finishes no such cycle without asking, except its first of a resumed run, which never asks.
+- Its jig is told to insert and then to withdraw, under that cycle's number. Once the tester has been
+  switched to it, the jig stays still until the tester confirms that every relay is open.
+- Its cycles go to the log one by one, from 1 or from the one after its last row. Each has the
+  reading that its own jig gave in that cycle, and what became of that cycle's discharge.
+- No cycle begins until the row of the one before has been written and synced to the disk.
 
-**For the command:**
-- No jig moves until the tester has confirmed `RELEASE`, the jig of each fixture that's neither
-  finished nor left out has named the plan's relay, and the log has been synced after taking its
-  header. If the header was there already, the disk is asked for room in place of that write.
-  Judging its answer is only tested.
-- Nor does any move until a second connection to the tester has been tried, and sent `RELEASE` if
-  it opened. The run is refused if that's confirmed. Waiting 2 seconds for it is only tested.
-- Without `--resume`, a log is accepted only if it's empty or just the header line. That both kinds
-  are accepted is only tested. Before the fixtures start, nothing is added to any log that has
-  bytes.
+**Each fixture is marked:**
+- As drifted, exactly when its jig gave a reading past its limit, or the log had one.
+- As having a discharge withheld, exactly when the tester found its ground open, or the log said so.
+- As having a discharge skipped or in doubt, exactly when it saved such a row, or the log had one.
+- As stopped, if it asked for a discharge and missed it for any reason but an open ground. One
+  that's neither stopped nor left out has a saved row for every cycle.
+- With the warning about live pins, exactly when the tester failed in its turn, by not confirming a
+  command or by two ground checks that were too old. If a stop is blamed on the jig, the tester or
+  the log, that one did fail.
+
+**The command:**
+- No jig moves until the tester has confirmed `RELEASE`, and each jig that has cycles to run has
+  named the plan's relay, unless it's left out.
+- No jig moves until a second connection to the tester has been tried, and sent `RELEASE` if it
+  opened. The run is refused if that's confirmed. Waiting 2 seconds for it is only tested.
+- No jig moves until the log has been synced. That its header is saved by then, and that a full disk
+  is refused, are only tested.
+- Without `--resume`, a log is accepted only if it's empty or just the header line. Before the
+  fixtures start, nothing is added to a log that isn't empty.
 - Each command is sent once, as the line in the table above, on its own device's connection. Only
   the answer `OK` confirms one, and only `CLOSED` counts as a closed ground.
-- The summary is made from every fixture's outcome. The exit code that's chosen is 2 exactly when
-  the run couldn't start, and then no jig has moved. Otherwise it's 3 if a fixture is marked as
-  stopped, one is left out unfinished, or the summary was lost. If not, it's 1 if a fixture is
-  marked for drift or for a discharge that was withheld, skipped or in doubt, and 0 if none is.
+- Unless a signal ends the program, the exit code is the first of these that fits:
+  - 2 if the run couldn't start, and then no jig has moved.
+  - 3 if a fixture is marked as stopped or is left out unfinished, or the summary was lost.
+  - 1 if a fixture is marked for drift, or for a discharge that was withheld, skipped or in doubt.
+  - 0 otherwise.
 
-**For a resumed run,** given the rows as they were parsed:
-- A row is accepted exactly if it's its fixture's next cycle, is within the total, and says
-  `not_due` just where no discharge is due. Every row belongs to one of the plan's fixtures.
+**With `--resume`:**
+- The log is refused if a row names a fixture that isn't in the plan, or is past its total.
+- The check of a row accepts it exactly if it's its fixture's next cycle, is within the total, and
+  says `not_due` just where no discharge is due. That every row gets this check, so that a log with
+  a gap is refused, is only tested.
 - A fixture isn't zapped until it has saved a row in this run.
-- Whatever happens in the run, a fixture is marked for any drift, and any withheld, skipped or
+- Whatever happens in the run, a fixture stays marked for any drift, and any withheld, skipped or
   unknown discharge, that its rows had.
-- Only unfinished fixtures' jigs are greeted. If there are none, no device is.
-- The log is cut only after the last line ending that was read, and only once it has been synced.
+- Only unfinished fixtures' jigs are contacted. If there are none, no device is.
+- Nothing but a torn row is cut from the log, and only once the rest has been synced. That a torn
+  row does get removed is only tested.
 
-**For `--without`,** given the names as they were read from the command line:
+**With `--without`:**
 - A fixture is left out exactly if it's named. So without the option, none is.
-- Its jig isn't greeted or told to move, it gets no turn at the tester, and no row has its name. If
-  all the others are finished, no device is contacted.
+- Its jig isn't contacted, it gets no turn at the tester, and no new row has its name. If all the
+  others are finished, no device is contacted.
 - The log isn't opened, and no device is contacted, unless each name is exactly one of the plan's
-  and some fixture isn't named.
+  and at least one fixture is left in.
 
 ## Where the proofs stop
 - They take the devices at their word: that `RELEASE OK` means that every relay is open, that a jig
-  is wired to the relay that it names, and that nothing else commands them. They're about one run.
-  That no cycle is zapped twice across runs follows, if the disk keeps what it has synced, since no
-  run gets more than one cycle past a fixture's last row. That step is only tested.
-- A ground check's age is the one that the clock gives before `FIRE` is sent. They say nothing of
-  the time from then until the discharge.
-- They rely on `Latch.new` being the only code in src/interlock.stet that builds a key. No other
-  module can build or copy one, and it's proved that `Latch.new` is called at most once.
+  is wired to the relay that it names, and that nothing else commands them.
+- They don't cover the time from the check of a ground's age until the discharge, in which the
+  ground can open.
+- That no cycle is zapped twice over several runs is only tested. It holds only if each later run
+  uses `--resume` on the latest log, and the disk keeps what it has synced.
 - That no jig moves while it's switched in, and that no fixture's rows have a gap, are proved for
-  each fixture's own commands and entries. That they hold with the others running follows from the
-  fixtures having different relays and names, a step that's only tested.
-- They don't say that a run gets anywhere. One that was always interrupted would meet them.
+  each fixture by itself. That the other fixtures can't upset this, as they have different relays
+  and names, is only tested.
+- They don't say that a run gets anywhere. One that was refused, or always interrupted, would meet
+  them.
+- The tester's first two rules are proved of a record of its commands (src/interlock.stet), which
+  every turn has to use. They rely on `Latch.new` being the only code in that file that starts such
+  a record. No other module can start or copy one, and `Latch.new` is proved to run at most once.
 
 ## What's only tested
 - That a run finishes, with the right log, discharges, summary and exit code. The whole command is
@@ -279,7 +288,7 @@ turns have sent. The proof is about that record, and the compiler checks that no
   runs that are stopped, killed or lose power at any point and are then finished.
 - Leaving fixtures out: reading the names, the refusals' messages, the summary's list, and that the
   others finish and a later run picks the fixture up, with stops and faults at any point.
-- That a good answer or reading is accepted. The proofs would allow a fixture to stop at one.
+- That a good log, answer or reading is accepted. The proofs would allow a run to stop at one.
 - Reading the plan, gathering an answer's bytes from the connection, the text of the log's rows and
   of the summary, the summary's counts and cycle numbers, what's on the disk after a failed write,
   the warnings, the order of turns, a second run, and Ctrl-C and its notice.
