@@ -2,6 +2,7 @@
 import fake_net
 import net
 import sim { always }
+import streams
 import tasks
 import unix { SignalKind }
 import server/scenarios {
@@ -412,6 +413,44 @@ test "a tester whose ground checks are both too old has failed" with scenarios {
     expect ended.stdout.contains("usb-a: at cycle 2 of 4, the tester failed")
     expect logged("usb-a").size == 1 and logged("usb-b").last() == "3,10.003,skipped"
     expect Bench.zaps().is_empty() and Bench.hazards() == 0 and not Bench.is_at_rest()
+  })
+}
+
+// A slow answer takes 5.5 s. A repeat of its line comes 50 ms after it.
+data Quirk { is_slow: Bool = false, is_repeated: Bool = false }
+
+// Plays a tester whose first answers after its greeting have these quirks.
+fn serve_quirky(quirks: [Quirk]) {
+  listener: net.Conn? = listen(7000)
+  answer_quirkily(next_client(listener), quirks) catch _ {}  // A run may hang up at a repeat.
+}
+
+fn answer_quirkily(client: net.Conn, quirks: [Quirk]) {
+  var lines = streams.LineReader.new(1024), answered = 0
+  while client.next_line(edit lines) {
+    quirk = quirks.get(answered - 1) else Quirk {}
+    command = lines.line().utf8_lossy()
+    line = "{command} {Bench.answer_as_tester(command) else "ERROR"}\n"
+    _ = tasks.sleep(if quirk.is_slow { 5500ms } else { 50ms })
+    client.add(line)
+    answered += 1
+    if quirk.is_repeated {
+      _ = tasks.sleep(50ms)
+      client.add(line)
+    }
+  }
+}
+
+test "a slow CLOSED that's repeated isn't taken for the second check's answer" with scenarios {
+  Bench.set_grounds(1, [true, false])
+  quirks = [Quirk {}, Quirk { is_slow: true, is_repeated: true }]
+  with_tester(() => serve_quirky(quirks), lone_plan(1, cycles: 1), () => {
+    ended = run_command("plan.json wear.csv")
+    expect Bench.zaps().is_empty() and Bench.hazards() == 0
+    expect Bench.answer_as_tester.calls.map(call => call.args.command)
+      == ["RELEASE", "SELECT 1", "GROUND 1", "RELEASE"]
+    expect ended.exit_code == 3 and ended.stdout.contains("f1: at cycle 1 of 1, the tester failed")
+    expect ended.stderr.contains("the tester failed at RELEASE") and logged("f1").is_empty()
   })
 }
 
