@@ -40,6 +40,8 @@ pub Latch is Interlock {
   }
 }
 
+pub type Command = select | check_ground | fire | release
+
 pub unique type Key {
   // Each relay that has been selected, by any fixture, and isn't known to have opened since.
   pub readonly may_be_closed: ProofOnly<List<Relay>> = proof_only([]),
@@ -49,19 +51,29 @@ pub unique type Key {
 
   // Some command wasn't confirmed, and so may yet be carried out at any time.
   pub readonly is_in_doubt: ProofOnly<Bool> = proof_only(false),
+
+  // An answer is known only by the command that it names. So no command may follow one of its own
+  // kind, or a line that the tester repeats could pass for the next answer. A run begins with
+  // RELEASE.
+  pub readonly last_sent: ProofOnly<Command> = proof_only(:release),
 }
   // The tester is switched to at most one fixture at a time.
   claim @may_be_closed.size <= 1
 
-pub spec fn Key.is_at_rest(self) -> Bool { @may_be_closed.size == 0 and not @is_in_doubt }
+pub spec fn Key.is_at_rest(self) -> Bool {
+  @may_be_closed.size == 0 and not @is_in_doubt and @last_sent is :release
+}
 
 pub fn Key.select(edit self, relay: Relay) -> Tester.select {
   proved require @is_at_rest()
+  proved require @last_sent is not :select
+  claim @last_sent is :select
   claim Tester.select.calls.size == 1 and Tester.select(relay) returned result
   claim @may_be_closed == old @may_be_closed + [relay]
   claim @grounded is none and @is_in_doubt == (result is not :done)
 
   answer = Tester.select(relay)
+  @last_sent = proof_only(:select)
   @may_be_closed = proof_only(@may_be_closed + [relay])
   @grounded = proof_only(none)
   @is_in_doubt = proof_only(answer is not :done)
@@ -70,12 +82,15 @@ pub fn Key.select(edit self, relay: Relay) -> Tester.select {
 
 pub fn Key.check_ground(edit self, relay: Relay) -> Tester.check_ground {
   proved require @may_be_closed == [relay] and not @is_in_doubt
+  proved require @last_sent is not :check_ground
+  claim @last_sent is :check_ground
   claim Tester.check_ground.calls.size == 1 and Tester.check_ground(relay) returned result
   claim @may_be_closed == old @may_be_closed
   claim if result is :closed { @grounded == relay } else { @grounded is none }
   claim @is_in_doubt == (result is not :closed | :open)
 
   answer = Tester.check_ground(relay)
+  @last_sent = proof_only(:check_ground)
   @grounded = proof_only(if answer is :closed { relay } else { none })
   @is_in_doubt = proof_only(answer is not :closed | :open)
   answer
@@ -85,22 +100,28 @@ pub fn Key.fire(edit self, relay: Relay) -> Tester.fire {
   // Whichever fixture the discharge can reach, its most recent ground check read closed.
   proved require every reached in @may_be_closed { @grounded == reached }
   proved require @may_be_closed == [relay] and not @is_in_doubt
+  proved require @last_sent is not :fire
+  claim @last_sent is :fire
   claim Tester.fire.calls.size == 1 and Tester.fire(relay) returned result
   claim @may_be_closed == old @may_be_closed
   claim @grounded is none and @is_in_doubt == (result is not :done)
 
   answer = Tester.fire(relay)
+  @last_sent = proof_only(:fire)
   @grounded = proof_only(none)
   @is_in_doubt = proof_only(answer is not :done)
   answer
 }
 
 pub fn Key.release(edit self) -> Tester.release {
+  proved require @last_sent is not :release
+  claim @last_sent is :release
   claim Tester.release.calls.size == 1 and Tester.release returned result
   claim @grounded is none and @is_in_doubt == (old @is_in_doubt or result is not :done)
   claim @may_be_closed == if @is_in_doubt { old @may_be_closed } else { [] }
 
   answer = Tester.release()
+  @last_sent = proof_only(:release)
   @grounded = proof_only(none)
   @is_in_doubt = proof_only(@is_in_doubt or answer is not :done)
   @may_be_closed = proof_only(if @is_in_doubt { @may_be_closed } else { [] })

@@ -454,6 +454,23 @@ test "a slow CLOSED that's repeated isn't taken for the second check's answer" w
   })
 }
 
+test "whichever answer is slow and whichever is repeated, the repeat is a wrong answer"
+    with scenarios {
+  (slow, repeated) = (each(0..8), each(0..7))
+  Bench.set_grounds(1, [each(true, false), each(true, false)])
+  quirks = List.filled_by(8, at => Quirk { is_slow: at == slow, is_repeated: at == repeated })
+  with_tester(() => serve_quirky(quirks), lone_plan(1, cycles: 3), () => {
+    ended = run_command("plan.json wear.csv")
+    expect Bench.hazards() == 0
+
+    // The command that gets the repeat fails, and only an attempt to open the relays follows it.
+    commands = Bench.answer_as_tester.calls.map(call => call.args.command)[1..]
+    expect commands[repeated + 2..]
+      == if commands[repeated + 1] == "RELEASE" { [] } else { ["RELEASE"] }
+    expect ended.exit_code == 3 and ended.stdout.contains("TREAT THE MATED PINS AS LIVE")
+  })
+}
+
 test "no jig moves if the log can't be written from the start" with scenarios {
   with_plan(good_plan, () => {
     found = each("", header)
