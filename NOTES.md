@@ -32,7 +32,8 @@
   A run that's refused before then leaves a new log as an empty file.
 - A log that already has its header is refused if its disk has no free space, or it may not grow.
 - A run opens every relay before it starts, and refuses a jig whose relay isn't the one in the plan.
-- A command that fails is never sent again, since it may have been carried out.
+- A command that fails is never sent again, since it may have been carried out. That includes the
+  `RELEASE` between two ground checks.
 - A jig that fails stops only its own fixture. The cycle that it was in gets no row.
 - Once the tester fails, it isn't switched again in that run. The fixture whose turn it was stays
   mated, and that cycle gets no row. Each other fixture stops after the next cycle that's due a

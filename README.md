@@ -166,7 +166,8 @@ A cycle is `INSERT`, then a turn at the tester if a discharge is due, and then `
 
 ### How long a ground check is good for
 A closed ground is good for 5 seconds from when its `GROUND` was sent, counting any time that the
-run is suspended or the machine is asleep. If it's older when `FIRE` would be sent, `GROUND` is sent
+run is suspended or the machine is asleep. If it's older when `FIRE` would be sent, the fixture
+keeps its turn, and the tester has to confirm `RELEASE` and `SELECT` again. `GROUND` is then sent
 once more, and the new answer decides. If that's closed and too old as well, nothing is fired and
 the tester counts as failed, so it has to answer `GROUND` in under 5 seconds. `OPEN` counts at any
 age.
@@ -174,6 +175,15 @@ age.
 A gap remains. The ground can open within those 5 seconds. And `FIRE` still arrives late if the run
 is suspended or held up just after it has checked the age, or if the network or the tester delays
 it. Only a tester that checks the ground as it fires closes that gap.
+
+### A tester that repeats an answer
+The tester never gets the same command twice in a row, so a line that it repeats is a wrong answer
+to the next command, and the tester has failed.
+
+An answer doesn't say which turn or check it's from. So a repeat can't be caught in time if it's
+held back past the answers in between, and comes just when the same command is next waiting for
+its answer, in that turn or a later one. An old `GROUND 1 CLOSED` can then get an open ground
+zapped, and an old `RELEASE OK` can let a jig move while its relay is closed.
 
 ### One connection at a time
 Only the devices can keep two runs apart. A run begins by sending the tester `RELEASE`. Once that's
@@ -202,7 +212,8 @@ given that fact, and only tested that it prints it.
 - It's told to fire at most once in a turn, and exactly when the turn's last ground check read
   closed and was then found to be at most 5 seconds old.
 - The ground is checked a second time exactly when the first check read closed but was too old, and
-  never a third time.
+  the tester then confirmed `RELEASE` and `SELECT`. It's never checked a third time.
+- Once the fixtures have started, it never gets the same command twice in a row.
 
 **Each fixture's cycles:**
 - It's run once, and shares its name and its relay with no other. Spaces at the ends of a name don't
@@ -283,7 +294,8 @@ given that fact, and only tested that it prints it.
   compared with a model, on generated plans whose grounds and readings change from cycle to cycle.
 - The rules again, as the hardware sees them. Simulations check at every step, with lost and late
   commands, kills and a failing disk, and check that the tester and the log saw the cycles in some
-  sequential order. Other tests have the devices give bad answers to the commands of a cycle.
+  sequential order. Other tests have the devices give bad answers to the commands of a cycle, and
+  the tester repeat its answers.
 - Resuming: splitting the log into rows and parsing them, the refusals and their line numbers, and
   runs that are stopped, killed or lose power at any point and are then finished.
 - Leaving fixtures out: reading the names, the refusals' messages, the summary's list, and that the

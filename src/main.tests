@@ -399,8 +399,8 @@ test "a ground that's still closed after a pause is zapped once" with scenarios 
     wait(20s)
     process.signal(:cont)
     expect process.wait_for_exit(1m) == 0 and logged("f1") == ["1,10.001,delivered"]
-    expect Bench.answer_as_tester.calls.map(call => call.args.command).first_items(6)
-      == ["RELEASE", "SELECT 1", "GROUND 1", "GROUND 1", "FIRE 1", "RELEASE"]
+    expect Bench.answer_as_tester.calls.map(call => call.args.command).first_items(8)
+      == ["RELEASE", "SELECT 1", "GROUND 1", "RELEASE", "SELECT 1", "GROUND 1", "FIRE 1", "RELEASE"]
     expect Bench.zaps() == [(1, 1)] and Bench.hazards() == 0
   })
 }

@@ -64,23 +64,32 @@ fn take_turn(relay: Relay) -> Turn {
       and is_last_check_fresh()
   }
 
-  claim before Tester.check_ground(_) { Tester.select(relay) returned :done }
-  claim before Tester.fire(_) { Tester.release never called }
+  // Each check has a SELECT of its own, and a RELEASE comes between the two.
+  claim before Tester.check_ground(_) {
+    Tester.select.calls.size == Tester.check_ground.calls.size + 1
+      and Tester.release.calls.size == Tester.check_ground.calls.size
+      and not has_unconfirmed_command()
+  }
+
+  claim before Tester.fire(_) { Tester.release.calls.size == Tester.select.calls.size - 1 }
   claim Tester.fire.calls.size
     == if last Tester.check_ground returned :closed and is_last_check_fresh() { 1 } else { 0 }
   claim Tester.fire.calls.size <= 1
 
-  // The ground is checked a second time exactly when the first check read closed and was too old.
+  // The ground is checked a second time exactly when the first check read closed and was too old,
+  // and the tester then confirmed RELEASE and SELECT.
   claim Tester.check_ground.calls.size <= 2
   claim before Tester.check_ground(_) { Tester.fire never called }
-  claim (Tester.check_ground.calls.size == 2) == is_too_old(0)
+  claim (Tester.select.calls.size == 2)
+    == (is_too_old(0) and Tester.release.calls.get(0)?.result is some(:done))
+  claim (Tester.check_ground.calls.size == 2) == (Tester.select.calls.get(1)?.result is some(:done))
 
-  // It switches once, holding the interlock, and frees that only when every relay is open again.
+  // It holds the interlock throughout, and frees that only when every relay is open again.
   claim before Tester.select(target) {
     target == relay and Interlock.reserve returned some(_) and Interlock.free never called
   }
 
-  claim Tester.select.calls.size <= 1
+  claim Tester.select.calls.size <= 2 and Tester.release.calls.size == Tester.select.calls.size
   claim before Interlock.free {
     Interlock.reserve returned some(_)
       and after Tester.select(_) returned _ { Tester.release returned :done }
@@ -90,9 +99,10 @@ fn take_turn(relay: Relay) -> Turn {
   claim (result is :delivered | :ground_open) == Interlock.free called
 
   // The result says what happened.
-  claim (result is :delivered) == (Tester.fire returned :done and Tester.release returned :done)
+  claim (result is :delivered)
+    == (Tester.fire returned :done and last Tester.release returned :done)
   claim (result is :ground_open)
-    == (Tester.check_ground returned :open and Tester.release returned :done)
+    == (Tester.check_ground returned :open and last Tester.release returned :done)
   claim (result is :delivered | :failed(:delivered)) == Tester.fire returned :done
   claim (result is :ground_open | :failed(:ground_open)) == Tester.check_ground returned :open
   claim (result is :locked_out) == Interlock.reserve returned none
@@ -102,36 +112,41 @@ fn take_turn(relay: Relay) -> Turn {
   claim if result is :locked_out | :canceled { Tester.select never called }
 
   var key = Interlock.reserve() else return :locked_out
-  finding = switch_and_fire(edit key, relay)
+  var found = switch_and_fire(edit key, relay)
+  if found is none {
+    // The turn starts over, so that a repeat of the old answer can't pass for the new one.
+    if key.release() is not :done { return :failed(:unknown) }
+    found = switch_and_fire(edit key, relay)
+  }
+
+  if found is none {
+    Log.line(
+      "matecycle: both ground checks of relay {relay} were over 5 seconds old, too old to fire on"
+    )
+  }
+
+  finding = found else :unknown
   if key.release() is not :done or finding is :unknown { return :failed(finding) }
   Interlock.free(take key)
   if finding is :delivered { :delivered } else { :ground_open }
 }
 
-fn switch_and_fire(edit key: Key, relay: Relay) -> Finding {
+// Returns none if the ground read closed, but that check was too old to fire on.
+fn switch_and_fire(edit key: Key, relay: Relay) -> Finding? {
   proved require key.is_at_rest()
 
   if key.select(relay) is not :done { return :unknown }
 
-  // A check that has grown too old is made once more.
-  for _ in 0..2 {
-    // Unlike `Clock.monotonic`, this clock keeps counting while the machine is asleep.
-    sent_at = Process.read_clock(:since_boot)
-    match key.check_ground(relay) {
-      :closed => {}
-      :open => return :ground_open
-      :failed | :timed_out | :canceled | :malformed | :cut_short(_) => return :unknown
-    }
-
-    if Process.read_clock(:since_boot) - sent_at <= max_check_age_nanos {
-      return if key.fire(relay) is :done { :delivered } else { :unknown }
-    }
+  // Unlike `Clock.monotonic`, this clock keeps counting while the machine is asleep.
+  sent_at = Process.read_clock(:since_boot)
+  match key.check_ground(relay) {
+    :closed => {}
+    :open => return :ground_open
+    :failed | :timed_out | :canceled | :malformed | :cut_short(_) => return :unknown
   }
 
-  Log.line(
-    "matecycle: both ground checks of relay {relay} were over 5 seconds old, too old to fire on"
-  )
-  :unknown
+  if Process.read_clock(:since_boot) - sent_at > max_check_age_nanos { return none }
+  if key.fire(relay) is :done { :delivered } else { :unknown }
 }
 
 // The clock's last two readings, which are in nanoseconds, are at most 5 seconds apart.

@@ -41,6 +41,28 @@ test timed_turn {
   [(5001, true), (50_000, false)] => (:ground_open, 2, 0)
 }
 
+test "a fixture keeps its turn while the tester is switched to it again" {
+  sim.set_max_delay(0ms)
+  Tester.check_delays_ms = [5001]
+  expect tasks.map_index(2, relay => discharge(relay)) == [:delivered, :delivered]
+  expect Tester.select.calls.map(call => call.args.relay) == [0, 0, 1] and Tester.is_safe()
+}
+
+test "there's no second check unless RELEASE and SELECT are confirmed, and neither is sent again" {
+  Tester.check_delays_ms = [5001]
+  selects = each(1, 2)
+  if selects == 1 {
+    Tester.release.answer_next(:timed_out)
+  } else {
+    Tester.select.answer_next(:done)
+    Tester.select.answer_next(:timed_out)
+  }
+
+  expect discharge(1) is :failed(:unknown) and discharge(2) is :locked_out
+  expect Tester.check_ground.calls.size == 1 and Tester.fire never called
+  expect Tester.select.calls.size == selects and Tester.release.calls.size == selects
+}
+
 test "the time that the machine is asleep counts toward a check's age" {
   sim.set_max_delay(0ms)
   Tester.check_delays_ms = [1000]
