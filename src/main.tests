@@ -1164,6 +1164,24 @@ test "if all the others are finished, no device is contacted and a torn row stay
   })
 }
 
+const relay_warning = "matecycle: the tester wasn't contacted, so a relay may still be closed\n"
+
+test "leaving out the fixture that the tester failed at warns that its relay may be closed"
+    with scenarios {
+  Bench.set_grounds(2, [true])
+  with_plan(good_plan.replace(`"cycles": 4`, `"cycles": 1`), () => {
+    process = start_command("plan.json wear.csv")
+    while Bench.answer_as_tester("GROUND 2") never called { wait(100ms) }
+    wait(500ms)  // The tester is carrying out FIRE.
+    fake_net.reset_connections()
+    expect process.wait_for_exit(5m) == 3 and not Bench.is_at_rest()
+
+    ended = run_command("--without usb-b {resume}")
+    expect ended.exit_code == 3 and ended.stdout.contains("Stopped early: none\n")
+    expect ended.stderr == relay_warning
+  })
+}
+
 test "the names to leave out are judged before the log or any device" with scenarios {
   (names, message) = each(
     ("--without usb-a --without usb", "no fixture named 'usb' to"),
