@@ -1351,3 +1351,22 @@ test "whatever fails, a fixture that's left out is left alone, and can be finish
     expect_finished(zapped_samples, run_command(resume))
   })
 }
+
+// Only an unfinished fixture's relay can have been left closed.
+test "a run with an unfinished fixture opens the relays or else warns, and no other warns"
+    with scenarios {
+  rows_logged = [each(0, 2), each(0, 1, 2), each(1, 2)]
+  options = each("", "--without f0", "--without f1 --without f2")
+  sample = Sample { readings: [1, 1], interval: 3, limit: 2, grounds: [true] }
+  with_plan(mount([sample, sample, sample]), () => {
+    var rows = List<Text>()
+    for at, count in rows_logged {
+      for cycle in 1..=count { rows.push("f{at},{cycle},1.000,not_due") }
+    }
+
+    write_file("wear.csv", log_of(rows))
+    ended = run_command("{options} {resume}")
+    may_be_closed = rows.size < 6 and Bench.answer_as_tester("RELEASE") never called
+    expect ended.stderr == if may_be_closed { relay_warning } else { "" }
+  })
+}
