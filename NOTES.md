@@ -1,9 +1,7 @@
 # Notes
 
 ## Open questions
-- Which exit code should a run have if a fixture that's left out still has cycles to run? The ticket
-  doesn't say. It's 3, since 0 and 1 both say that every fixture finished, and a script would take
-  the test for complete. So the code alone doesn't tell whether one of the others stopped early.
+None.
 
 ## Rules that must always hold
 1. No discharge reaches a fixture whose most recent ground check reads open.
@@ -31,7 +29,9 @@
 - The log gets its header once every device has answered, and no jig moves unless that's saved.
   A run that's refused before then leaves a new log as an empty file.
 - A log that already has its header is refused if its disk has no free space, or it may not grow.
-- A run opens every relay before it starts, and refuses a jig whose relay isn't the one in the plan.
+- A run opens every relay before any jig moves, and refuses a jig whose relay isn't the one in the
+  plan.
+- A run that's refused doesn't warn that a relay may still be closed, even if it contacted nothing.
 - A command that fails is never sent again, since it may have been carried out. That includes the
   `RELEASE` between two ground checks.
 - A jig that fails stops only its own fixture. The cycle that it was in gets no row.

@@ -43,7 +43,8 @@ It warns of each open ground as it goes, and then prints:
 
 Ctrl-C, SIGTERM or SIGHUP prints a notice at once, lets each fixture finish its cycle, and prints
 the summary. A second Ctrl-C ends the program at once, which can leave the tester switched to mated
-pins until the next run starts.
+pins. They stay so until a later run reaches the tester, and one that's refused or has no cycles to
+run may not.
 
 ## Resuming a run
 After a jig fault, Ctrl-C or a power cut, add `--resume`. Each fixture goes on from the cycle after
@@ -115,7 +116,9 @@ When the jig is back, a `--resume` that doesn't leave it out picks it up like an
   says of a fixture that's left out.
 - **The exit code is 3 while that fixture has cycles to run,** even if the others all finish. Naming
   a finished one only adds it to the list.
-- **If all the others are finished,** no device is contacted, and the log is left as it is.
+- **If all the others are finished,** no device is contacted, and the log is left as it is. So no
+  relay is opened either. If a fixture that's left out has cycles to run, it warns `the tester
+  wasn't contacted, so a relay may still be closed`. Check the tester before you touch that jig.
 
 ## The plan
 [example/plan.json](example/plan.json) is a whole one. It has the `tester`'s HOST:PORT, and a list
@@ -270,6 +273,8 @@ given that fact, and only tested that it prints it.
 - A fixture is left out exactly if it's named. So without the option, none is.
 - Its jig isn't contacted, it gets no turn at the tester, and no new row has its name. If all the
   others are finished, no device is contacted.
+- The warning of a closed relay is called for exactly when a run that isn't refused contacts no
+  device, and a fixture that's left out has cycles to run. Printing it is only tested.
 - The log isn't opened, and no device is contacted, unless each name is exactly one of the plan's
   and at least one fixture is left in.
 

@@ -125,6 +125,12 @@ fn run(options: Options) -> List<Outcome> {
         and every outcome in result { outcome.has_run_every_cycle() or outcome.is_left_out })
   }
 
+  // It warns exactly if it leaves a fixture unfinished without having opened the relays.
+  claim warn_of_closed_relay called
+    == (succeeds
+      and devices.connect never called
+      and any outcome in result { outcome.is_left_out and not outcome.has_run_every_cycle() })
+
   // Whatever happens in this run, no drift or missed discharge that was in the log is hidden.
   claim if succeeds and options.resume {
     every outcome in result { hides_no_row(outcome) }
@@ -139,6 +145,7 @@ fn run(options: Options) -> List<Outcome> {
   starts = leave_out(logged, left_out)
   if not starts.any(start => start.needs_jig()) {
     held_log.close_unchanged()
+    if starts.any(start => not start.has_run_every_cycle()) { warn_of_closed_relay() }
     return starts
   }
 
@@ -147,6 +154,11 @@ fn run(options: Options) -> List<Outcome> {
   // This comes last, so that a run that can't start leaves the log as it was for the next try.
   log = held_log.begin()
   with Tester = real_tester, Jigs = real_jigs { fixture.run_all(starts, options.resume, log) }
+}
+
+// An earlier run may have ended in a turn of a fixture that's now left out.
+fn warn_of_closed_relay() {
+  Log.line("matecycle: the tester wasn't contacted, so a relay may still be closed")
 }
 
 // Returns the log, and each fixture's outcome so far.

@@ -1156,7 +1156,7 @@ test "if all the others are finished, no device is contacted and a torn row stay
   with_plan(good_plan, () => {
     write_file("wear.csv", torn_log)
     ended = run_command("--without usb-a {resume}")
-    expect ended.exit_code == 3 and ended.stderr == ""
+    expect ended.exit_code == 3 and ended.stderr == relay_warning
     expect ended.stdout.contains("1 of 2 (5 cycles, 2 discharges)")
     expect ended.stdout.ends_with("Stopped early: none\nLeft out of this run:\n  usb-a\n")
     expect Bench.answer_as_tester never called and Bench.answer_as_jig never called
@@ -1179,6 +1179,50 @@ test "leaving out the fixture that the tester failed at warns that its relay may
     ended = run_command("--without usb-b {resume}")
     expect ended.exit_code == 3 and ended.stdout.contains("Stopped early: none\n")
     expect ended.stderr == relay_warning
+  })
+}
+
+test "the warning of a closed relay changes neither the summary nor the exit code" with scenarios {
+  with_plan(offline_plan([("usb-a", 2, 9, "30"), ("hdmi", 6, 4, "30")]), () => {
+    write_file("wear.csv", log_of([
+      "usb-a,1,10.000,not_due", "hdmi,1,10.000,not_due", "usb-a,2,10.001,not_due",
+      "hdmi,2,10.002,not_due", "hdmi,3,10.003,not_due",
+    ]))
+    expect run_command("--without hdmi {resume}") == CommandResult {
+      exit_code: 3,
+      stdout: """
+        Fixtures finished: 1 of 2 (5 cycles, 0 discharges)
+        Drifted past their limit: none
+        Discharges withheld for an open ground: none
+        Discharges skipped or in doubt: none
+        Stopped early: none
+        Left out of this run:
+          hdmi
+
+        """,
+      stderr: relay_warning,
+    }
+  })
+}
+
+test "a fixture that's left out with no rows gets the warning too" with scenarios {
+  with_plan(offline_plan([("usb-a", 2, 2, "30"), (`1/4\" jack`, 3, 1, "30")]), () => {
+    write_file("wear.csv", log_of(["usb-a,1,10.000,not_due", "usb-a,2,30.001,delivered"]))
+    expect run_command(`--without '1/4" jack' ` + resume) == CommandResult {
+      exit_code: 3,
+      stdout: """
+        Fixtures finished: 1 of 2 (2 cycles, 1 discharge)
+        Drifted past their limit:
+          usb-a: 1 reading above 30.000 milliohms, first at cycle 2, worst 30.001
+        Discharges withheld for an open ground: none
+        Discharges skipped or in doubt: none
+        Stopped early: none
+        Left out of this run:
+          1/4" jack
+
+        """,
+      stderr: relay_warning,
+    }
   })
 }
 
