@@ -761,6 +761,29 @@ test "a fixture whose jig failed goes on from that cycle, which isn't zapped aga
   })
 }
 
+test "a tester's failure doesn't cost another fixture its later discharge" with scenarios {
+  Bench.set_answer(:tester, "SELECT 1", "ERROR")
+  text = """
+    \{"tester": "127.0.0.1:7000", "fixtures": [
+      \{"name": "usb-a", "relay": 1, "cycles": 10, "discharge_every": 5, "limit_milliohms": 30,
+        "address": "127.0.0.1:7001"},
+      \{"name": "hdmi", "relay": 0, "cycles": 60, "discharge_every": 50, "limit_milliohms": 30,
+        "address": "127.0.0.1:7003"}
+    ]}
+    """
+  with_tester(() => bench.serve(:tester, listen(7000), 500ms), text, () => {
+    stopped = run_command("plan.json wear.csv")
+    expect stopped.exit_code == 3 and logged("hdmi").size == 5
+    expect stopped.stdout.ends_with(
+      "\n  hdmi: at cycle 6 of 60, the tester had failed before that cycle\n"
+    )
+
+    Bench.set_answer(:tester, "SELECT 1", "OK")
+    expect run_command(resume).exit_code == 1 and logged("hdmi")[49] == "50,10.050,delivered"
+    expect Bench.zaps() == [(1, 10), (0, 50)] and Bench.hazards() == 0 and Bench.is_at_rest()
+  })
+}
+
 test "a log with just its header is resumed from cycle 1, which isn't zapped again" with scenarios {
   Bench.set_answer(:jig(1), "WITHDRAW 1", "ERROR")
   with_plan(lone_plan(1, cycles: 2), () => {
