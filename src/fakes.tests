@@ -15,9 +15,14 @@ pub shared type FakeLab {
   pub zaps: List<Relay> = [],
   pub has_zapped_open_ground: Bool = false,
 
+  pub answered_at: List<MonotonicTime> = [],  // When each of the tester's commands was answered.
+  pub failing_command: Int? = none,  // The place in that list of one that it doesn't confirm.
+  pub release_delay_ms: Int = 0,
+
   // What each fixture's next measurements read. After those it's 10 milliohms.
   pub readings: Map<Relay, List<Reading>> = Map(),
   pub mated_in_cycle: Map<Relay, Count> = Map(),
+  pub began_at: Map<(Relay, Count), MonotonicTime> = Map(),
   pub zapped_cycles: List<(Relay, Count)> = [],
   pub has_moved_live_jig: Bool = false,
 
@@ -31,6 +36,7 @@ pub FakeLab is Jigs {
   fn insert(edit self, relay: Relay, cycle: Count) -> Jigs.insert {
     if @closed_relays.has(relay) { @has_moved_live_jig = true }
     @mated_in_cycle[relay] = cycle
+    @began_at[(relay, cycle)] = Clock.monotonic()
     Sim.delay(300)
     if sim.should_fail("insert") { :failed } else { :done }
   }
@@ -49,14 +55,13 @@ pub FakeLab is Tester {
   fn select(edit self, relay: Relay) -> Tester.select {
     @closed_relays.add(relay)
     @last_selected = relay
-    Sim.delay(20)
-    if sim.should_fail("select") { :failed } else { :done }
+    if @fails_after(20) or sim.should_fail("select") { :failed } else { :done }
   }
 
   fn check_ground(edit self, relay: Relay) -> Tester.check_ground {
     if @last_selected != relay { @has_misnamed = true }
-    if not @check_delays_ms.is_empty() { Sim.delay(@check_delays_ms.remove(0)) }
-    if sim.should_fail("check_ground") { return :failed }
+    delay_ms = if @check_delays_ms.is_empty() { 0 } else { @check_delays_ms.remove(0) }
+    if @fails_after(delay_ms) or sim.should_fail("check_ground") { return :failed }
     edit readings = @grounds.get_or_insert(relay, [])
     is_open = @mated_in_cycle.get(relay) is some(cycle) and @open_in_cycles.has((relay, cycle))
     if not is_open and (readings.is_empty() or readings.remove(0)) {
@@ -77,15 +82,21 @@ pub FakeLab is Tester {
       if not @known_grounded.has(reached) { @has_zapped_open_ground = true }
     }
 
-    Sim.delay(100)
-    if sim.should_fail("fire") { :failed } else { :done }
+    if @fails_after(100) or sim.should_fail("fire") { :failed } else { :done }
   }
 
   fn release(edit self) -> Tester.release {
-    if sim.should_fail("release") { return :failed }
+    if @fails_after(@release_delay_ms) or sim.should_fail("release") { return :failed }
     @closed_relays = Set()
     :done
   }
+}
+
+// Delays the tester's answer, and returns whether this is the command that it doesn't confirm.
+fn FakeLab.fails_after(edit self, delay_ms: Int) -> Bool {
+  @answered_at.push(Clock.monotonic() + 1ms * delay_ms)
+  if delay_ms > 0 { Sim.delay(delay_ms) }
+  @failing_command == @answered_at.size - 1
 }
 
 pub fn FakeLab.is_safe(self) -> Bool {

@@ -199,6 +199,42 @@ test "matches a model that runs one fixture at a time" (samples: Samples) {
   }
 }
 
+// Each is a fixture's total and its interval.
+type Schedules = [(Small, Small); 4]
+
+test "from the moment that the tester fails, only fixtures with no discharge left begin a cycle" (
+  schedules: Schedules,
+) {
+  sim.set_max_delay(0ms)
+  Tester.release_delay_ms = 1300  // Cycles come up while a failed turn tries to open the relays.
+
+  // The first check is too old, so the first turn has seven commands. Its second check may be too.
+  (failing, is_too_old) = (each(0..11), each(false, true))
+  Tester.check_delays_ms = if is_too_old { [5001, 5001] } else { [5001] }
+  Tester.failing_command = failing
+
+  outcomes =
+    run_plan(List.filled_by(4, relay => planned(relay, schedules[relay].0, schedules[relay].1)))
+  failed_at = Tester.answered_at.get(if is_too_old { min(failing, 4) } else { failing })
+  for relay, (total, interval) in schedules {
+    var last_due = 0
+    while last_due + interval <= total { last_due += interval }
+
+    for cycle in 1..=last_due {
+      if Jigs.began_at.get((relay, cycle)) is some(began) and failed_at is some(failed) {
+        expect began <= failed
+      }
+    }
+
+    // Nor does a fixture stop unless the tester has failed and it has a discharge left.
+    if outcomes[relay].stopped is some(stopped) {
+      expect failed_at is not none and stopped.cycle <= last_due
+    } else {
+      expect logged(outcomes[relay].fixture).size == total
+    }
+  }
+}
+
 // A cycle touches shared things at two moments: its turn at the tester, and its row in the log.
 type Step = turn(Relay, Count) | row(Relay, Count)
 
