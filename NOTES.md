@@ -20,6 +20,7 @@ None.
 11. No byte that's already in the log ever changes, except that a resumed run removes a torn row.
 12. A fixture that's left out is never contacted, switched to or zapped, and gets no row.
 13. Without `--without`, no fixture is left out, and the summary has no section for that.
+14. Once the tester has failed, no fixture begins a cycle while it has a discharge still to come.
 
 ## Other rules
 - No jig moves unless every device that the run needs answers at the start. Each gets 10 s to
@@ -35,9 +36,10 @@ None.
 - A command that fails is never sent again, since it may have been carried out. That includes the
   `RELEASE` between two ground checks.
 - A jig that fails stops only its own fixture. The cycle that it was in gets no row.
-- Once the tester fails, it isn't switched again in that run. The fixture whose turn it was stays
-  mated, and that cycle gets no row. Each other fixture stops after the next cycle that's due a
-  discharge, which it logs as skipped.
+- The tester has failed from the moment that a command isn't confirmed or a second ground check is
+  too old, without waiting for that turn's `RELEASE`. A connection that drops between turns is
+  found only in the next turn.
+- If a signal and the tester's failure both keep a cycle from beginning, the summary gives the signal.
 - An open ground or a discharge that the tester confirmed is in the summary, even if its cycle gets
   no row.
 - Fixtures get the tester in the order that they asked for it, and wait with their pins mated.

@@ -46,6 +46,15 @@ the summary. A second Ctrl-C ends the program at once, which can leave the teste
 pins. They stay so until a later run reaches the tester, and one that's refused or has no cycles to
 run may not.
 
+## If the tester fails
+It isn't switched again in that run. The fixture whose turn it was stays mated, and that cycle gets
+no row. **Treat its pins as live.** Of the others:
+- One that has begun a cycle that's due a discharge finishes it, logs it as `skipped`, and stops.
+- One with a discharge still to come finishes the cycle that it's in, and begins no other. So
+  `--resume` can still give that discharge, unless it's due in the very next cycle. Its line is like
+  `hdmi: at cycle 6 of 60, the tester had failed before that cycle`.
+- One with no discharge left runs to its total.
+
 ## Resuming a run
 After a jig fault, Ctrl-C or a power cut, add `--resume`. Each fixture goes on from the cycle after
 its last row, or from 1 if it has none, in the same log. A resumed run can itself be resumed.
@@ -229,6 +238,10 @@ given that fact, and only tested that it prints it.
 - Its cycles go to the log one by one, from 1 or from the one after its last row. Each has the
   reading that its own jig gave in that cycle, and what became of that cycle's discharge.
 - No cycle begins until the row of the one before has been written and synced to the disk.
+- A turn in which the tester fails flags that before it sends anything more, and nothing else sets or
+  clears the flag. A cycle begins only if the fixture found the flag clear for that cycle, or has no
+  discharge still to come. One with no discharge left is never stopped by the flag. That nothing
+  waits between looking at the flag and sending `INSERT` is only tested.
 
 **Each fixture is marked:**
 - As drifted, exactly when its jig gave a reading past its limit, or the log had one.

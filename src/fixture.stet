@@ -100,6 +100,12 @@ fn run(start: Outcome, is_resumed: Bool) -> Outcome {
   claim if result.stopped is some(stopped) { has_happened(stopped.reason) }
   claim (result.stopped?.reason is some(:tester_failed)) == tester.discharge returned :failed(_)
 
+  // The tester's failure stops no fixture that has no discharge left.
+  claim if result.stopped is some(stopped)
+      and stopped.reason is :tester_had_failed | :tester_locked_out {
+    start.fixture.has_discharge_from(stopped.cycle)
+  }
+
   claim result.fixture == start.fixture and keeps_marks(start, result)
 
   if start.is_left_out { return start }
@@ -136,6 +142,11 @@ fn run_cycle(fixture: Fixture, cycle: Count, may_be_repeat: Bool, edit outcome: 
     tester.discharge returned _ or not fixture.is_discharge_due(cycle) or may_be_repeat
   }
 
+  // Once the tester has failed, it begins only if no discharge is still to come.
+  claim before Jigs.insert(_, _) {
+    Interlock.is_tripped returned false or not fixture.has_discharge_from(cycle)
+  }
+
   // It moves only its own jig, in and then out, once each, and under this cycle's number.
   claim before Jigs.insert(relay, number) {
     relay == fixture.relay and number == cycle and Jigs.insert never called
@@ -167,6 +178,10 @@ fn run_cycle(fixture: Fixture, cycle: Count, may_be_repeat: Bool, edit outcome: 
   claim outcome.delivered == old outcome.delivered + if Tester.fire returned :done { 1 } else { 0 }
 
   if tasks.is_canceled() { fail Stop.interrupted }
+
+  // Going on would bring it to a discharge that can't be given, and is never made up.
+  if Interlock.is_tripped() and fixture.has_discharge_from(cycle) { fail Stop.tester_had_failed }
+
   :done =
     tasks.uncanceled(forever, () => Jigs.insert(fixture.relay, cycle)) else fail Stop.insert_failed
 
@@ -241,6 +256,7 @@ spec fn has_happened(reason: Stop) -> Bool {
     :withdraw_failed => any Jigs.withdraw(_, _) returned answer { answer is not :measured(_) }
     :tester_failed => tester.discharge returned :failed(_)
     :tester_locked_out => tester.discharge returned :locked_out
+    :tester_had_failed => Interlock.is_tripped returned true
     :log_failed => wear_log.record returned false
   }
 }

@@ -113,14 +113,15 @@ test "a jig that fails stops only its own fixture" {
   expect outcomes[1].stopped is none and Tester.zaps == [2, 2, 2]
 }
 
-test "if the tester fails, its fixture stays mated and the others stop at their next discharge" {
+test "if the tester fails, its fixture stays mated and those with a discharge left stop" {
   Tester.release.answer_next(:failed)
-  fixtures = [planned(1, 5, 1), planned(2, 5, 3), planned(3, 5, 6)]
+  fixtures = [planned(1, 5, 1), planned(2, 5, 3), planned(3, 5, 6), planned(4, 5, 1)]
   outcomes = run_plan(fixtures)
   expect outcomes[0].stopped == Stopped { cycle: 1, reason: :tester_failed }
-  expect outcomes[1].stopped == Stopped { cycle: 3, reason: :tester_locked_out }
+  expect outcomes[1].stopped == Stopped { cycle: 2, reason: :tester_had_failed }
   expect outcomes[2].stopped is none
-  expect logged(fixtures[1]) == ["1 not_due", "2 not_due", "3 skipped"]
+  expect outcomes[3].stopped == Stopped { cycle: 1, reason: :tester_locked_out }
+  expect logged(fixtures[1]) == ["1 not_due"] and logged(fixtures[3]) == ["1 skipped"]
   expect Jigs.mated_in_cycle.keys() == [1] and Tester.is_safe()
 }
 

@@ -13,14 +13,18 @@ pub port Interlock {
 
   free(take key: Key)
     proved require key.is_at_rest()
+
+  // Tells every fixture that the tester has failed. Nothing undoes it.
+  trip()
+  is_tripped() readonly -> Bool
 }
 
-pub shared type Latch { key: Key? }
+pub shared type Latch { key: Key?, has_tripped: Bool = false }
   claim if @key is some(key) { key.is_at_rest() }
 
 // Every relay has to be open.
 pub fn Latch.new() -> Latch {
-  claim result.key is not none
+  claim result.key is not none and not result.has_tripped
 
   Latch { key: Key {} }
 }
@@ -28,15 +32,27 @@ pub fn Latch.new() -> Latch {
 pub Latch is Interlock {
   fn reserve(edit self) -> Key? {
     claim (result is none) == (old @key is none)
-    claim @key is none
+    claim @key is none and @has_tripped == old @has_tripped
 
     @key.take()
   }
 
   fn free(edit self, take key: Key) {
-    claim @key is not none
+    claim @key is not none and @has_tripped == old @has_tripped
 
     @key = key
+  }
+
+  fn trip(edit self) {
+    claim @has_tripped
+
+    @has_tripped = true
+  }
+
+  fn is_tripped(self) -> Bool {
+    claim result == @has_tripped
+
+    @has_tripped
   }
 }
 

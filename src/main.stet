@@ -17,7 +17,7 @@ import ./wear_log
 
 // There's no way around the functions whose claims keep the rules.
 claim never uses Tester except [tester.take_turn]
-claim never uses Interlock except [tester.take_turn]
+claim never uses Interlock except [tester.take_turn, Interlock.is_tripped]
 claim never uses tester.take_turn except [tester.discharge]
 claim never uses tester.discharge except [fixture.run_cycle]
 claim never uses Jigs except [fixture.run_cycle]

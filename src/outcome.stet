@@ -10,6 +10,7 @@ pub table Stop        | message: LogLine {
   withdraw_failed     | "the jig didn't confirm the withdrawal"
   tester_failed       | "the tester failed, and may have fired. TREAT THE MATED PINS AS LIVE"
   tester_locked_out   | "the tester had failed, so its discharge was skipped"
+  tester_had_failed   | "the tester had failed before that cycle"
   log_failed          | "that cycle was run, but couldn't be logged"
 }
 

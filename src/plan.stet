@@ -48,6 +48,15 @@ pub fn Fixture.is_discharge_due(self, cycle: Int) -> Bool {
   1 <= cycle <= @cycles and cycle % @discharge_every == 0
 }
 
+// Whether a discharge is due at this cycle or at a later one.
+pub fn Fixture.has_discharge_from(self, cycle: Count) -> Bool {
+  claim result == any due: Int { due >= cycle and @is_discharge_due(due) }
+
+  last_due = @cycles - @cycles % @discharge_every
+  prove last_due == 0 or @is_discharge_due(last_due)
+  cycle <= last_due
+}
+
 pub type Problem =
   | no_fixtures
   | same_name(Text)

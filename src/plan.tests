@@ -23,6 +23,8 @@ test "the largest total and interval work" {
   largest = Int.max_value()
   expect fixture("a", 1, largest, largest).is_discharge_due(largest)
   expect not fixture("a", 1, largest, largest).is_discharge_due(largest - 1)
+  expect fixture("a", 1, largest, largest).has_discharge_from(largest)
+  expect not fixture("a", 1, largest, largest - 1).has_discharge_from(largest)
 }
 
 test "fixtures need names and relays of their own" {

@@ -98,6 +98,12 @@ fn take_turn(relay: Relay) -> Turn {
   // A turn that lets its jig move again has freed the interlock, and so has left every relay open.
   claim (result is :delivered | :ground_open) == Interlock.free called
 
+  // It trips the interlock exactly if the tester fails, and before it sends anything more.
+  claim Interlock.trip called == (result is :failed(_))
+  claim before Tester.release {
+    Interlock.trip called == (has_unconfirmed_command() or is_too_old(1))
+  }
+
   // The result says what happened.
   claim (result is :delivered)
     == (Tester.fire returned :done and last Tester.release returned :done)
@@ -115,7 +121,7 @@ fn take_turn(relay: Relay) -> Turn {
   var found = switch_and_fire(edit key, relay)
   if found is none {
     // The turn starts over, so that a repeat of the old answer can't pass for the new one.
-    if key.release() is not :done { return :failed(:unknown) }
+    if not release(edit key) { return :failed(:unknown) }
     found = switch_and_fire(edit key, relay)
   }
 
@@ -126,7 +132,10 @@ fn take_turn(relay: Relay) -> Turn {
   }
 
   finding = found else :unknown
-  if key.release() is not :done or finding is :unknown { return :failed(finding) }
+
+  // The other fixtures are told first, as RELEASE may take a minute.
+  if finding is :unknown { Interlock.trip() }
+  if not release(edit key) or finding is :unknown { return :failed(finding) }
   Interlock.free(take key)
   if finding is :delivered { :delivered } else { :ground_open }
 }
@@ -147,6 +156,14 @@ fn switch_and_fire(edit key: Key, relay: Relay) -> Finding? {
 
   if Process.read_clock(:since_boot) - sent_at > max_check_age_nanos { return none }
   if key.fire(relay) is :done { :delivered } else { :unknown }
+}
+
+fn release(edit key: Key) -> Bool {
+  proved require key.last_sent is not :release
+
+  is_confirmed = key.release() is :done
+  if not is_confirmed { Interlock.trip() }
+  is_confirmed
 }
 
 // The clock's last two readings, which are in nanoseconds, are at most 5 seconds apart.
