@@ -551,6 +551,18 @@ test "a log that's saved over during a run stops the fixtures, and gets no gap" 
   })
 }
 
+test "a log that's sorted in place stops the run at that cycle" with scenarios {
+  with_plan(lone_plan(1).replace(`every": 1`, `every": 5`), () => {
+    process = start_command("plan.json wear.csv")
+    while Bench.answer_as_jig(1, "INSERT 12") never called { wait(100ms) }
+    sorted = (read_file("wear.csv") else "").lines().sorted().join("\n") + "\n"
+    write_file("wear.csv", sorted)
+    expect process.wait_for_exit(5m) == 3
+    expect process.stdout().contains("f1: at cycle 12 of 20, that cycle was run, but couldn't be")
+    expect read_file("wear.csv") == sorted and Bench.is_at_rest()
+  })
+}
+
 const bad_answers: List<Text> = [
   "", "ERROR", "ok", "OK OK", "closed", "-1", "OK\nOK", "CLOSED\nOPEN",
 ]
