@@ -1,3 +1,4 @@
+import file_details
 import system { FakeDisk }
 import unix { FakeProcess }
 
@@ -243,4 +244,84 @@ test "a row that's added after the log was read isn't cut off as torn" {
   io.open_to_write("wear.csv").add("\n")
   expect log.begin() fails io.Error { reason: :changed, .. }
   expect io.read_text("wear.csv") == one_row + "2027\n"
+}
+
+// Begins a new log, or one that an earlier run left like this.
+fn begin_on(found: Str) -> OpenLog {
+  io.save("wear.csv", found)
+  if found.size <= header_line.size {
+    open("wear.csv").begin()
+  } else {
+    reopen("wear.csv").0.begin()
+  }
+}
+
+// Writes over the log in place, a moment later. As `cp -p` does, it may put the file's time back.
+fn save_in_place(contents: [u8], keeps_time: Bool) {
+  _ = tasks.sleep(10ms)
+  file = io.open_to_write("wear.csv")
+  modified = file.stat().modified
+  file.write_at(0, contents)
+  file.resize(contents.size)
+  if keeps_time { file_details.set_times("wear.csv", modified, modified) }
+}
+
+type Rows = Int where 0 <= it <= 3
+
+test "no row is added once the log's bytes differ from those that the run left in it" (
+  rows: Rows,
+  at: u8,
+  byte: u8,
+  keeps_time: Bool,
+) {
+  with Shelf = begin_on(each("", header_line, one_row, one_row + "2027")) {
+    for cycle in 1..=rows { expect record(entry("b", cycle)) }
+    left = io.read("wear.csv")
+    var saved = copy left
+    place = Int(at) % left.size
+    match each(0..4) {
+      0 => saved[place] = byte
+      1 => saved.swap(place, Int(byte) % left.size)
+      2 => saved.truncate(place)
+      else => saved.insert(place, byte)
+    }
+
+    if saved == left { return }
+    save_in_place(saved, keeps_time)
+    expect not record(entry("b", rows + 1)) and not record(entry("c", 1))
+    expect io.read("wear.csv") == saved
+  }
+}
+
+test "a save that comes while a row is being synced is noticed at the next" {
+  with Shelf = begin_on("") {
+    _ = tasks.all(
+      () => record(entry("a", 1)),
+      () => Fs.write_file("wear.csv", io.read_text("wear.csv").replace("12.5", "12.6")),
+    )
+
+    expect io.read_text("wear.csv").contains("12.6") and not record(entry("a", 2))
+  }
+}
+
+test "a log that's read, copied, linked or touched goes on taking rows" {
+  with Shelf = begin_on(each("", header_line, one_row, one_row + "2027")) {
+    expect record(entry("b", 1))
+    _ = tasks.sleep(1s)
+    now = system.FileTime.of(Clock.now())
+    match each(0..5) {
+      0 => _ = io.read("wear.csv")
+      1 => io.copy_file("wear.csv", "copy.csv")
+      2 => file_details.make_hard_link("wear.csv", "link.csv")
+      3 => file_details.chmod("wear.csv", 0o600)
+      else => file_details.set_times("wear.csv", now, now)
+    }
+
+    expect record(entry("b", 2))
+
+    // Later rows don't read the log, so they don't get slower as it grows.
+    reads = Disk.read_at.calls.size
+    for cycle in 3..=5 { expect record(entry("b", cycle)) }
+    expect Disk.read_at.calls.size == reads and logged_cycles("b").size == 5
+  }
 }
