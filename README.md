@@ -152,8 +152,21 @@ finished cycle adds a row of CSV, with the time in UTC:
 
 `milliohms` is a number or `open_circuit`. `discharge` is `not_due`, `delivered`, `ground_open`
 (withheld), `skipped` (the run was interrupted, or the tester had failed) or `unknown` (an earlier
-run may have given it). You can read the log during a run, but moving it or saving over it stops
-every fixture.
+run may have given it).
+
+### Moving the log or saving over it
+You can read or copy the log during a run. Moving it or saving over it, even in place with one digit
+changed, is noticed at the next row. Every fixture then stops after the cycle that it's in, which
+gets no row.
+
+Each row looks at the log's name, size and times, and the log is read again only if its times have
+moved. So these saves aren't noticed:
+- One in place that leaves every byte as it was.
+- One that no row follows, as the run ends or stops for another reason.
+- One in place that keeps the size, and comes while a row is being written or within a tick of the
+  disk's clock after it. A tick is at most a few milliseconds on most disks, and 2 seconds on FAT.
+- One in place that keeps the size and doesn't move the times, as can happen through a memory
+  mapping or from another machine on a network disk.
 
 ## The devices' protocol
 Each device listens on TCP, and keeps one connection open for the whole run. Each must serve
@@ -318,6 +331,7 @@ given that fact, and only tested that it prints it.
   runs that are stopped, killed or lose power at any point and are then finished.
 - Leaving fixtures out: reading the names, the refusals' messages, the summary's list, and that the
   others finish and a later run picks the fixture up, with stops and faults at any point.
+- That moving the log or saving over it stops the run, and that reading or copying it doesn't.
 - That a good log, answer or reading is accepted. The proofs would allow a run to stop at one.
 - Reading the plan, gathering an answer's bytes from the connection, the text of the log's rows and
   of the summary, the summary's counts and cycle numbers, what's on the disk after a failed write,

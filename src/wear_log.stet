@@ -8,6 +8,7 @@ import tasks
 import time
 import unix { Process }
 import ./plan { Count, Milliohms, Name }
+import ./seal { Seal }
 
 pub const header = "time,fixture,cycle,milliohms,discharge\n"
 
@@ -35,15 +36,19 @@ pub shared port Line = semaphore.Semaphore
 // follows a lost or torn one.
 pub shared port Shelf = OpenLog { take_out, put_back }
 
-pub type OpenLog { file: io.Appender? }
+pub type OpenLog { file: (io.Appender, Seal)? }
 
-fn OpenLog.take_out(edit self) -> io.Appender? { @file.take() }
+fn OpenLog.take_out(edit self) -> (io.Appender, Seal)? { @file.take() }
 
-fn OpenLog.put_back(edit self, take file: io.Appender) { @file = file }
+fn OpenLog.put_back(edit self, take file: io.Appender, seal: Seal) { @file = (file, seal) }
 
 // A log that this run has to itself, and hasn't changed. Any bytes past `whole_size` are a torn
 // row.
-pub type HeldLog { file: io.Appender, pub readonly whole_size: Size }
+pub type HeldLog {
+  file: io.Appender,
+  pub readonly whole_size: Size,
+  seal: Seal,  // This is of the log as it will be once it has begun.
+}
 
 // Opens a new or empty file, and keeps other runs out of it. A second run's rows would start again
 // from cycle 1, so it fails if the file has anything in it but the header.
@@ -59,7 +64,7 @@ pub fn open(path: Path) -> HeldLog {
   file = io.open_appender(path, wait: 0s)
   if file.size > 0 and not has_only_header(file) { fail io.error(path, :exists) }
   refuse_if_printed_to(path)
-  HeldLog { whole_size: file.size, file }
+  HeldLog { whole_size: file.size, file, seal: Seal.of(header) }
 }
 
 // Opens an earlier run's log, keeps other runs out of it, and returns it with its contents.
@@ -86,7 +91,7 @@ pub fn reopen(path: Path) -> (HeldLog, List<u8>) {
   }
 
   whole_size = if contents.find_last('\n') is some(at) { at + 1 } else { 0 }
-  (HeldLog { file, whole_size }, contents)
+  (HeldLog { file, whole_size, seal: Seal.of(contents[..whole_size]) }, contents)
 }
 
 fn has_only_header(log: io.Appender) -> Bool {
@@ -134,12 +139,12 @@ pub fn HeldLog.begin(take self) -> OpenLog {
   // A run that was killed may not have synced its last row. If a power cut lost that row, the next
   // run would take the cycle after it for a new one, and could zap it again.
   file.sync()
-  if is_torn { remove_torn_row(file, @whole_size) } else { OpenLog { file } }
+  if is_torn { remove_torn_row(file, @whole_size, @seal) } else { OpenLog { file: (file, @seal) } }
 }
 
 // A refused run leaves the log as it was. So this fails only if the row is still there, and after
 // any other failure it returns a log that takes no rows.
-fn remove_torn_row(take file: io.Appender, whole_size: Size) -> OpenLog {
+fn remove_torn_row(take file: io.Appender, whole_size: Size, seal: Seal) -> OpenLog {
   claim if fails {
     any io.File.size(_) returned size { size > whole_size }
   }
@@ -155,7 +160,7 @@ fn remove_torn_row(take file: io.Appender, whole_size: Size) -> OpenLog {
     return OpenLog { file: none }
   }
 
-  OpenLog { file }
+  OpenLog { file: (file, seal) }
 }
 
 // This asks, since a trial write could leave the log changed by a run that's then refused.
@@ -184,14 +189,17 @@ fn append(entry: Entry) -> Bool {
 
   // The row is on the disk before it's confirmed, and before any other can follow it.
   claim (succeeds and result) == Shelf.put_back called
-  claim before Shelf.put_back(_) {
+  claim before Shelf.put_back(_, _) {
     io.Appender.add returned _ and after io.Appender.add returned _ { io.Appender.sync returned _ }
   }
 
-  var file = Shelf.take_out() else return false
-  file.add(row(entry, "{Clock.now()}"))
+  var (file, seal) = Shelf.take_out() else return false
+  line = row(entry, "{Clock.now()}")
+  seal.check(file.file)
+  file.add(line)
+  seal.extend(file.file, line)
   file.sync()
-  Shelf.put_back(file)
+  Shelf.put_back(file, seal)
   true
 }
 

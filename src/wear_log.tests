@@ -293,14 +293,17 @@ test "no row is added once the log's bytes differ from those that the run left i
   }
 }
 
-test "a save that comes while a row is being synced is noticed at the next" {
+// A run's first row waits while the log is read, and each waits while it's synced.
+test "a save that comes while a row is waiting for the disk is noticed by the next" {
   with Shelf = begin_on("") {
+    cycle: Count = each(1, 2)
+    if cycle == 2 { expect record(entry("a", 1)) }
     _ = tasks.all(
-      () => record(entry("a", 1)),
-      () => Fs.write_file("wear.csv", io.read_text("wear.csv").replace("12.5", "12.6")),
+      () => record(entry("a", cycle)),
+      () => Fs.write_file("wear.csv", Fs.files["wear.csv"].replace("time", "Time")),
     )
 
-    expect io.read_text("wear.csv").contains("12.6") and not record(entry("a", 2))
+    expect io.read_text("wear.csv").starts_with("Time") and not record(entry("a", cycle + 1))
   }
 }
 
