@@ -563,6 +563,21 @@ test "a log that's sorted in place stops the run at that cycle" with scenarios {
   })
 }
 
+const lost_rows_warning =
+  "matecycle: if the log has lost rows, resuming will zap those cycles again\n"
+
+test "a run whose log is replaced by an older copy warns against resuming" with scenarios {
+  with_plan(lone_plan(1, cycles: 12).replace(`every": 1`, `every": 3`), () => {
+    process = start_command("plan.json wear.csv")
+    while logged("f1").size < 2 { wait(100ms) }
+    older = read_file("wear.csv") else ""
+    while Bench.answer_as_jig(1, "INSERT 8") never called { wait(100ms) }
+    write_file("wear.csv", older)
+    expect process.wait_for_exit(5m) == 3 and process.stdout().contains("f1: at cycle 8 of 12")
+    expect process.stderr().count(lost_rows_warning) == 1
+  })
+}
+
 const bad_answers: List<Text> = [
   "", "ERROR", "ok", "OK OK", "closed", "-1", "OK\nOK", "CLOSED\nOPEN",
 ]
