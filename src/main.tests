@@ -578,6 +578,47 @@ test "a run whose log is replaced by an older copy warns against resuming" with 
   })
 }
 
+test "a run warns once if its log is changed in any way, as it starts or later, and else doesn't"
+    with scenarios {
+  found = log_of(["usb-a,1,10.001,not_due"])
+  with_plan(good_plan, () => {
+    write_file("wear.csv", found + each("", "2027"))
+    process = start_command(resume)
+    (after, exit_code) = each((500ms, 2), (greeted_by + 2500ms, 3))
+    wait(after)
+    log = read_file("wear.csv") else ""
+    change = each(0..5)
+    match change {
+      0 => write_file("wear.csv", header)
+      1 => write_file("wear.csv", log + "a note\n")
+      2 => write_file("wear.csv", log.replace("10.001", "10.009"))
+      3 => scenarios.remove_file("wear.csv")
+      else => set_disk_fault(:full)
+    }
+
+    expect process.wait_for_exit(5m) == exit_code
+    expect process.stderr().count(lost_rows_warning) == if change < 4 { 1 } else { 0 }
+  })
+}
+
+test "at whichever file operation a run finds that its log has changed, it warns once"
+    with scenarios {
+  with_plan(lone_plan(1, cycles: 3), () => {
+    write_file("wear.csv", log_of(["f1,1,10.001,delivered"]) + "2027")
+    operation = each(1..=70)
+    (ended, save) = sim.pause_at_file_operation(
+      operation,
+      1m,
+      () => run_command(resume),
+      _ => write_file("wear.csv", header),
+    )
+
+    if operation == 70 { expect save is none }  // So no operation was left out.
+    expect ended.stderr.count(lost_rows_warning) == ended.stderr.count("it has changed")
+    expect ended.stderr.count(lost_rows_warning) <= 1
+  })
+}
+
 const bad_answers: List<Text> = [
   "", "ERROR", "ok", "OK OK", "closed", "-1", "OK\nOK", "CLOSED\nOPEN",
 ]

@@ -41,5 +41,6 @@ do
   wait $run || code=$?
   [ $code = 3 ] || { echo "$save: exited with $code"; exit 1; }
   grep -q "a: at cycle $next_cycle of 1000, that cycle was run, but couldn't be logged" out
+  [ "$(grep -c 'if the log has lost rows, resuming will zap those cycles again' err)" = 1 ]
   cmp saved.csv wear.csv
 done
