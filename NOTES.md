@@ -49,6 +49,8 @@ None.
   negative reading is a failure of the jig.
 - A row is on the disk before its fixture starts another cycle. If a row can't be saved, every
   fixture stops after the cycle that it's in. A power cut or a failing disk can tear the last row.
+- A log that's moved or changed while the devices are being greeted refuses the run, with the same
+  warning about lost rows.
 - Once a run has saved a row, touching the log, linking to it or changing its permissions doesn't
   stop the run. The next row waits while the log is read through, as a run's first row does.
 - After Ctrl-C, SIGTERM or SIGHUP, a turn at the tester that has begun is finished, and no other

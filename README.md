@@ -59,9 +59,15 @@ no row. **Treat its pins as live.** Of the others:
 After a jig fault, Ctrl-C or a power cut, add `--resume`. Each fixture goes on from the cycle after
 its last row, or from 1 if it has none, in the same log. A resumed run can itself be resumed.
 
-**Go on with `--resume` after any stop, even one that left no rows.** Without it, a log that has
-only its header starts a new test, which can zap a fixture at cycle 1 again. If the log is refused
-as empty, the run stopped before any jig moved, so start it again without `--resume`.
+**Go on with `--resume` after a stop, even one that left no rows, so long as the log still has every
+row that was written.** Without it, a log that has only its header starts a new test, which can zap
+a fixture at cycle 1 again. If the log is refused as empty and nothing has emptied it, the run
+stopped before any jig moved, so start it again without `--resume`.
+
+**If the log was moved or saved over, put back a copy with all its rows first.** A run that finds
+this warns `if the log has lost rows, resuming will zap those cycles again`. Each fixture should
+have a row for every cycle before the one that `Stopped early` gives. `--resume` itself can't tell
+that the last rows are gone.
 
 To try it, leave the stand-in running, and copy the rows that a run would have left if it had been
 cut off in cycle 500. Or start the stand-in with `--delay 5ms`, and stop a new run with Ctrl-C.
@@ -157,7 +163,7 @@ run may have given it).
 ### Moving the log or saving over it
 You can read or copy the log during a run. Moving it or saving over it, even in place with one digit
 changed, is noticed at the next row. Every fixture then stops after the cycle that it's in, which
-gets no row.
+gets no row. See [Resuming a run](#resuming-a-run) before you go on.
 
 Each row looks at the log's name, size and times, and the log is read again only if its times have
 moved. So these saves aren't noticed:

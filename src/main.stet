@@ -284,7 +284,12 @@ fn run_and_report(options: Options) -> u8 {
     }
   }
 
-  outcomes = run(options) catch e { return io.report(2, "matecycle: {e}") }
+  outcomes = run(options) catch e {
+    Log.line("matecycle: {e}")
+    if e is io.Error(failure) { wear_log.warn_if_changed(failure) }
+    return 2
+  }
+
   tasks.uncanceled(forever, () => io.write_stdout(summary.text(outcomes, options.resume))) catch e {
     return io.report(3, "matecycle: the summary was lost: {e}")
   }

@@ -157,6 +157,7 @@ fn remove_torn_row(take file: io.Appender, whole_size: Size, seal: Seal) -> Open
     is_still_there = (file.file.size() > whole_size) catch _ { false }
     if is_still_there { fail e }
     Log.line("matecycle: the wear log failed as its torn row was removed: {e}")
+    warn_if_changed(e)
     return OpenLog { file: none }
   }
 
@@ -176,7 +177,15 @@ pub fn record(entry: Entry) -> Bool {
 
   tasks.uncanceled(forever, () => semaphore.with_permit(Line, () => append(entry))) catch e {
     Log.line("matecycle: can't write the wear log: {e}")
+    if e is io.Error(failure) { warn_if_changed(failure) }
     false
+  }
+}
+
+// A run uses the file no more after a failure, so it warns at most once.
+pub fn warn_if_changed(failure: io.Error) {
+  if failure.reason is :changed {
+    Log.line("matecycle: if the log has lost rows, resuming will zap those cycles again")
   }
 }
 
