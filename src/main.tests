@@ -219,6 +219,21 @@ test "a log that has rows is left alone" with scenarios {
   })
 }
 
+test "a log that's the plan or its folder is refused as just that" with scenarios {
+  (arguments, reason) = each(
+    ("plan.json .", `".": it's a folder`),
+    ("--resume lab/plan.json lab", `"lab": it's a folder`),
+    ("plan.json plan.json", "the log is also the plan"),
+    ("--resume plan.json ./plan.json", "the log is also the plan"),
+  )
+
+  with_plan(good_plan, () => {
+    write_file("lab/plan.json", good_plan)
+    expect run_command(arguments) == CommandResult { exit_code: 2, stderr: "matecycle: {reason}\n" }
+    expect read_file("plan.json") == good_plan and Bench.answer_as_tester never called
+  })
+}
+
 const header = "time,fixture,cycle,milliohms,discharge\n"
 
 test "a run that stopped before its first row can be tried again" with scenarios {
