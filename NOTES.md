@@ -23,6 +23,7 @@ None.
 14. Once the tester has failed, no fixture begins a cycle while it has a discharge still to come.
 
 ## Other rules
+- A log that's a folder or the plan, by any name or link, is refused before the plan is read.
 - No jig moves unless every device that the run needs answers at the start. Each gets 10 s to
   connect and 10 s to answer.
 - The second connection to the tester gets 2 s to open, and its `RELEASE` gets 2 s more. A tester

@@ -150,8 +150,8 @@ of `fixtures`, each with these fields:
 
 ## The wear log
 Without `--resume`, LOG has to be a new or empty file, and one with exactly the header line below
-and its LF counts as empty. It can't be a file that the command's output is redirected to. Each
-finished cycle adds a row of CSV, with the time in UTC:
+and its LF counts as empty. It can't be a folder, the plan, or a file that the command's output is
+redirected to. Each finished cycle adds a row of CSV, with the time in UTC:
 
     time,fixture,cycle,milliohms,discharge
     2027-01-07T08:13:27.213617Z,usb-a,1,10.001,not_due

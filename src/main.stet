@@ -136,6 +136,7 @@ fn run(options: Options) -> List<Outcome> {
     every outcome in result { hides_no_row(outcome) }
   }
 
+  check_paths(options)
   lab = settings.load(() => plan.read(cli.given<Options>().plan.path()))
   left_out = options.without.map(name => name.text())
   plan.check_left_out(lab.fixtures(), left_out)
@@ -154,6 +155,22 @@ fn run(options: Options) -> List<Outcome> {
   // This comes last, so that a run that can't start leaves the log as it was for the next try.
   log = held_log.begin()
   with Tester = real_tester, Jigs = real_jigs { fixture.run_all(starts, options.resume, log) }
+}
+
+// The runtime won't read a plan from where the program may write, and says only that it's denied.
+// A path that can't be looked up here is reported when it's opened.
+fn check_paths(options: Options) {
+  (plan_path, log_path) = (options.plan.path(), options.log.path())
+  is_folder = (io.stat(log_path)?.kind is some(:folder)) catch _ { false }
+  if is_folder { fail io.error(log_path, :is_folder) }
+
+  is_plan = is_same_place(plan_path, log_path) catch _ { false }
+  if is_plan { fail error.other("the log is also the plan") }
+}
+
+fn is_same_place(first: Path, second: Path) -> Bool {
+  if io.exists(first) { return io.is_same_file(first, second) }
+  io.is_within(first, second) and io.is_within(second, first)
 }
 
 // An earlier run may have ended in a turn of a fixture that's now left out.
