@@ -1520,3 +1520,11 @@ test "a run with an unfinished fixture opens the relays or else warns, and no ot
     expect ended.stderr == if may_be_closed { relay_warning } else { "" }
   })
 }
+
+test "a refusal spells a name with a quote in it as the summary does" with scenarios {
+  expect_no_resume(
+    [("usb-a", 2, 2, "30"), (`1/4\" jack`, 3, 1, "30")],
+    log_of([`"1/4"" jack",2,10.000,delivered`]),
+    `line 2 of the log: fixture 1/4" jack has cycle 2`,
+  )
+}
