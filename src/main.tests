@@ -1,9 +1,11 @@
 // These tests run the real main on a simulated machine.
 import fake_net
+import json
 import net
 import sim { always }
 import streams
 import tasks
+import unicode
 import unix { SignalKind }
 import server/scenarios {
   CommandResult, HostProcess, read_file, run_command, set_disk_fault, start_command, wait,
@@ -1526,5 +1528,53 @@ test "a refusal spells a name with a quote in it as the summary does" with scena
     [("usb-a", 2, 2, "30"), (`1/4\" jack`, 3, 1, "30")],
     log_of([`"1/4"" jack",2,10.000,delivered`]),
     `line 2 of the log: fixture 1/4" jack has cycle 2`,
+  )
+}
+
+// Resumes a log with a plan for one fixture of this name, after any edit of that plan.
+fn expect_named(name: Str, log: Str, change: (Str, Str)?, message: Str) {
+  text = lone_plan(1, cycles: 4)
+  changed = if change is some((from, to)) { text.replace(from, to) } else { text }
+  write_file("plan.json", changed.replace(`"f1"`, json.encode(copy name)))
+  write_file("wear.csv", log)
+  expect run_command(resume).stderr.contains(message)
+}
+
+// Brings about every warning and refusal that names a fixture.
+fn expect_spelled(name: plan.Name) {
+  Bench.set_grounds(1, [false])
+  Bench.set_answer(:jig(1), "WITHDRAW 3", "ERROR")
+  with_plan(lone_plan(1, cycles: 4).replace(`"f1"`, json.encode(name)), () => {
+    ended = run_command("plan.json wear.csv")
+    expect ended.stdout.contains("\n  {name}: at cycle 3 of 4")
+    expect ended.stderr.contains("matecycle: {name} has an open ground at cycle 1")
+    expect ended.stderr.contains("matecycle: fixture {name} failed at")
+    expect ended.stderr.contains("matecycle: {name} stopped at cycle 3")
+    expect run_command(resume).stderr.contains("matecycle: {name} may already have been zapped")
+
+    log = read_file("wear.csv") else ""
+    expect_named(name, log, (":7001", ":7009"), "fixture {name} isn't ready")
+    expect_named(name, log, (`"cycles": 4`, `"cycles": 1`), "fixture {name} has cycle 2, past")
+    expect_named(name, log, (`every": 1`, `every": 2`), "fixture {name} has ground_open at")
+    expect_named(name, log.replace("ground_open", "not_due"), none, "fixture {name} has not_due at")
+    expect_named(name, log + log.lines()[1] + "\n", none, "fixture {name} has cycle 1 where")
+    expect_named(name + "2", log, none, "the plan has no fixture named {name}\n")
+
+    write_file(
+      "plan.json",
+      good_plan.replace(`"usb-a"`, `"usb-b"`).replace(`"usb-b"`, json.encode(name)),
+    )
+    expect run_command(resume).stderr.contains("two fixtures are named {unicode.trim(name)}\n")
+    expect "{plan.Problem.unknown_name(name)}".contains("named '{name}' to leave out")
+  })
+}
+
+test "every message spells any name as the summary does" (name: plan.Name) with scenarios {
+  expect_spelled(name)
+}
+
+test "every message spells an awkward name as the summary does" with scenarios {
+  expect_spelled(
+    each(`1/4" jack`, `{"a": 1}`, `a\x22`, " lot 4, left ", "Ω\u{a0}=", "n".repeat(2000))
   )
 }
