@@ -61,6 +61,8 @@ None.
 - A signal that comes while the devices are being greeted gets the same notice, and no jig moves.
 - A name can't be blank or have control characters. In the log, one that a spreadsheet would run as
   a formula gets a ' in front.
+- Warnings and refusals spell a name as the summary does. Only the refusal of a name to leave out
+  puts quotes around it.
 - When names are compared, any Unicode space at an end is left out, such as a no-break space.
 - `--resume` refuses a log of no bytes as empty, and one whose header has no line ending at line 1.
 - A row is as the program writes them only if its quotes, digits and LF are, so a log that a

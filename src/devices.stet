@@ -2,7 +2,7 @@
 import error
 import net
 import settings { Peer }
-import system
+import system { unquoted_line }
 import tasks
 import ./fixture { Jigs }
 import ./plan { Count, Milliohms, Plan, Relay }
@@ -167,7 +167,8 @@ pub fn connect(lab: Plan) -> (RealTester, RealJigs) {
   var links = Map<Relay, Link>()
   for station in lab.stations {
     relay = station.fixture.relay
-    links[relay] = greet("fixture {station.fixture.name}", station.jig, "RELAY", "{relay}")
+    name = unquoted_line("fixture {station.fixture.name}")
+    links[relay] = greet(name, station.jig, "RELAY", "{relay}")
   }
 
   (RealTester { link: tester_link }, RealJigs { links })

@@ -1,5 +1,6 @@
 // Runs the fixtures' cycles, each fixture in a task of its own.
 import semaphore
+import system { unquoted_line }
 import tasks
 import ./interlock { Interlock, Latch }
 import ./outcome { Outcome, Stop }
@@ -117,7 +118,7 @@ fn run(start: Outcome, is_resumed: Bool) -> Outcome {
     may_be_repeat = is_resumed and done == start.cycles_run
     run_cycle(fixture, cycle, may_be_repeat, edit outcome) catch stop {
       outcome.stop(cycle, stop)
-      Log.line("matecycle: {fixture.name} stopped at cycle {cycle}: {stop}")
+      warn(fixture, "stopped at cycle {cycle}: {stop}")
       break
     }
   }
@@ -202,13 +203,11 @@ fn run_cycle(fixture: Fixture, cycle: Count, may_be_repeat: Bool, edit outcome: 
 
   outcome.add_discharge(cycle, discharge)
   if discharge is :ground_open {
-    Log.line("matecycle: {fixture.name} has an open ground at cycle {cycle}, so it wasn't zapped")
+    warn(fixture, "has an open ground at cycle {cycle}, so it wasn't zapped")
   }
 
   if discharge is :unknown {
-    Log.line(
-      "matecycle: {fixture.name} may already have been zapped at cycle {cycle}, so it wasn't now"
-    )
+    warn(fixture, "may already have been zapped at cycle {cycle}, so it wasn't now")
   }
 
   // The pins may be live, so they stay mated.
@@ -227,6 +226,8 @@ fn run_cycle(fixture: Fixture, cycle: Count, may_be_repeat: Bool, edit outcome: 
   if turn is some(:locked_out) { fail Stop.tester_locked_out }
   if turn is some(:canceled) { fail Stop.interrupted_in_line }
 }
+
+fn warn(fixture: Fixture, what: Str) { Log.line(unquoted_line("matecycle: {fixture.name} {what}")) }
 
 pub spec fn is_past_limit(reading: Reading, fixture: Fixture) -> Bool {
   not (reading is :milliohms(amount) and amount <= fixture.limit_milliohms)

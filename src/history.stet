@@ -1,4 +1,5 @@
 // Checks the log of a run that's being resumed, and works out from it where each fixture stands.
+import system { unquoted_line }
 import ./fixture { is_past_limit }
 import ./outcome { Outcome }
 import ./plan { Count, Fixture, Name }
@@ -15,7 +16,7 @@ pub type Problem =
 
 pub Problem is Shown {
   fn text(self) -> LogLine {
-    match self {
+    message: Text = match self {
       :wrong_header => "it isn't a wear log's header, ending in LF"
       :bad_row => "it isn't a row as this program writes them"
       :unknown_name(name) => "the plan has no fixture named {name}"
@@ -28,6 +29,8 @@ pub Problem is Shown {
       :was_not_due(entry) =>
         "fixture {entry.fixture} has {entry.discharge.name} at cycle {entry.cycle}, but none is due"
     }
+
+    unquoted_line(message)
   }
 }
 

@@ -1553,11 +1553,13 @@ fn expect_spelled(name: plan.Name) {
     expect run_command(resume).stderr.contains("matecycle: {name} may already have been zapped")
 
     log = read_file("wear.csv") else ""
+    (cells, some(discharge)) = log.lines()[1].cut_last(',') else panic("a row has cells")
+    not_due_row = "{cells},{discharge.replace("ground_open", "not_due")}\n"
     expect_named(name, log, (":7001", ":7009"), "fixture {name} isn't ready")
     expect_named(name, log, (`"cycles": 4`, `"cycles": 1`), "fixture {name} has cycle 2, past")
     expect_named(name, log, (`every": 1`, `every": 2`), "fixture {name} has ground_open at")
-    expect_named(name, log.replace("ground_open", "not_due"), none, "fixture {name} has not_due at")
-    expect_named(name, log + log.lines()[1] + "\n", none, "fixture {name} has cycle 1 where")
+    expect_named(name, header + not_due_row, none, "fixture {name} has not_due at")
+    expect_named(name, log + not_due_row, none, "fixture {name} has cycle 1 where")
     expect_named(name + "2", log, none, "the plan has no fixture named {name}\n")
 
     write_file(

@@ -9,7 +9,9 @@ pub type Milliohms = Decimal(3)
 pub type Resistance = Milliohms where it >= 0
 pub type Count = Int where it >= 1
 
-// A name has to fit on one line of the log and the summary.
+// A name has to fit on one line of the log and the summary. So it's safe to print as it is, and a
+// message that has one goes through `unquoted_line`. Pass that the whole phrase, since it escapes
+// a text that begins like JSON.
 pub type Name = Text
   where not it.is_blank(), "can't be blank",
     not it.char_list().any(char => char.is_unsafe_to_print()), "can't have control characters"
@@ -69,10 +71,10 @@ pub Problem is Shown {
   fn text(self) -> LogLine {
     match self {
       :no_fixtures => "the plan has no fixtures"
-      :same_name(name) => "two fixtures are named {name}"
+      :same_name(name) => unquoted_line("two fixtures are named {name}")
       :same_relay(relay) => "two fixtures are on relay {relay}"
       :bad_address(address) => "{address} isn't an address of the form HOST:PORT"
-      :unknown_name(name) => "the plan has no fixture named '{unquoted_line(name)}' to leave out"
+      :unknown_name(name) => unquoted_line("the plan has no fixture named '{name}' to leave out")
       :all_left_out => "every fixture is left out"
     }
   }
