@@ -40,7 +40,7 @@ None.
 - The tester has failed from the moment that a command isn't confirmed or a second ground check is
   too old, without waiting for that turn's `RELEASE`. A connection that drops between turns is
   found only in the next turn.
-- If a signal and the tester's failure both keep a cycle from beginning, the summary gives the signal.
+- If both a signal and a failed tester keep a cycle from beginning, the summary gives the signal.
 - An open ground or a discharge that the tester confirmed is in the summary, even if its cycle gets
   no row.
 - Fixtures get the tester in the order that they asked for it, and wait with their pins mated.

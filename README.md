@@ -257,10 +257,10 @@ given that fact, and only tested that it prints it.
 - Its cycles go to the log one by one, from 1 or from the one after its last row. Each has the
   reading that its own jig gave in that cycle, and what became of that cycle's discharge.
 - No cycle begins until the row of the one before has been written and synced to the disk.
-- A turn in which the tester fails flags that before it sends anything more, and nothing else sets or
-  clears the flag. A cycle begins only if the fixture found the flag clear for that cycle, or has no
-  discharge still to come. One with no discharge left is never stopped by the flag. That nothing
-  waits between looking at the flag and sending `INSERT` is only tested.
+- While it has a discharge still to come, it begins a cycle only after finding that the tester
+  hasn't failed. A failure is made known to every fixture before that turn sends anything more. That
+  nothing waits between the look and the `INSERT` is only tested.
+- It's never stopped for another fixture's failed turn if it has no discharge left.
 
 **Each fixture is marked:**
 - As drifted, exactly when its jig gave a reading past its limit, or the log had one.
@@ -312,7 +312,8 @@ given that fact, and only tested that it prints it.
 
 ## Where the proofs stop
 - They take the devices at their word: that `RELEASE OK` means that every relay is open, that a jig
-  is wired to the relay that it names, and that nothing else commands them.
+  is wired to the relay that it names, that an answer isn't a repeat of an earlier one, and that
+  nothing else commands them.
 - They don't cover the time from the check of a ground's age until the discharge, in which the
   ground can open.
 - That no cycle is zapped twice over several runs is only tested. It holds only if each later run
@@ -322,9 +323,10 @@ given that fact, and only tested that it prints it.
   and names, is only tested.
 - They don't say that a run gets anywhere. One that was refused, or always interrupted, would meet
   them.
-- The tester's first two rules are proved of a record of its commands (src/interlock.stet), which
-  every turn has to use. They rely on `Latch.new` being the only code in that file that starts such
-  a record. No other module can start or copy one, and `Latch.new` is proved to run at most once.
+- The tester's first two rules and its last are proved of a record of its commands
+  (src/interlock.stet), which every turn has to use. They rely on `Latch.new` being the only code in
+  that file that starts such a record. No other module can start or copy one, and `Latch.new` is
+  proved to run at most once.
 
 ## What's only tested
 - That a run finishes, with the right log, discharges, summary and exit code. The whole command is

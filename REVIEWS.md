@@ -106,3 +106,8 @@ Each was seen, and none is counted as a bug. The worst is first, and the numbers
 12. **The stand-in doesn't print `UNSAFE` for every broken rule,** as README.md suggests. It said
     nothing of two discharges in one cycle that was due none, each after a good ground check. Should
     README.md say which rules it watches?
+
+## 2027-01-07, the owner's decisions
+The second review's bug has been fixed, and gaps 3, 8 and 9 have been dealt with as README.md now
+says. So has the part of gap 6 in which a failed tester costs a discharge to fixtures that haven't
+begun that cycle. The other gaps are accepted.

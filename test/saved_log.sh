@@ -16,7 +16,7 @@ wait_for_rows() {
 
 for save in \
   'sort -o wear.csv wear.csv' \
-  'sed s/10.002/10.009/ wear.csv > edited.csv; touch -r wear.csv edited.csv; cp -p edited.csv wear.csv' \
+  'sed s/10.002/10.009/ wear.csv > new.csv; touch -r wear.csv new.csv; cp -p new.csv wear.csv' \
   'cp early.csv wear.csv' \
   'cp wear.csv new.csv; mv new.csv wear.csv'
 do
