@@ -1,6 +1,5 @@
 // These tests run the real main on a simulated machine.
 import fake_net
-import json
 import net
 import sim { always }
 import streams
@@ -11,18 +10,13 @@ import server/scenarios {
   CommandResult, HostProcess, read_file, run_command, set_disk_fault, start_command, wait,
   write_file,
 }
+import ./helpers/plans {
+  Planned, good_plan, lone_plan, nowhere, offline_plan, plan_of, usb_a, usb_b,
+}
 import ./stand_in/bench { Bench, Hardware }
 
-const good_plan = """
-  \{"tester": "127.0.0.1:7000", "fixtures": [
-    \{"name": "usb-a", "relay": 1, "cycles": 4, "discharge_every": 2, "limit_milliohms": 30,
-      "address": "127.0.0.1:7001"},
-    \{"name": "usb-b", "relay": 2, "cycles": 3, "discharge_every": 3, "limit_milliohms": 20.5,
-      "address": "127.0.0.1:7002"}
-  ]}
-  """
-
-// Each of its three devices takes a second to answer, and the second connection waits for two.
+// Each of the good plan's three devices takes a second to answer, and the second connection to the
+// tester waits for two.
 const greeted_by = 5500ms
 
 // The ground of usb-b is open.
@@ -64,7 +58,7 @@ fn logged(name: Str) -> List<Text> {
 }
 
 test "a plan is run, logged and summarized" with scenarios {
-  with_plan(good_plan.replace("20.5", "10.001"), () => {
+  with_plan(plan_of([usb_a, Planned { ..usb_b, limit: "10.001" }]), () => {
     expect run_command("plan.json wear.csv") == CommandResult {
       exit_code: 1,
       stdout: """
@@ -89,48 +83,67 @@ test "a plan is run, logged and summarized" with scenarios {
 test "a ground that comes and goes is checked again for each discharge" with scenarios {
   Bench.set_grounds(1, [true, false])
   Bench.set_grounds(2, [false, true])
-  with_plan(
-    good_plan.replace(`"cycles": 4`, `"cycles": 6`).replace(`"cycles": 3`, `"cycles": 6`),
-    () => {
-      ended = run_command("plan.json wear.csv")
-      expect ended.exit_code == 1
-      expect ended.stdout.contains("usb-a: 1, first at cycle 4\n  usb-b: 1, first at cycle 3\n")
-      expect logged("usb-a").filter(row => not row.ends_with("not_due"))
-        == ["2,10.002,delivered", "4,10.004,ground_open", "6,10.006,delivered"]
-      expect logged("usb-b").filter(row => not row.ends_with("not_due"))
-        == ["3,10.003,ground_open", "6,10.006,delivered"]
-      expect Bench.zaps().sorted() == [(1, 2), (1, 6), (2, 6)] and Bench.hazards() == 0
-    },
-  )
+  with_plan(plan_of([Planned { ..usb_a, cycles: 6 }, Planned { ..usb_b, cycles: 6 }]), () => {
+    ended = run_command("plan.json wear.csv")
+    expect ended.exit_code == 1
+    expect ended.stdout.contains("usb-a: 1, first at cycle 4\n  usb-b: 1, first at cycle 3\n")
+    expect logged("usb-a").filter(row => not row.ends_with("not_due"))
+      == ["2,10.002,delivered", "4,10.004,ground_open", "6,10.006,delivered"]
+    expect logged("usb-b").filter(row => not row.ends_with("not_due"))
+      == ["3,10.003,ground_open", "6,10.006,delivered"]
+    expect Bench.zaps().sorted() == [(1, 2), (1, 6), (2, 6)] and Bench.hazards() == 0
+  })
 }
 
 test "a relay that an earlier run left closed is opened before any jig moves" with scenarios {
   _ = Bench.answer_as_tester("SELECT 2")
-  with_plan(good_plan.replace(`"cycles": 3`, `"cycles": 2`), () => {
+  with_plan(plan_of([usb_a, Planned { ..usb_b, cycles: 2 }]), () => {
     expect run_command("plan.json wear.csv").exit_code == 0
     expect Bench.hazards() == 0
   })
 }
 
-table Mistake    | good: Str              | bad: Str               | message: Str {
-  no_cycles      | `"cycles": 4`          | `"cycles": 0`          | ":2: cycles must be at least 1"
-  no_interval    | `"discharge_every": 3` | `"discharge_every": 0` | ":4: discharge_every must be at least 1"
-  negative_limit | "20.5"                 | "-1"                   | ":4: limit_milliohms must be at least 0"
-  misspelled     | "discharge_every"      | "discharge_evry"       | "discharge_evry"
-  blank_name     | "usb-a"                | " "                    | "can't be blank"
-  two_lines      | "usb-a"                | `usb\na`               | "can't have control characters"
-  no_port        | ":7002"                | ""                     | `"127.0.0.1" isn't an address`
-  wrong_relay    | `"relay": 2`           | `"relay": 3`           | "usb-b isn't ready: its answer to RELAY is 2, and should be 3"
-  same_jig       | ":7002"                | ":7001"                | "usb-b isn't ready"
-  no_jig         | ":7002"                | ":7009"                | "usb-b isn't ready"
-  no_tester      | ":7000"                | ":7009"                | "the tester isn't ready"
-  same_name      | "usb-b"                | "usb-a"                | "two fixtures are named usb-a"
-  stray_space    | "usb-b"                | "usb-a "               | "two fixtures are named usb-a"
-  same_relay     | `"relay": 2`           | `"relay": 1`           | "two fixtures are on relay 1"
+table Mistake    | message: Str {
+  no_cycles      | ":2: cycles must be at least 1"
+  no_interval    | ":4: discharge_every must be at least 1"
+  negative_limit | ":4: limit_milliohms must be at least 0"
+  misspelled     | "discharge_evry"
+  blank_name     | "can't be blank"
+  two_lines      | "can't have control characters"
+  no_port        | `"127.0.0.1" isn't an address`
+  wrong_relay    | "usb-b isn't ready: its answer to RELAY is 2, and should be 3"
+  same_jig       | "usb-b isn't ready"
+  no_jig         | "usb-b isn't ready"
+  no_tester      | "the tester isn't ready"
+  same_name      | "two fixtures are named usb-a"
+  stray_space    | "two fixtures are named usb-a"
+  same_relay     | "two fixtures are on relay 1"
+}
+
+fn plan_with(mistake: Mistake) -> Text {
+  var first = usb_a, second = usb_b
+  match mistake {
+    :no_cycles => first.cycles = 0
+    :no_interval => second.interval = 0
+    :negative_limit => second.limit = "-1"
+    :misspelled => return good_plan.replace("discharge_every", "discharge_evry")
+    :blank_name => first.name = " "
+    :two_lines => first.name = "usb\na"
+    :no_port => second.address = "127.0.0.1"
+    :wrong_relay => second.relay = 3
+    :same_jig => second.address = first.address
+    :no_jig => second.address = nowhere
+    :no_tester => return plan_of([first, second], tester: nowhere)
+    :same_name => second.name = "usb-a"
+    :stray_space => second.name = "usb-a "
+    :same_relay => second.relay = first.relay
+  }
+
+  plan_of([first, second])
 }
 
 test "a lone name keeps its spaces" with scenarios {
-  with_plan(good_plan.replace("usb-b", " usb-b "), () => {
+  with_plan(plan_of([usb_a, Planned { ..usb_b, name: " usb-b " }]), () => {
     expect run_command("plan.json wear.csv").stdout.contains(":\n   usb-b : 1, first at cycle 3")
     expect logged(`" usb-b "`).size == 3  // CSV quotes a cell with spaces at its ends.
   })
@@ -138,7 +151,7 @@ test "a lone name keeps its spaces" with scenarios {
 
 test "a mistake in the plan is named, and nothing is run" with scenarios {
   mistake = each(Mistake.all)
-  with_plan(good_plan.replace(mistake.good, mistake.bad), () => {
+  with_plan(plan_with(mistake), () => {
     refused = run_command("plan.json wear.csv")
     expect refused.exit_code == 2 and refused.stderr.contains(mistake.message)
     expect (read_file("wear.csv") else "") == "" and Bench.is_at_rest() and Bench.zaps().is_empty()
@@ -148,7 +161,7 @@ test "a mistake in the plan is named, and nothing is run" with scenarios {
 test "a signal lets each fixture finish its cycle, and the summary is still printed"
     with scenarios {
   exit_code = each(129, 130, 143)
-  with_plan(good_plan.replace(`"cycles": 4`, `"cycles": 400`), () => {
+  with_plan(plan_of([Planned { ..usb_a, cycles: 400 }, usb_b]), () => {
     process = start_command("plan.json wear.csv")
     wait(greeted_by + 1s * each(0..12))
     process.signal(match exit_code {
@@ -194,7 +207,7 @@ test "whenever the first signal comes, the notice is printed at once, and never 
   after: Tenths,
   is_repeated: Bool,
 ) with scenarios {
-  with_plan(good_plan.replace(`"cycles": 4`, `"cycles": 400`), () => {
+  with_plan(plan_of([Planned { ..usb_a, cycles: 400 }, usb_b]), () => {
     process = start_command("plan.json wear.csv")
     wait(100ms * after)
     expect not process.stderr().contains(stop_notice)
@@ -253,8 +266,8 @@ test "a run that stopped before its first row can be tried again" with scenarios
 
 test "a run that a device refuses leaves a log with just its header as it was" with scenarios {
   (plan_text, connections, message) = each(
-    (good_plan.replace(":7000", ":7009"), 1, "the tester isn't ready"),
-    (good_plan.replace(":7002", ":7009"), 1, "usb-b isn't ready"),
+    (plan_of([usb_a, usb_b], tester: nowhere), 1, "the tester isn't ready"),
+    (plan_of([usb_a, Planned { ..usb_b, address: nowhere }]), 1, "usb-b isn't ready"),
     (good_plan, 2, "more than one connection"),
   )
 
@@ -268,12 +281,7 @@ test "a run that a device refuses leaves a log with just its header as it was" w
 
 // Runs fixtures with these names on this log, with no devices to reach.
 fn expect_refusal(names: [Text], log: Text?, reason: Str) {
-  entries = List.filled_by(names.size, at => """
-    \{"name": "{names[at]}", "address": "127.0.0.1:{at + 2}", "relay": {at + 1}, "cycles": 3,
-      "discharge_every": 2, "limit_milliohms": 30}
-    """)
-
-  with_plan(`{"tester": "127.0.0.1:1", "fixtures": [` + entries.join(",") + "]}", () => {
+  with_plan(offline_plan(names.map(name => Planned { name, cycles: 3, interval: 2 })), () => {
     if log is some(found) { write_file("wear.csv", found) }
     refused = run_command("plan.json wear.csv")
     expect refused.exit_code == 2 and refused.stdout == "" and refused.stderr.contains(reason)
@@ -295,23 +303,13 @@ test "the names and the log are judged before any device is tried" with scenario
 }
 
 test "a second run gets neither the log nor the tester" with scenarios {
-  with_plan(good_plan.replace(`"cycles": 4`, `"cycles": 10`), () => {
+  with_plan(plan_of([Planned { ..usb_a, cycles: 10 }, usb_b]), () => {
     first = start_command("plan.json wear.csv")
     wait(500ms)
     expect run_command(each("plan.json wear.csv", "plan.json other.csv")).exit_code == 2
     expect first.wait_for_exit(1m) == 1
     expect logged("usb-a").size == 10 and Bench.hazards() == 0
   })
-}
-
-// A fixture that's zapped at each of its cycles.
-fn lone_plan(relay: Int, cycles: Int = 20) -> Text {
-  """
-    \{"tester": "127.0.0.1:7000", "fixtures": [
-      \{"name": "f{relay}", "relay": {relay}, "cycles": {cycles}, "discharge_every": 1,
-        "limit_milliohms": 30, "address": "127.0.0.1:{7000 + relay}"}
-    ]}
-    """
 }
 
 test "two runs can't share a tester that serves two connections" with scenarios {
@@ -569,7 +567,7 @@ test "a log that's saved over during a run stops the fixtures, and gets no gap" 
 }
 
 test "a log that's sorted in place stops the run at that cycle" with scenarios {
-  with_plan(lone_plan(1).replace(`every": 1`, `every": 5`), () => {
+  with_plan(lone_plan(1, interval: 5), () => {
     process = start_command("plan.json wear.csv")
     while Bench.answer_as_jig(1, "INSERT 12") never called { wait(100ms) }
     sorted = (read_file("wear.csv") else "").lines().sorted().join("\n") + "\n"
@@ -584,7 +582,7 @@ const lost_rows_warning =
   "matecycle: if the log has lost rows, resuming will zap those cycles again\n"
 
 test "a run whose log is replaced by an older copy warns against resuming" with scenarios {
-  with_plan(lone_plan(1, cycles: 12).replace(`every": 1`, `every": 3`), () => {
+  with_plan(lone_plan(1, cycles: 12, interval: 3), () => {
     process = start_command("plan.json wear.csv")
     while logged("f1").size < 2 { wait(100ms) }
     older = read_file("wear.csv") else ""
@@ -773,7 +771,7 @@ const wiring: List<(plan.Relay, Int)> = [(2, 7002), (0, 7003), (1, 7001)]
 
 // Puts the samples on the bench, and returns their plan.
 fn mount(samples: [Sample]) -> Text {
-  var entries = List<Text>()
+  var fixtures = List<Planned>()
   for at, sample in samples {
     (relay, port) = wiring[at]
     Bench.set_grounds(relay, sample.grounds)
@@ -785,14 +783,17 @@ fn mount(samples: [Sample]) -> Text {
       )
     }
 
-    entries.push("""
-      \{"name": "f{at}", "address": "127.0.0.1:{port}", "relay": {relay},
-        "cycles": {sample.readings.size}, "discharge_every": {sample.interval},
-        "limit_milliohms": {sample.limit}}
-      """)
+    fixtures.push(Planned {
+      name: "f{at}",
+      cycles: sample.readings.size,
+      interval: sample.interval,
+      limit: "{sample.limit}",
+      relay,
+      address: "127.0.0.1:{port}",
+    })
   }
 
-  `{"tester": "127.0.0.1:7000", "fixtures": [` + entries.join(",") + "]}"
+  plan_of(fixtures)
 }
 
 test "the log, the zaps, the summary and the exit code match a model" (samples: [Sample; 3])
@@ -818,7 +819,7 @@ const resume = "--resume plan.json wear.csv"
 
 test "a fixture whose jig failed goes on from that cycle, which isn't zapped again" with scenarios {
   Bench.set_answer(:jig(1), "WITHDRAW 2", "ERROR")
-  with_plan(lone_plan(1, cycles: 6).replace(`every": 1`, `every": 2`), () => {
+  with_plan(lone_plan(1, cycles: 6, interval: 2), () => {
     expect run_command("plan.json wear.csv").exit_code == 3 and Bench.zaps() == [(1, 2)]
     first_log = read_file("wear.csv") else ""
 
@@ -848,14 +849,11 @@ test "a fixture whose jig failed goes on from that cycle, which isn't zapped aga
 
 test "a tester's failure doesn't cost another fixture its later discharge" with scenarios {
   Bench.set_answer(:tester, "SELECT 1", "ERROR")
-  text = """
-    \{"tester": "127.0.0.1:7000", "fixtures": [
-      \{"name": "usb-a", "relay": 1, "cycles": 10, "discharge_every": 5, "limit_milliohms": 30,
-        "address": "127.0.0.1:7001"},
-      \{"name": "hdmi", "relay": 0, "cycles": 60, "discharge_every": 50, "limit_milliohms": 30,
-        "address": "127.0.0.1:7003"}
-    ]}
-    """
+  text = plan_of([
+    Planned { ..usb_a, cycles: 10, interval: 5 },
+    Planned { name: "hdmi", cycles: 60, interval: 50, relay: 0, address: "127.0.0.1:7003" },
+  ])
+
   with_tester(() => bench.serve(:tester, listen(7000), 500ms), text, () => {
     stopped = run_command("plan.json wear.csv")
     expect stopped.exit_code == 3 and logged("hdmi").size == 5
@@ -895,7 +893,8 @@ const whole_log = log_of([
 const torn_log = whole_log + "2027-01-07T08:13:11.213617Z,usb-a,3,99.000,not_due"
 
 test "a torn row is removed and run again, and a finished fixture's jig may be off" with scenarios {
-  with_plan(good_plan.replace(":7002", each(":7002", ":7009")), () => {
+  address: Text = each(usb_b.address, nowhere)
+  with_plan(plan_of([usb_a, Planned { ..usb_b, address }]), () => {
     write_file("wear.csv", torn_log)
     ended = run_command(resume)
     expect ended.exit_code == 0 and ended.stdout.contains("2 of 2 (7 cycles, 3 discharges)")
@@ -908,8 +907,8 @@ test "a torn row is removed and run again, and a finished fixture's jig may be o
 
 test "a resumed run that's refused leaves even a torn row" with scenarios {
   (plan_text, connections, message) = each(
-    (good_plan.replace(":7000", ":7009"), 1, "the tester isn't ready"),
-    (good_plan.replace(":7001", ":7009"), 1, "usb-a isn't ready"),
+    (plan_of([usb_a, usb_b], tester: nowhere), 1, "the tester isn't ready"),
+    (plan_of([Planned { ..usb_a, address: nowhere }, usb_b]), 1, "usb-a isn't ready"),
     (good_plan, 2, "more than one connection"),
     (good_plan, 1, "the disk is full"),
   )
@@ -925,7 +924,7 @@ test "a resumed run that's refused leaves even a torn row" with scenarios {
 }
 
 test "if every fixture is finished, no device is contacted and a torn row stays" with scenarios {
-  with_plan(good_plan.replace(`"cycles": 4`, `"cycles": 2`), () => {
+  with_plan(plan_of([Planned { ..usb_a, cycles: 2 }, usb_b]), () => {
     write_file("wear.csv", torn_log)
     set_disk_fault(each(:ok, :full), optional: true)
     ended = run_command(resume)
@@ -958,22 +957,6 @@ test "a log that another run is using can't be resumed" with scenarios {
   })
 }
 
-// A fixture's name, total, interval and limit.
-type Planned = (Text, Int, Int, Text)
-
-// Nothing listens at any of its addresses.
-fn offline_plan(fixtures: [Planned]) -> Text {
-  entries = List.filled_by(fixtures.size, at => {
-    (name, cycles, interval, limit) = fixtures[at]
-    """
-      \{"name": "{name}", "address": "127.0.0.1:{at + 2}", "relay": {at + 1}, "cycles": {cycles},
-        "discharge_every": {interval}, "limit_milliohms": {limit}}
-      """
-  })
-
-  `{"tester": "127.0.0.1:1", "fixtures": [` + entries.join(",") + "]}"
-}
-
 // Resumes these fixtures with no devices to reach, and checks that the log is left as it was.
 fn resume_offline(fixtures: [Planned], log: Text?, check: fn(CommandResult)) {
   with_plan(offline_plan(fixtures), () => {
@@ -986,7 +969,7 @@ fn resume_offline(fixtures: [Planned], log: Text?, check: fn(CommandResult)) {
 const clean_log = log_of(["a,1,10.001,not_due", "a,2,30.000,delivered", "a,3,10.003,not_due"])
 
 test "a finished log that's clean exits with 0" with scenarios {
-  resume_offline([("a", 3, 2, "30")], clean_log, ended => {
+  resume_offline([Planned { name: "a", cycles: 3, interval: 2 }], clean_log, ended => {
     expect ended == CommandResult {
       stdout: """
         Fixtures finished: 1 of 1 (3 cycles, 1 discharge)
@@ -1014,7 +997,11 @@ test "a finished log's summary has all that went wrong in it" with scenarios {
     "2027-01-07T08:13:18.213617Z","'-12V","4","29.000","delivered"
 
     """
-  fixtures: List<Planned> = [("lot 4, left", 4, 1, "12.5"), ("-12V", 4, 2, "30"), ("b", 1, 5, "30")]
+  fixtures = [
+    Planned { name: "lot 4, left", cycles: 4, interval: 1, limit: "12.5" },
+    Planned { name: "-12V", cycles: 4, interval: 2 },
+    Planned { name: "b", cycles: 1, interval: 5 },
+  ]
   resume_offline(fixtures, log, ended => {
     expect ended == CommandResult {
       exit_code: 1,
@@ -1036,7 +1023,7 @@ test "a finished log's summary has all that went wrong in it" with scenarios {
 
 test "a finished log with a skipped discharge exits with 1" with scenarios {
   resume_offline(
-    [("a", 2, 2, "30")],
+    [Planned { name: "a", cycles: 2, interval: 2 }],
     log_of(["a,1,10.001,not_due", "a,2,10.002,skipped"]),
     ended => {
       expect ended == CommandResult {
@@ -1066,12 +1053,27 @@ test "a log to resume is judged before any device is tried" with scenarios {
     "a,1,10.001,not_due", "b,1,10.000,not_due", "a,2,30.000,delivered", "b,3,10.000,not_due",
   ])
   match each(0..6) {
-    0 => expect_no_resume([("a", 3, 2, "30")], copy clean_log.trim(), "tester")
-    1 => expect_no_resume([("a", 3, 2, "30"), ("b", 3, 5, "30")], gappy, "line 5")
-    2 => expect_no_resume([("a", 6, 3, "30")], clean_log, "line 3")
-    3 => expect_no_resume([("A", 6, 2, "30")], clean_log, "line 2")
-    4 => expect_no_resume([("a", 3, 2, "30")], copy header.trim(), "line 1")
-    else => expect_no_resume([("a", 3, 2, "30")], none, "wear.csv")
+    0 => expect_no_resume(
+      [Planned { name: "a", cycles: 3, interval: 2 }],
+      copy clean_log.trim(),
+      "tester",
+    )
+    1 => expect_no_resume(
+      [
+        Planned { name: "a", cycles: 3, interval: 2 },
+        Planned { name: "b", cycles: 3, interval: 5 },
+      ],
+      gappy,
+      "line 5",
+    )
+    2 => expect_no_resume([Planned { name: "a", cycles: 6, interval: 3 }], clean_log, "line 3")
+    3 => expect_no_resume([Planned { name: "A", cycles: 6, interval: 2 }], clean_log, "line 2")
+    4 => expect_no_resume(
+      [Planned { name: "a", cycles: 3, interval: 2 }],
+      copy header.trim(),
+      "line 1",
+    )
+    else => expect_no_resume([Planned { name: "a", cycles: 3, interval: 2 }], none, "wear.csv")
   }
 }
 
@@ -1208,7 +1210,8 @@ fn is_untouched(relay: plan.Relay) -> Bool { commands_for(relay) == 0 }
 
 test "a fixture sits a new run out, whether or not its jig is there, and is resumed later"
     with scenarios {
-  with_plan(good_plan.replace(":7002", each(":7002", ":7009")), () => {
+  address: Text = each(usb_b.address, nowhere)
+  with_plan(plan_of([usb_a, Planned { ..usb_b, address }]), () => {
     expect run_command("--without usb-b plan.json wear.csv") == CommandResult {
       exit_code: 3,
       stdout: """
@@ -1235,7 +1238,7 @@ test "a fixture sits a new run out, whether or not its jig is there, and is resu
 
 test "a resumed run goes on without a dead jig, and still reports what its rows had"
     with scenarios {
-  with_plan(good_plan.replace(":7001", ":7009"), () => {
+  with_plan(plan_of([Planned { ..usb_a, address: nowhere }, usb_b]), () => {
     rows = log_of(["usb-a,1,31.000,not_due", "usb-b,1,10.001,not_due", "usb-a,2,10.002,skipped"])
     write_file("wear.csv", rows + "2027-01-07T08:13:11.213617Z,usb-a,3,")
     expect run_command(resume).exit_code == 2
@@ -1277,7 +1280,7 @@ const relay_warning = "matecycle: the tester wasn't contacted, so a relay may st
 test "leaving out the fixture that the tester failed at warns that its relay may be closed"
     with scenarios {
   Bench.set_grounds(2, [true])
-  with_plan(good_plan.replace(`"cycles": 4`, `"cycles": 1`), () => {
+  with_plan(plan_of([Planned { ..usb_a, cycles: 1 }, usb_b]), () => {
     process = start_command("plan.json wear.csv")
     while Bench.answer_as_tester("GROUND 2") never called { wait(100ms) }
     wait(500ms)  // The tester is carrying out FIRE.
@@ -1291,47 +1294,59 @@ test "leaving out the fixture that the tester failed at warns that its relay may
 }
 
 test "the warning of a closed relay changes neither the summary nor the exit code" with scenarios {
-  with_plan(offline_plan([("usb-a", 2, 9, "30"), ("hdmi", 6, 4, "30")]), () => {
-    write_file("wear.csv", log_of([
-      "usb-a,1,10.000,not_due", "hdmi,1,10.000,not_due", "usb-a,2,10.001,not_due",
-      "hdmi,2,10.002,not_due", "hdmi,3,10.003,not_due",
-    ]))
-    expect run_command("--without hdmi {resume}") == CommandResult {
-      exit_code: 3,
-      stdout: """
-        Fixtures finished: 1 of 2 (5 cycles, 0 discharges)
-        Drifted past their limit: none
-        Discharges withheld for an open ground: none
-        Discharges skipped or in doubt: none
-        Stopped early: none
-        Left out of this run:
-          hdmi
+  with_plan(
+    offline_plan([
+      Planned { name: "usb-a", cycles: 2, interval: 9 },
+      Planned { name: "hdmi", cycles: 6, interval: 4 },
+    ]),
+    () => {
+      write_file("wear.csv", log_of([
+        "usb-a,1,10.000,not_due", "hdmi,1,10.000,not_due", "usb-a,2,10.001,not_due",
+        "hdmi,2,10.002,not_due", "hdmi,3,10.003,not_due",
+      ]))
+      expect run_command("--without hdmi {resume}") == CommandResult {
+        exit_code: 3,
+        stdout: """
+          Fixtures finished: 1 of 2 (5 cycles, 0 discharges)
+          Drifted past their limit: none
+          Discharges withheld for an open ground: none
+          Discharges skipped or in doubt: none
+          Stopped early: none
+          Left out of this run:
+            hdmi
 
-        """,
-      stderr: relay_warning,
-    }
-  })
+          """,
+        stderr: relay_warning,
+      }
+    },
+  )
 }
 
 test "a fixture that's left out with no rows gets the warning too" with scenarios {
-  with_plan(offline_plan([("usb-a", 2, 2, "30"), (`1/4\" jack`, 3, 1, "30")]), () => {
-    write_file("wear.csv", log_of(["usb-a,1,10.000,not_due", "usb-a,2,30.001,delivered"]))
-    expect run_command(`--without '1/4" jack' ` + resume) == CommandResult {
-      exit_code: 3,
-      stdout: """
-        Fixtures finished: 1 of 2 (2 cycles, 1 discharge)
-        Drifted past their limit:
-          usb-a: 1 reading above 30.000 milliohms, first at cycle 2, worst 30.001
-        Discharges withheld for an open ground: none
-        Discharges skipped or in doubt: none
-        Stopped early: none
-        Left out of this run:
-          1/4" jack
+  with_plan(
+    offline_plan([
+      Planned { name: "usb-a", cycles: 2, interval: 2 },
+      Planned { name: `1/4" jack`, cycles: 3, interval: 1 },
+    ]),
+    () => {
+      write_file("wear.csv", log_of(["usb-a,1,10.000,not_due", "usb-a,2,30.001,delivered"]))
+      expect run_command(`--without '1/4" jack' ` + resume) == CommandResult {
+        exit_code: 3,
+        stdout: """
+          Fixtures finished: 1 of 2 (2 cycles, 1 discharge)
+          Drifted past their limit:
+            usb-a: 1 reading above 30.000 milliohms, first at cycle 2, worst 30.001
+          Discharges withheld for an open ground: none
+          Discharges skipped or in doubt: none
+          Stopped early: none
+          Left out of this run:
+            1/4" jack
 
-        """,
-      stderr: relay_warning,
-    }
-  })
+          """,
+        stderr: relay_warning,
+      }
+    },
+  )
 }
 
 test "the names to leave out are judged before the log or any device" with scenarios {
@@ -1353,7 +1368,7 @@ test "the names to leave out are judged before the log or any device" with scena
 
 test "any name can be left out, even one that looks like an option" with scenarios {
   name = each("-north", "--resume", "-12V", " b ", "a=b", "Ω 4, left")
-  with_plan(good_plan.replace("usb-b", name), () => {
+  with_plan(plan_of([usb_a, Planned { ..usb_b, name }]), () => {
     ended = run_command("--without '{name}' plan.json wear.csv")
     expect ended.exit_code == 3 and ended.stdout.ends_with("Left out of this run:\n  {name}\n")
     expect is_untouched(2) and logged("usb-a").size == 4
@@ -1362,7 +1377,7 @@ test "any name can be left out, even one that looks like an option" with scenari
 
 test "the plan's entry for a fixture that's left out is still checked" with scenarios {
   mistake = each(Mistake.no_interval, :negative_limit, :no_port, :same_relay)
-  with_plan(good_plan.replace(mistake.good, mistake.bad), () => {
+  with_plan(plan_with(mistake), () => {
     refused = run_command("--without usb-b plan.json wear.csv")
     expect refused.exit_code == 2 and refused.stderr.contains(mistake.message)
     expect read_file("wear.csv") is none and Bench.answer_as_tester never called
@@ -1370,9 +1385,9 @@ test "the plan's entry for a fixture that's left out is still checked" with scen
 }
 
 const trio: List<Planned> = [
-  ("usb-a", 2, 2, "30"),
-  ("lot 4, left", 1, 5, "30"),
-  ("hdmi", 2, 1, "30"),
+  Planned { name: "usb-a", cycles: 2, interval: 2 },
+  Planned { name: "lot 4, left", cycles: 1, interval: 5 },
+  Planned { name: "hdmi", cycles: 2, interval: 1 },
 ]
 
 const trio_log = log_of([
@@ -1525,17 +1540,18 @@ test "a run with an unfinished fixture opens the relays or else warns, and no ot
 
 test "a refusal spells a name with a quote in it as the summary does" with scenarios {
   expect_no_resume(
-    [("usb-a", 2, 2, "30"), (`1/4\" jack`, 3, 1, "30")],
+    [
+      Planned { name: "usb-a", cycles: 2, interval: 2 },
+      Planned { name: `1/4" jack`, cycles: 3, interval: 1 },
+    ],
     log_of([`"1/4"" jack",2,10.000,delivered`]),
     `line 2 of the log: fixture 1/4" jack has cycle 2`,
   )
 }
 
-// Resumes a log with a plan for one fixture of this name, after any edit of that plan.
-fn expect_named(name: Str, log: Str, change: (Str, Str)?, message: Str) {
-  text = lone_plan(1, cycles: 4)
-  changed = if change is some((from, to)) { text.replace(from, to) } else { text }
-  write_file("plan.json", changed.replace(`"f1"`, json.encode(copy name)))
+// Resumes a log with a plan of just this fixture.
+fn expect_named(fixture: Planned, log: Str, message: Str) {
+  write_file("plan.json", plan_of([fixture]))
   write_file("wear.csv", log)
   expect run_command(resume).stderr.contains(message)
 }
@@ -1544,7 +1560,8 @@ fn expect_named(name: Str, log: Str, change: (Str, Str)?, message: Str) {
 fn expect_spelled(name: plan.Name) {
   Bench.set_grounds(1, [false])
   Bench.set_answer(:jig(1), "WITHDRAW 3", "ERROR")
-  with_plan(lone_plan(1, cycles: 4).replace(`"f1"`, json.encode(name)), () => {
+  fixture = Planned { name, cycles: 4, interval: 1 }
+  with_plan(plan_of([fixture]), () => {
     ended = run_command("plan.json wear.csv")
     expect ended.stdout.contains("\n  {name}: at cycle 3 of 4")
     expect ended.stderr.contains("matecycle: {name} has an open ground at cycle 1")
@@ -1555,17 +1572,18 @@ fn expect_spelled(name: plan.Name) {
     log = read_file("wear.csv") else ""
     (cells, some(discharge)) = log.lines()[1].cut_last(',') else panic("a row has cells")
     not_due_row = "{cells},{discharge.replace("ground_open", "not_due")}\n"
-    expect_named(name, log, (":7001", ":7009"), "fixture {name} isn't ready")
-    expect_named(name, log, (`"cycles": 4`, `"cycles": 1`), "fixture {name} has cycle 2, past")
-    expect_named(name, log, (`every": 1`, `every": 2`), "fixture {name} has ground_open at")
-    expect_named(name, header + not_due_row, none, "fixture {name} has not_due at")
-    expect_named(name, log + not_due_row, none, "fixture {name} has cycle 1 where")
-    expect_named(name + "2", log, none, "the plan has no fixture named {name}\n")
-
-    write_file(
-      "plan.json",
-      good_plan.replace(`"usb-a"`, `"usb-b"`).replace(`"usb-b"`, json.encode(name)),
+    expect_named(Planned { ..fixture, address: nowhere }, log, "fixture {name} isn't ready")
+    expect_named(Planned { ..fixture, cycles: 1 }, log, "fixture {name} has cycle 2, past")
+    expect_named(Planned { ..fixture, interval: 2 }, log, "fixture {name} has ground_open at")
+    expect_named(fixture, header + not_due_row, "fixture {name} has not_due at")
+    expect_named(fixture, log + not_due_row, "fixture {name} has cycle 1 where")
+    expect_named(
+      Planned { ..fixture, name: name + "2" },
+      log,
+      "the plan has no fixture named {name}\n",
     )
+
+    write_file("plan.json", plan_of([Planned { ..usb_a, name }, Planned { ..usb_b, name }]))
     expect run_command(resume).stderr.contains("two fixtures are named {unicode.trim(name)}\n")
     expect "{plan.Problem.unknown_name(name)}".contains("named '{name}' to leave out")
   })
