@@ -46,6 +46,28 @@ fn with_tester(serve: concurrent fn(), plan_text: Str, scene: fn()) {
 
 fn with_plan(text: Str, scene: fn()) { with_tester(serve_tester, text, scene) }
 
+// Starts with this log, and a plan none of whose devices can be reached.
+fn with_no_devices(fixtures: [Planned], log: Text?, scene: fn()) {
+  with_plan(offline_plan(fixtures), () => {
+    if log is some(found) { write_file("wear.csv", found) }
+    scene()
+  })
+}
+
+const new_run = "plan.json wear.csv"
+const resume = "--resume plan.json wear.csv"
+
+// A refused run gives its reason, prints no summary, and leaves the log as it was. Only a new run
+// may leave an empty log where there was none.
+fn expect_refused(arguments: Str, reason: Str) {
+  found = read_file("wear.csv")
+  refused = run_command(arguments)
+  expect refused.exit_code == 2 and refused.stdout == "" and refused.stderr.contains(reason)
+
+  left = read_file("wear.csv")
+  expect left == found or (found is none and left == "" and not arguments.contains("--resume"))
+}
+
 fn has_moved_a_jig() -> Bool {
   Bench.answer_as_jig.calls.any(call => call.args.command != "RELAY")
 }
@@ -59,7 +81,7 @@ fn logged(name: Str) -> List<Text> {
 
 test "a plan is run, logged and summarized" with scenarios {
   with_plan(plan_of([usb_a, Planned { ..usb_b, limit: "10.001" }]), () => {
-    expect run_command("plan.json wear.csv") == CommandResult {
+    expect run_command(new_run) == CommandResult {
       exit_code: 1,
       stdout: """
         Fixtures finished: 2 of 2 (7 cycles, 2 discharges)
@@ -84,7 +106,7 @@ test "a ground that comes and goes is checked again for each discharge" with sce
   Bench.set_grounds(1, [true, false])
   Bench.set_grounds(2, [false, true])
   with_plan(plan_of([Planned { ..usb_a, cycles: 6 }, Planned { ..usb_b, cycles: 6 }]), () => {
-    ended = run_command("plan.json wear.csv")
+    ended = run_command(new_run)
     expect ended.exit_code == 1
     expect ended.stdout.contains("usb-a: 1, first at cycle 4\n  usb-b: 1, first at cycle 3\n")
     expect logged("usb-a").filter(row => not row.ends_with("not_due"))
@@ -98,7 +120,7 @@ test "a ground that comes and goes is checked again for each discharge" with sce
 test "a relay that an earlier run left closed is opened before any jig moves" with scenarios {
   _ = Bench.answer_as_tester("SELECT 2")
   with_plan(plan_of([usb_a, Planned { ..usb_b, cycles: 2 }]), () => {
-    expect run_command("plan.json wear.csv").exit_code == 0
+    expect run_command(new_run).exit_code == 0
     expect Bench.hazards() == 0
   })
 }
@@ -144,7 +166,7 @@ fn plan_with(mistake: Mistake) -> Text {
 
 test "a lone name keeps its spaces" with scenarios {
   with_plan(plan_of([usb_a, Planned { ..usb_b, name: " usb-b " }]), () => {
-    expect run_command("plan.json wear.csv").stdout.contains(":\n   usb-b : 1, first at cycle 3")
+    expect run_command(new_run).stdout.contains(":\n   usb-b : 1, first at cycle 3")
     expect logged(`" usb-b "`).size == 3  // CSV quotes a cell with spaces at its ends.
   })
 }
@@ -152,8 +174,7 @@ test "a lone name keeps its spaces" with scenarios {
 test "a mistake in the plan is named, and nothing is run" with scenarios {
   mistake = each(Mistake.all)
   with_plan(plan_with(mistake), () => {
-    refused = run_command("plan.json wear.csv")
-    expect refused.exit_code == 2 and refused.stderr.contains(mistake.message)
+    expect_refused(new_run, mistake.message)
     expect (read_file("wear.csv") else "") == "" and Bench.is_at_rest() and Bench.zaps().is_empty()
   })
 }
@@ -162,7 +183,7 @@ test "a signal lets each fixture finish its cycle, and the summary is still prin
     with scenarios {
   exit_code = each(129, 130, 143)
   with_plan(plan_of([Planned { ..usb_a, cycles: 400 }, usb_b]), () => {
-    process = start_command("plan.json wear.csv")
+    process = start_command(new_run)
     wait(greeted_by + 1s * each(0..12))
     process.signal(match exit_code {
       129 => :hup
@@ -184,7 +205,7 @@ const stop_notice = "matecycle: stopping. The fixtures are finishing their cycle
 
 test "Ctrl-C in a turn warns against a second one" with scenarios {
   with_plan(lone_plan(1), () => {
-    process = start_command("plan.json wear.csv")
+    process = start_command(new_run)
     wait(6500ms)  // The tester has been switched to the fixture.
     process.signal(:int)
     wait(100ms)
@@ -208,7 +229,7 @@ test "whenever the first signal comes, the notice is printed at once, and never 
   is_repeated: Bool,
 ) with scenarios {
   with_plan(plan_of([Planned { ..usb_a, cycles: 400 }, usb_b]), () => {
-    process = start_command("plan.json wear.csv")
+    process = start_command(new_run)
     wait(100ms * after)
     expect not process.stderr().contains(stop_notice)
     process.signal(signal.kind)
@@ -224,9 +245,9 @@ test "whenever the first signal comes, the notice is printed at once, and never 
 
 test "a log that has rows is left alone" with scenarios {
   with_plan(good_plan, () => {
-    expect run_command("plan.json wear.csv").exit_code == 1
+    expect run_command(new_run).exit_code == 1
     first_log = read_file("wear.csv")
-    refused = run_command("plan.json wear.csv")
+    refused = run_command(new_run)
     expect refused.exit_code == 2
     expect refused.stderr.contains("exists") and refused.stderr.contains("use --resume")
     expect run_command("plan.json plan.json").exit_code == 2
@@ -254,10 +275,10 @@ const header = "time,fixture,cycle,milliohms,discharge\n"
 test "a run that stopped before its first row can be tried again" with scenarios {
   Bench.set_answer(:jig(1), "INSERT 1", "ERROR")
   with_plan(lone_plan(1, cycles: 1), () => {
-    expect run_command("plan.json wear.csv").exit_code == 3 and read_file("wear.csv") == header
+    expect run_command(new_run).exit_code == 3 and read_file("wear.csv") == header
 
     Bench.set_answer(:jig(1), "INSERT 1", "OK")
-    expect run_command("plan.json wear.csv").exit_code == 0
+    expect run_command(new_run).exit_code == 0
     log = read_file("wear.csv") else ""
     expect log.starts_with(header) and log.lines().size == 2
     expect logged("f1") == ["1,10.001,delivered"]
@@ -273,40 +294,33 @@ test "a run that a device refuses leaves a log with just its header as it was" w
 
   with_tester(() => bench.serve(:tester, listen(7000), 1s, connections), plan_text, () => {
     write_file("wear.csv", header)
-    refused = run_command("plan.json wear.csv")
-    expect refused.exit_code == 2 and refused.stderr.contains(message)
+    expect_refused(new_run, message)
     expect not has_moved_a_jig() and read_file("wear.csv") == header
-  })
-}
-
-// Runs fixtures with these names on this log, with no devices to reach.
-fn expect_refusal(names: [Text], log: Text?, reason: Str) {
-  with_plan(offline_plan(names.map(name => Planned { name, cycles: 3, interval: 2 })), () => {
-    if log is some(found) { write_file("wear.csv", found) }
-    refused = run_command("plan.json wear.csv")
-    expect refused.exit_code == 2 and refused.stdout == "" and refused.stderr.contains(reason)
-    expect log is none or read_file("wear.csv") == log
   })
 }
 
 test "the names and the log are judged before any device is tried" with scenarios {
   row = "2027-01-07T08:13:27.213617Z,a,1,10.001,not_due\n"
-  match each(0..7) {
-    0 => expect_refusal(["a"], header, "tester")
-    1 => expect_refusal(["a"], header + row, "exists")
-    2 => expect_refusal(["a"], header.trim(), "exists")
-    3 => expect_refusal(["a"], header.upper_ascii(), "exists")
-    4 => expect_refusal(["a", "a "], none, "named")
-    5 => expect_refusal(["  usb a", "hdmi", "usb a "], none, "named")
-    else => expect_refusal(["7", "007", " usb a", "usb  a"], none, "tester")
-  }
+  cases: List<(List<Text>, Text?, Text)> = [
+    (["a"], header, "tester"),
+    (["a"], header + row, "exists"),
+    (["a"], header.trim(), "exists"),
+    (["a"], header.upper_ascii(), "exists"),
+    (["a", "a "], none, "named"),
+    (["  usb a", "hdmi", "usb a "], none, "named"),
+    (["7", "007", " usb a", "usb  a"], none, "tester"),
+  ]
+
+  (names, log, reason) = cases[each(0..cases.size)]
+  fixtures = names.map(name => Planned { name, cycles: 3, interval: 2 })
+  with_no_devices(fixtures, log, () => expect_refused(new_run, reason))
 }
 
 test "a second run gets neither the log nor the tester" with scenarios {
   with_plan(plan_of([Planned { ..usb_a, cycles: 10 }, usb_b]), () => {
-    first = start_command("plan.json wear.csv")
+    first = start_command(new_run)
     wait(500ms)
-    expect run_command(each("plan.json wear.csv", "plan.json other.csv")).exit_code == 2
+    expect run_command(each(new_run, "plan.json other.csv")).exit_code == 2
     expect first.wait_for_exit(1m) == 1
     expect logged("usb-a").size == 10 and Bench.hazards() == 0
   })
@@ -318,7 +332,7 @@ test "two runs can't share a tester that serves two connections" with scenarios 
     lone_plan(1),
     () => {
       write_file("other.json", lone_plan(2))
-      first = start_command("plan.json wear.csv")
+      first = start_command(new_run)
       wait(1500ms)
       second = start_command("other.json other.csv")
       exit_codes = [first.wait_for_exit(10m), second.wait_for_exit(10m)]
@@ -360,8 +374,7 @@ fn next_client(listener: net.Conn?) -> net.Conn {
 test "a tester is refused if it confirms RELEASE on a second connection within 2 s" with scenarios {
   welcome = Welcome.answers(each(0s, 1900ms), each("RELEASE OK\n", "RELEASE OK\r\n"))
   with_tester(() => serve_with(welcome), good_plan, () => {
-    refused = run_command("plan.json wear.csv")
-    expect refused.exit_code == 2 and refused.stderr.contains("serves more than one connection")
+    expect_refused(new_run, "serves more than one connection")
     expect not has_moved_a_jig() and read_file("wear.csv") == ""
   })
 }
@@ -378,7 +391,7 @@ const harmless_welcomes: List<Welcome> = [
 test "a run goes on, with no warning, if a second connection gets anything else" with scenarios {
   welcome = harmless_welcomes[each(0..harmless_welcomes.size)]
   with_tester(() => serve_with(welcome), lone_plan(1), () => {
-    ended = run_command("plan.json wear.csv")
+    ended = run_command(new_run)
     expect ended.exit_code == 0 and ended.stderr == ""
     expect Bench.zaps().size == 20 and Bench.hazards() == 0
   })
@@ -386,7 +399,7 @@ test "a run goes on, with no warning, if a second connection gets anything else"
 
 // Suspends the run just after it has sent its first GROUND, which the tester then answers.
 fn suspend_in_ground_check() -> HostProcess {
-  process = start_command("plan.json wear.csv")
+  process = start_command(new_run)
   wait(6500ms)
   process.signal(:stop)
   expect Bench.answer_as_tester("GROUND 1") never called
@@ -422,7 +435,7 @@ test "a ground that's still closed after a pause is zapped once" with scenarios 
 
 test "a tester whose ground checks are both too old has failed" with scenarios {
   with_tester(() => bench.serve(:tester, listen(7000), 6s), good_plan, () => {
-    ended = run_command("plan.json wear.csv")
+    ended = run_command(new_run)
     expect ended.exit_code == 3
     expect ended.stderr.contains("both ground checks of relay 1 were over 5 seconds old")
     expect ended.stdout.contains("usb-a: at cycle 2 of 4, the tester failed")
@@ -460,7 +473,7 @@ test "a slow CLOSED that's repeated isn't taken for the second check's answer" w
   Bench.set_grounds(1, [true, false])
   quirks = [Quirk {}, Quirk { is_slow: true, is_repeated: true }]
   with_tester(() => serve_quirky(quirks), lone_plan(1, cycles: 1), () => {
-    ended = run_command("plan.json wear.csv")
+    ended = run_command(new_run)
     expect Bench.zaps().is_empty() and Bench.hazards() == 0
     expect Bench.answer_as_tester.calls.map(call => call.args.command)
       == ["RELEASE", "SELECT 1", "GROUND 1", "RELEASE"]
@@ -475,7 +488,7 @@ test "whichever answer is slow and whichever is repeated, the repeat is a wrong 
   Bench.set_grounds(1, [each(true, false), each(true, false)])
   quirks = List.filled_by(8, at => Quirk { is_slow: at == slow, is_repeated: at == repeated })
   with_tester(() => serve_quirky(quirks), lone_plan(1, cycles: 3), () => {
-    ended = run_command("plan.json wear.csv")
+    ended = run_command(new_run)
     expect Bench.hazards() == 0
 
     // The command that gets the repeat fails, and only an attempt to open the relays follows it.
@@ -491,18 +504,17 @@ test "no jig moves if the log can't be written from the start" with scenarios {
     found = each("", header)
     write_file("wear.csv", found)
     set_disk_fault(:full)
-    refused = run_command("plan.json wear.csv")
-    expect refused.exit_code == 2 and refused.stderr.contains("the disk is full")
+    expect_refused(new_run, "the disk is full")
     expect not has_moved_a_jig() and read_file("wear.csv") == found
 
     set_disk_fault(:ok)
-    expect run_command("plan.json wear.csv").exit_code == 1 and logged("usb-a").size == 4
+    expect run_command(new_run).exit_code == 1 and logged("usb-a").size == 4
   })
 }
 
 test "a full disk stops every fixture, with its jig withdrawn" with scenarios {
   with_plan(good_plan, () => {
-    process = start_command("plan.json wear.csv")
+    process = start_command(new_run)
     wait(greeted_by + 2500ms)
     set_disk_fault(:full)
     expect process.wait_for_exit(1m) == 3
@@ -514,7 +526,7 @@ test "a full disk stops every fixture, with its jig withdrawn" with scenarios {
 
 test "a tester that goes silent in a turn leaves that fixture mated" with scenarios {
   with_plan(good_plan, () => {
-    process = start_command("plan.json wear.csv")
+    process = start_command(new_run)
     wait(greeted_by + 4s)  // The tester has been switched to usb-a.
     expect fake_net.silence_connections(7000) == 1
     expect process.wait_for_exit(5m) == 3
@@ -528,8 +540,7 @@ test "a tester that goes silent in a turn leaves that fixture mated" with scenar
 test "whatever fails, nothing unsafe is done, the log has no gaps, and a new run works"
     with scenarios {
   with_plan(good_plan, () => {
-    ended =
-      always(() => Bench.hazards() == 0, () => simulate(() => run_command("plan.json wear.csv")))
+    ended = always(() => Bench.hazards() == 0, () => simulate(() => run_command(new_run)))
     for name in ["usb-a", "usb-b"] {
       for at, row in logged(name) { expect row.starts_with("{at + 1},") }
     }
@@ -550,7 +561,7 @@ test "whatever fails, nothing unsafe is done, the log has no gaps, and a new run
 test "contacts that have worn through count as drifted"
     with scenarios, Bench = Hardware.new([], open_circuits: [1]) {
   with_plan(good_plan, () => {
-    ended = run_command("plan.json wear.csv")
+    ended = run_command(new_run)
     expect ended.exit_code == 1 and logged("usb-a")[0] == "1,open_circuit,not_due"
     expect ended.stdout.contains("usb-a: 4 readings above 30.000 milliohms, first at cycle 1")
   })
@@ -558,7 +569,7 @@ test "contacts that have worn through count as drifted"
 
 test "a log that's saved over during a run stops the fixtures, and gets no gap" with scenarios {
   with_plan(good_plan, () => {
-    process = start_command("plan.json wear.csv")
+    process = start_command(new_run)
     wait(greeted_by + 2500ms)
     write_file("wear.csv", "an older copy\n")
     expect process.wait_for_exit(1m) == 3
@@ -568,7 +579,7 @@ test "a log that's saved over during a run stops the fixtures, and gets no gap" 
 
 test "a log that's sorted in place stops the run at that cycle" with scenarios {
   with_plan(lone_plan(1, interval: 5), () => {
-    process = start_command("plan.json wear.csv")
+    process = start_command(new_run)
     while Bench.answer_as_jig(1, "INSERT 12") never called { wait(100ms) }
     sorted = (read_file("wear.csv") else "").lines().sorted().join("\n") + "\n"
     write_file("wear.csv", sorted)
@@ -583,7 +594,7 @@ const lost_rows_warning =
 
 test "a run whose log is replaced by an older copy warns against resuming" with scenarios {
   with_plan(lone_plan(1, cycles: 12, interval: 3), () => {
-    process = start_command("plan.json wear.csv")
+    process = start_command(new_run)
     while logged("f1").size < 2 { wait(100ms) }
     older = read_file("wear.csv") else ""
     while Bench.answer_as_jig(1, "INSERT 8") never called { wait(100ms) }
@@ -643,7 +654,7 @@ test "a tester that gives a bad answer isn't switched again, and its fixture sta
   command = each("SELECT 1", "GROUND 1", "FIRE 1", "RELEASE")
   answer = bad_answers[each(0..bad_answers.size)]
   with_plan(good_plan, () => {
-    process = start_command("plan.json wear.csv")
+    process = start_command(new_run)
     wait(greeted_by + 500ms)
     Bench.set_answer(:tester, command, answer)
     expect process.wait_for_exit(5m) == 3
@@ -658,7 +669,7 @@ test "what a turn found is reported even if the relays then fail to open" with s
   is_grounded = each(false, true)
   Bench.set_grounds(1, [is_grounded])
   with_plan(good_plan, () => {
-    process = start_command("plan.json wear.csv")
+    process = start_command(new_run)
     wait(greeted_by + 500ms)
     Bench.set_answer(:tester, "RELEASE", "ERROR")
     expect process.wait_for_exit(5m) == 3
@@ -679,7 +690,7 @@ test "a jig that gives a bad answer gets no row for that cycle, and the other on
   (command, reason) = each(("INSERT 2", "insert"), ("WITHDRAW 2", "withdrawal"))
   Bench.set_answer(:jig(1), command, bad_answers[each(0..bad_answers.size)])
   with_plan(good_plan, () => {
-    ended = run_command("plan.json wear.csv")
+    ended = run_command(new_run)
     expect ended.exit_code == 3
     expect ended.stdout.contains("usb-a: at cycle 2 of 4, the jig didn't confirm the {reason}")
     expect logged("usb-a").size == 1 and logged("usb-b").size == 3
@@ -691,7 +702,7 @@ test "a jig that gives a bad answer gets no row for that cycle, and the other on
 test "no jig moves unless the tester confirms that every relay is open" with scenarios {
   Bench.set_answer(:tester, "RELEASE", bad_answers[each(0..bad_answers.size)])
   with_plan(good_plan, () => {
-    expect run_command("plan.json wear.csv").exit_code == 2
+    expect run_command(new_run).exit_code == 2
     expect Bench.answer_as_jig never called
   })
 }
@@ -799,7 +810,7 @@ fn mount(samples: [Sample]) -> Text {
 test "the log, the zaps, the summary and the exit code match a model" (samples: [Sample; 3])
     with scenarios {
   with_plan(mount(samples), () => {
-    ended = run_command("plan.json wear.csv")
+    ended = run_command(new_run)
     var is_clean = true
     for at, sample in samples {
       expected = expected_of(sample)
@@ -815,12 +826,10 @@ test "the log, the zaps, the summary and the exit code match a model" (samples: 
   })
 }
 
-const resume = "--resume plan.json wear.csv"
-
 test "a fixture whose jig failed goes on from that cycle, which isn't zapped again" with scenarios {
   Bench.set_answer(:jig(1), "WITHDRAW 2", "ERROR")
   with_plan(lone_plan(1, cycles: 6, interval: 2), () => {
-    expect run_command("plan.json wear.csv").exit_code == 3 and Bench.zaps() == [(1, 2)]
+    expect run_command(new_run).exit_code == 3 and Bench.zaps() == [(1, 2)]
     first_log = read_file("wear.csv") else ""
 
     Bench.set_answer(:jig(1), "WITHDRAW 2", "10.002")
@@ -855,7 +864,7 @@ test "a tester's failure doesn't cost another fixture its later discharge" with 
   ])
 
   with_tester(() => bench.serve(:tester, listen(7000), 500ms), text, () => {
-    stopped = run_command("plan.json wear.csv")
+    stopped = run_command(new_run)
     expect stopped.exit_code == 3 and logged("hdmi").size == 5
     expect stopped.stdout.ends_with(
       "\n  hdmi: at cycle 6 of 60, the tester had failed before that cycle\n"
@@ -870,7 +879,7 @@ test "a tester's failure doesn't cost another fixture its later discharge" with 
 test "a log with just its header is resumed from cycle 1, which isn't zapped again" with scenarios {
   Bench.set_answer(:jig(1), "WITHDRAW 1", "ERROR")
   with_plan(lone_plan(1, cycles: 2), () => {
-    expect run_command("plan.json wear.csv").exit_code == 3 and read_file("wear.csv") == header
+    expect run_command(new_run).exit_code == 3 and read_file("wear.csv") == header
 
     Bench.set_answer(:jig(1), "WITHDRAW 1", "10")
     expect run_command(resume).exit_code == 1
@@ -939,8 +948,7 @@ test "a log that's missing or empty is named, and nothing is created" with scena
   with_plan(good_plan, () => {
     found: Text? = each(none, "")
     if found is some(text) { write_file("wear.csv", text) }
-    refused = run_command(resume)
-    expect refused.exit_code == 2 and refused.stdout == "" and refused.stderr.contains("wear.csv")
+    expect_refused(resume, "wear.csv")
     expect read_file("wear.csv") == found and Bench.answer_as_tester never called
   })
 }
@@ -948,7 +956,7 @@ test "a log that's missing or empty is named, and nothing is created" with scena
 test "a log that another run is using can't be resumed" with scenarios {
   with_plan(good_plan, () => {
     write_file("wear.csv", header)
-    first = start_command(each("plan.json wear.csv", resume))
+    first = start_command(each(new_run, resume))
     wait(each(500ms, greeted_by + 2500ms))
     refused = run_command(resume)
     expect refused.exit_code == 2 and refused.stderr.contains("wear.csv")
@@ -958,9 +966,8 @@ test "a log that another run is using can't be resumed" with scenarios {
 }
 
 // Resumes these fixtures with no devices to reach, and checks that the log is left as it was.
-fn resume_offline(fixtures: [Planned], log: Text?, check: fn(CommandResult)) {
-  with_plan(offline_plan(fixtures), () => {
-    if log is some(found) { write_file("wear.csv", found) }
+fn resume_offline(fixtures: [Planned], log: Text, check: fn(CommandResult)) {
+  with_no_devices(fixtures, log, () => {
     check(run_command(resume))
     expect read_file("wear.csv") == log
   })
@@ -1042,39 +1049,23 @@ test "a finished log with a skipped discharge exits with 1" with scenarios {
   )
 }
 
-fn expect_no_resume(fixtures: [Planned], log: Text?, reason: Str) {
-  resume_offline(fixtures, log, refused => {
-    expect refused.exit_code == 2 and refused.stdout == "" and refused.stderr.contains(reason)
-  })
-}
-
 test "a log to resume is judged before any device is tried" with scenarios {
   gappy = log_of([
     "a,1,10.001,not_due", "b,1,10.000,not_due", "a,2,30.000,delivered", "b,3,10.000,not_due",
   ])
-  match each(0..6) {
-    0 => expect_no_resume(
-      [Planned { name: "a", cycles: 3, interval: 2 }],
-      copy clean_log.trim(),
-      "tester",
-    )
-    1 => expect_no_resume(
-      [
-        Planned { name: "a", cycles: 3, interval: 2 },
-        Planned { name: "b", cycles: 3, interval: 5 },
-      ],
-      gappy,
-      "line 5",
-    )
-    2 => expect_no_resume([Planned { name: "a", cycles: 6, interval: 3 }], clean_log, "line 3")
-    3 => expect_no_resume([Planned { name: "A", cycles: 6, interval: 2 }], clean_log, "line 2")
-    4 => expect_no_resume(
-      [Planned { name: "a", cycles: 3, interval: 2 }],
-      copy header.trim(),
-      "line 1",
-    )
-    else => expect_no_resume([Planned { name: "a", cycles: 3, interval: 2 }], none, "wear.csv")
-  }
+
+  a = Planned { name: "a", cycles: 3, interval: 2 }
+  cases: List<(List<Planned>, Text?, Text)> = [
+    ([a], clean_log.trim(), "tester"),
+    ([a, Planned { name: "b", cycles: 3, interval: 5 }], gappy, "line 5"),
+    ([Planned { ..a, cycles: 6, interval: 3 }], clean_log, "line 3"),
+    ([Planned { ..a, name: "A", cycles: 6 }], clean_log, "line 2"),
+    ([a], header.trim(), "line 1"),
+    ([a], none, "wear.csv"),
+  ]
+
+  (fixtures, log, reason) = cases[each(0..cases.size)]
+  with_no_devices(fixtures, log, () => expect_refused(resume, reason))
 }
 
 // Returns each of a fixture's rows' last cell.
@@ -1160,7 +1151,7 @@ test "however often a run is stopped and resumed, it ends as the model says" (
     var first_cycles = Set<(Int, Int)>()
     for earlier_runs, interruption in interruptions {
       found = read_file("wear.csv") else ""
-      process = start_command(if earlier_runs == 0 { "plan.json wear.csv" } else { resume })
+      process = start_command(if earlier_runs == 0 { new_run } else { resume })
       interrupt(process, interruption)
       _ = process.wait_for_exit(1m)
       let_devices_settle()
@@ -1192,7 +1183,7 @@ test "whatever fails in a run or in resuming it, it can be finished with no cycl
     always(
       () => Bench.hazards() == 0 and Set.of(Bench.zaps()).size == Bench.zaps().size,
       () => {
-        _ = simulate(() => run_command(if is_resumed { resume } else { "plan.json wear.csv" }))
+        _ = simulate(() => run_command(if is_resumed { resume } else { new_run }))
         let_devices_settle()
         expect_finished(zapped_samples, run_command(resume))
       },
@@ -1281,7 +1272,7 @@ test "leaving out the fixture that the tester failed at warns that its relay may
     with scenarios {
   Bench.set_grounds(2, [true])
   with_plan(plan_of([Planned { ..usb_a, cycles: 1 }, usb_b]), () => {
-    process = start_command("plan.json wear.csv")
+    process = start_command(new_run)
     while Bench.answer_as_tester("GROUND 2") never called { wait(100ms) }
     wait(500ms)  // The tester is carrying out FIRE.
     fake_net.reset_connections()
@@ -1359,8 +1350,7 @@ test "the names to leave out are judged before the log or any device" with scena
   with_plan(good_plan, () => {
     found: Text? = each(none, "not a log")
     if found is some(text) { write_file("wear.csv", text) }
-    refused = run_command("{names} {each(resume, "plan.json wear.csv")}")
-    expect refused.exit_code == 2 and refused.stdout == "" and refused.stderr.contains(message)
+    expect_refused("{names} {each(resume, new_run)}", message)
     expect read_file("wear.csv") == found
     expect Bench.answer_as_tester never called and Bench.answer_as_jig never called
   })
@@ -1378,8 +1368,7 @@ test "any name can be left out, even one that looks like an option" with scenari
 test "the plan's entry for a fixture that's left out is still checked" with scenarios {
   mistake = each(Mistake.no_interval, :negative_limit, :no_port, :same_relay)
   with_plan(plan_with(mistake), () => {
-    refused = run_command("--without usb-b plan.json wear.csv")
-    expect refused.exit_code == 2 and refused.stderr.contains(mistake.message)
+    expect_refused("--without usb-b {new_run}", mistake.message)
     expect read_file("wear.csv") is none and Bench.answer_as_tester never called
   })
 }
@@ -1434,21 +1423,16 @@ test "the list has each name once, in the plan's order, and is only about that r
   })
 }
 
-fn expect_refused(options: Str, reason: Str) {
-  refused = run_command("{options} plan.json wear.csv")
-  expect refused.exit_code == 2 and refused.stdout == "" and refused.stderr.contains(reason)
-}
-
 test "a run that leaves fixtures out is refused for its names, its log or its tester"
     with scenarios {
   with_plan(offline_plan(trio), () => {
-    expect_refused("--without HDMI", "HDMI")
-    expect_refused("--resume", "no such file")
-    expect_refused("--without hdmi", "tester")
+    expect_refused("--without HDMI {new_run}", "HDMI")
+    expect_refused(resume, "no such file")
+    expect_refused("--without hdmi {new_run}", "tester")
 
     write_file("wear.csv", trio_log)
     expect_refused(
-      "--resume --without hdmi --without usb-a --without 'lot 4, left'",
+      "--without hdmi --without usb-a --without 'lot 4, left' {resume}",
       "every fixture is left out",
     )
 
@@ -1458,7 +1442,7 @@ test "a run that leaves fixtures out is refused for its names, its log or its te
       "usb-a,2,10.002,delivered",
       "hdmi,2,10.004,delivered",
     ]))
-    expect_refused("--resume --without usb-a", "line 4")
+    expect_refused("--without usb-a {resume}", "line 4")
   })
 }
 
@@ -1478,8 +1462,7 @@ test "whichever fixtures sit each run out, they're left alone, and can all be fi
     for earlier_runs, shift in shifts {
       traces = shift.left_out.map(at => traces_of(at))
       options = shift.left_out.map(at => "--without f{at} ").join("")
-      process =
-        start_command(options + if earlier_runs == 0 { "plan.json wear.csv" } else { resume })
+      process = start_command(options + if earlier_runs == 0 { new_run } else { resume })
       if shift.interruption is some(interruption) { interrupt(process, interruption) }
       exit_code = process.wait_for_exit(10m)
       let_devices_settle()
@@ -1539,14 +1522,14 @@ test "a run with an unfinished fixture opens the relays or else warns, and no ot
 }
 
 test "a refusal spells a name with a quote in it as the summary does" with scenarios {
-  expect_no_resume(
-    [
-      Planned { name: "usb-a", cycles: 2, interval: 2 },
-      Planned { name: `1/4" jack`, cycles: 3, interval: 1 },
-    ],
-    log_of([`"1/4"" jack",2,10.000,delivered`]),
-    `line 2 of the log: fixture 1/4" jack has cycle 2`,
-  )
+  fixtures = [
+    Planned { name: "usb-a", cycles: 2, interval: 2 },
+    Planned { name: `1/4" jack`, cycles: 3, interval: 1 },
+  ]
+
+  with_no_devices(fixtures, log_of([`"1/4"" jack",2,10.000,delivered`]), () => {
+    expect_refused(resume, `line 2 of the log: fixture 1/4" jack has cycle 2`)
+  })
 }
 
 // Resumes a log with a plan of just this fixture.
@@ -1562,7 +1545,7 @@ fn expect_spelled(name: plan.Name) {
   Bench.set_answer(:jig(1), "WITHDRAW 3", "ERROR")
   fixture = Planned { name, cycles: 4, interval: 1 }
   with_plan(plan_of([fixture]), () => {
-    ended = run_command("plan.json wear.csv")
+    ended = run_command(new_run)
     expect ended.stdout.contains("\n  {name}: at cycle 3 of 4")
     expect ended.stderr.contains("matecycle: {name} has an open ground at cycle 1")
     expect ended.stderr.contains("matecycle: fixture {name} failed at")
