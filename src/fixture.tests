@@ -1,10 +1,10 @@
 import concurrency_check
-import csv
 import io
 import sim { always }
 import system { FakeDisk }
 import unix { FakeProcess, Process }
 import ./fakes { FakeLab }
+import ./helpers/logs { saved_rows }
 import ./outcome { Drift, Missed, Stopped }
 import ./tester { Tester }
 
@@ -24,19 +24,14 @@ fn run_plan(fixtures: [Fixture]) -> List<Outcome> {
   run_all(new_starts(fixtures), false, wear_log.open("wear.csv").begin())
 }
 
-// Returns a fixture's whole rows, each as its cycle and discharge.
-fn logged(fixture: Fixture) -> List<Text> {
-  text = io.read_text("wear.csv")
-  (whole_rows, some(_)) = text.cut_last('\n') else return []
-  rows = csv.rows(whole_rows, ',').filter(cells => cells[1] == fixture.name)
-  rows.map(cells => "{cells[2]} {cells[4]}")
-}
-
 test "an open ground withholds one discharge, and the fixture carries on" {
   Tester.grounds[1] = [false]
   fixture = planned(1, 5, 2)
   outcome = run_plan([fixture])[0]
-  expect logged(fixture) == ["1 not_due", "2 ground_open", "3 not_due", "4 delivered", "5 not_due"]
+  expect saved_rows(fixture.name) == [
+    "1,10.000,not_due", "2,10.000,ground_open", "3,10.000,not_due", "4,10.000,delivered",
+    "5,10.000,not_due",
+  ]
   expect Tester.zapped_cycles == [(1, 4)]
   expect outcome.withheld_at == [2] and outcome.delivered == 1 and outcome.stopped is none
 }
@@ -51,7 +46,10 @@ fn resume_after(cycles_run: Int, fixture: Fixture) -> Outcome {
 test "a discharge that's due in a resumed fixture's first cycle isn't given, or made up" {
   fixture = planned(1, 6, 2)
   outcome = resume_after(1, fixture)
-  expect logged(fixture) == ["2 unknown", "3 not_due", "4 delivered", "5 not_due", "6 delivered"]
+  expect saved_rows(fixture.name) == [
+    "2,10.000,unknown", "3,10.000,not_due", "4,10.000,delivered", "5,10.000,not_due",
+    "6,10.000,delivered",
+  ]
   expect Tester.zapped_cycles == [(1, 4), (1, 6)] and Tester.select.calls.size == 2
   expect outcome.missed == Missed { first_cycle: 2, unknown: 1 }
   expect outcome.cycles_run == 6 and outcome.delivered == 2 and outcome.stopped is none
@@ -60,13 +58,14 @@ test "a discharge that's due in a resumed fixture's first cycle isn't given, or 
 test "a discharge in any later cycle of a resumed fixture is given" {
   fixture = planned(1, 4, 2)
   expect resume_after(2, fixture).missed is none
-  expect logged(fixture) == ["3 not_due", "4 delivered"]
+  expect saved_rows(fixture.name) == ["3,10.000,not_due", "4,10.000,delivered"]
 }
 
 test "a resumed fixture with no rows may have been zapped at cycle 1" {
   fixture = planned(1, 2, 1)
   _ = resume_after(0, fixture)
-  expect logged(fixture) == ["1 unknown", "2 delivered"] and Tester.zapped_cycles == [(1, 2)]
+  expect saved_rows(fixture.name) == ["1,10.000,unknown", "2,10.000,delivered"]
+    and Tester.zapped_cycles == [(1, 2)]
 }
 
 test "a fixture that's left out gets no command and no row, and the other runs as usual" {
@@ -77,7 +76,8 @@ test "a fixture that's left out gets no command and no row, and the other runs a
   outcomes = run_all(starts, each(false, true), wear_log.open("wear.csv").begin())
   expect Jigs.insert(1) never called and Jigs.withdraw(1) never called
   expect Tester.select(1) never called and Tester.zapped_cycles == [(2, 2)]
-  expect logged(absent).is_empty() and logged(present) == ["1 not_due", "2 delivered"]
+  expect saved_rows(absent.name).is_empty()
+    and saved_rows(present.name) == ["1,10.000,not_due", "2,10.000,delivered"]
   expect outcomes[0] == starts[0] and not outcomes[1].is_left_out
 }
 
@@ -121,7 +121,8 @@ test "if the tester fails, its fixture stays mated and those with a discharge le
   expect outcomes[1].stopped == Stopped { cycle: 2, reason: :tester_had_failed }
   expect outcomes[2].stopped is none
   expect outcomes[3].stopped == Stopped { cycle: 1, reason: :tester_locked_out }
-  expect logged(fixtures[1]) == ["1 not_due"] and logged(fixtures[3]) == ["1 skipped"]
+  expect saved_rows(fixtures[1].name) == ["1,10.000,not_due"]
+    and saved_rows(fixtures[3].name) == ["1,10.000,skipped"]
   expect Jigs.mated_in_cycle.keys() == [1] and Tester.is_safe()
 }
 
@@ -132,7 +133,7 @@ test "after a cancel at any time, every jig ends withdrawn, with its last cycle 
   expect Jigs.mated_in_cycle.is_empty() and Tester.closed_relays.is_empty()
   for outcome in outcomes {
     expect outcome.stopped?.reason is some(:interrupted | :interrupted_in_line)
-    expect logged(outcome.fixture).size == outcome.cycles_run
+    expect saved_rows(outcome.fixture.name).size == outcome.cycles_run
   }
 }
 
@@ -152,9 +153,9 @@ test "whatever fails, the hardware is safe at every step and the log has no gaps
   expect Set.of(Tester.zapped_cycles).size == Tester.zaps.size
   expect Tester.zapped_cycles.all(zap => [(1, 1), (1, 3), (3, 2)].has(zap))
   for outcome in outcomes {
-    rows = logged(outcome.fixture)
+    rows = saved_rows(outcome.fixture.name)
     for at, row in rows {
-      expect row.starts_with("{at + 1} ")
+      expect row.starts_with("{at + 1},")
       expect row.ends_with("delivered") == Tester.zapped_cycles.has((outcome.fixture.relay, at + 1))
     }
 
@@ -179,19 +180,20 @@ test "matches a model that runs one fixture at a time" (samples: Samples) {
   for relay, sample in samples {
     var rows = List<Text>(), zapped = List<Int>(), checks = 0
     for cycle in 1..=sample.cycles {
+      cells = "{cycle},{sample.milliohms.get(cycle - 1) else 10}.000"
       if cycle < (checks + 1) * sample.interval {
-        rows.push("{cycle} not_due")
+        rows.push("{cells},not_due")
         continue
       }
 
       is_grounded = sample.grounds.get(checks) else true
       checks += 1
-      rows.push(if is_grounded { "{cycle} delivered" } else { "{cycle} ground_open" })
+      rows.push(if is_grounded { "{cells},delivered" } else { "{cells},ground_open" })
       if is_grounded { zapped.push(cycle) }
     }
 
     outcome = outcomes[relay]
-    expect logged(fixtures[relay]) == rows
+    expect saved_rows(fixtures[relay].name) == rows
     expect Tester.zapped_cycles.filter(zap => zap.0 == relay).map(zap => Int(zap.1)) == zapped
     expect outcome.delivered == zapped.size and outcome.withheld_at.size == checks - zapped.size
 
@@ -231,7 +233,7 @@ test "from the moment that the tester fails, only fixtures with no discharge lef
     if outcomes[relay].stopped is some(stopped) {
       expect failed_at is not none and stopped.cycle <= last_due
     } else {
-      expect logged(outcomes[relay].fixture).size == total
+      expect saved_rows(outcomes[relay].fixture.name).size == total
     }
   }
 }

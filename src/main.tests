@@ -10,6 +10,7 @@ import server/scenarios {
   CommandResult, HostProcess, read_file, run_command, set_disk_fault, start_command, wait,
   write_file,
 }
+import ./helpers/logs { header, log_of, rows_of }
 import ./helpers/plans {
   Planned, good_plan, lone_plan, nowhere, offline_plan, plan_of, usb_a, usb_b,
 }
@@ -72,12 +73,8 @@ fn has_moved_a_jig() -> Bool {
   Bench.answer_as_jig.calls.any(call => call.args.command != "RELAY")
 }
 
-// Returns a fixture's whole rows, each from its cycle on.
-fn logged(name: Str) -> List<Text> {
-  text = read_file("wear.csv") else ""
-  (whole_rows, some(_)) = text.cut_last('\n') else return []
-  whole_rows.lines().filter_map(line => copy try line.cut_text(",{name},").1)
-}
+// Returns a fixture's rows in wear.csv, on the simulated machine.
+fn logged(name: Str) -> List<Text> { rows_of(read_file("wear.csv") else "", name) }
 
 test "a plan is run, logged and summarized" with scenarios {
   with_plan(plan_of([usb_a, Planned { ..usb_b, limit: "10.001" }]), () => {
@@ -269,8 +266,6 @@ test "a log that's the plan or its folder is refused as just that" with scenario
     expect read_file("plan.json") == good_plan and Bench.answer_as_tester never called
   })
 }
-
-const header = "time,fixture,cycle,milliohms,discharge\n"
 
 test "a run that stopped before its first row can be tried again" with scenarios {
   Bench.set_answer(:jig(1), "INSERT 1", "ERROR")
@@ -886,11 +881,6 @@ test "a log with just its header is resumed from cycle 1, which isn't zapped aga
     expect logged("f1") == ["1,10.000,unknown", "2,10.002,delivered"]
     expect Bench.zaps() == [(1, 1), (1, 2)]
   })
-}
-
-// Returns a log with these rows, each given from its fixture's name on.
-fn log_of(rows: [Text]) -> Text {
-  header + rows.map(row => "2027-01-07T08:13:10.213617Z,{row}\n").join("")
 }
 
 // In this log of the good plan, usb-b is finished, and usb-a has a torn row.

@@ -1,6 +1,7 @@
 import file_details
 import system { FakeDisk }
 import unix { FakeProcess }
+import ./helpers/logs { saved_rows }
 
 with Fs, Disk, FileInfo, FileControl = FakeDisk.new(),
   Line = semaphore.Semaphore.new(1),
@@ -8,13 +9,6 @@ with Fs, Disk, FileInfo, FileControl = FakeDisk.new(),
 
 fn entry(fixture: Name, cycle: Count) -> Entry {
   Entry { fixture, cycle, reading: :milliohms(12.5), discharge: :not_due }
-}
-
-// Reads the whole rows. If a write fails and the disk won't take it back, a torn row is left last.
-fn logged_cycles(fixture: Str) -> List<Text> {
-  text = io.read_text("wear.csv")
-  (whole_rows, some(_)) = text.cut_last('\n') else return []
-  csv.rows(whole_rows, ',').filter(cells => cells[1] == fixture).map(cells => cells[2])
 }
 
 test "a row has the time, the fixture, the cycle, the reading and the discharge" {
@@ -112,7 +106,7 @@ test "the header is written once, before the first row" {
   expect lines.size == 3 and lines[0] == "time,fixture,cycle,milliohms,discharge"
 }
 
-const header_line = "time,fixture,cycle,milliohms,discharge\n"
+const header_line = logs.header
 
 type Cut = Int where 0 <= it <= header_line.size
 
@@ -126,7 +120,9 @@ test "a file is taken exactly if it's empty or just the header line, and else is
   if found.is_empty() or found == header_line.bytes {
     with Shelf = open("wear.csv").begin() { expect record(entry("a", 1)) }
     text = io.read_text("wear.csv")
-    expect text.starts_with(header_line) and text.lines().size == 2 and logged_cycles("a") == ["1"]
+    expect text.starts_with(header_line)
+      and text.lines().size == 2
+      and saved_rows("a") == ["1,12.500,not_due"]
   } else {
     expect open("wear.csv") fails io.Error { reason: :exists, .. }
     expect io.read("wear.csv") == found
@@ -178,7 +174,7 @@ test "a log that has rows, or is in use, is refused" {
   }
 
   expect open("wear.csv") fails io.Error { reason: :exists, .. }
-  expect logged_cycles("a") == ["1"]
+  expect saved_rows("a") == ["1,12.500,not_due"]
 }
 
 test "whatever the disk does, each confirmed row is kept and no row follows a gap" {
@@ -189,9 +185,9 @@ test "whatever the disk does, each confirmed row is kept and no row follows a ga
   }
 
   for at, name in names {
-    cycles = logged_cycles(name)
-    expect cycles.size >= confirmed[at]
-    for place, cycle in cycles { expect cycle == "{place + 1}" }
+    rows = saved_rows(name)
+    expect rows.size >= confirmed[at]
+    for place, saved in rows { expect saved == "{place + 1},12.500,not_due" }
   }
 }
 
@@ -222,7 +218,7 @@ test "a torn row stays until the log begins, and new rows then follow the whole 
     expect record(entry("b", 1))
   }
 
-  expect io.read_text("wear.csv").starts_with(whole) and logged_cycles("b") == ["1"]
+  expect io.read_text("wear.csv").starts_with(whole) and saved_rows("b") == ["1,12.500,not_due"]
 }
 
 test "whatever the disk does, a log that fails to begin keeps even its torn row" {
@@ -325,6 +321,6 @@ test "a log that's read, copied, linked or touched goes on taking rows" {
     // Later rows don't read the log, so they don't get slower as it grows.
     reads = Disk.read_at.calls.size
     for cycle in 3..=5 { expect record(entry("b", cycle)) }
-    expect Disk.read_at.calls.size == reads and logged_cycles("b").size == 5
+    expect Disk.read_at.calls.size == reads and saved_rows("b").size == 5
   }
 }
