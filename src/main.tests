@@ -1,31 +1,43 @@
-// These tests run the real main on a simulated machine.
+// Runs the real main on a simulated machine, beside the stand-in's devices.
 import fake_net
 import net
 import sim { always }
 import streams
-import tasks
 import unicode
 import unix { SignalKind }
 import server/scenarios {
   CommandResult, HostProcess, read_file, run_command, set_disk_fault, start_command, wait,
   write_file,
 }
-import ./helpers/logs { header, log_of, rows_of }
+import ./helpers/logs { header, log_of, rows_of, torn_log, whole_log }
 import ./helpers/plans {
   Planned, good_plan, lone_plan, nowhere, offline_plan, plan_of, usb_a, usb_b,
 }
+import ./helpers/samples {
+  Sample, expect_finished, expected_of, expected_summary, logged_discharges, mount, wiring,
+  zapped_samples,
+}
+import ./helpers/stops { Interruption, Interruptions, interrupt, let_devices_settle }
 import ./stand_in/bench { Bench, Hardware }
+
+const new_run = "plan.json wear.csv"
+const resume = "--resume plan.json wear.csv"
 
 // Each of the good plan's three devices takes a second to answer, and the second connection to the
 // tester waits for two.
-const greeted_by = 5500ms
+pub const greeted_by = 5500ms
 
 // The ground of usb-b is open.
-with Bench = Hardware.new([2])
+fn new_bench() -> Hardware { Hardware.new([2]) }
 
 fn listen(number: Int) -> net.Conn {
   port = net.Port.of(number) else panic("that's a port")
   net.listen("127.0.0.1", port) catch e { panic("can't listen: {e}") }
+}
+
+fn next_client(listener: net.Conn?) -> net.Conn {
+  some(:ok(client)) = listener?.next_client() else panic("nobody connected")
+  client
 }
 
 fn serve_tester() { bench.serve(:tester, listen(7000), 1s) }
@@ -55,8 +67,12 @@ fn with_no_devices(fixtures: [Planned], log: Text?, scene: fn()) {
   })
 }
 
-const new_run = "plan.json wear.csv"
-const resume = "--resume plan.json wear.csv"
+// Returns a fixture's rows in wear.csv, on the simulated machine.
+pub fn logged(name: Str) -> List<Text> { rows_of(read_file("wear.csv") else "", name) }
+
+fn has_moved_a_jig() -> Bool {
+  Bench.answer_as_jig.calls.any(call => call.args.command != "RELAY")
+}
 
 // A refused run gives its reason, prints no summary, and leaves the log as it was. Only a new run
 // may leave an empty log where there was none.
@@ -69,12 +85,7 @@ fn expect_refused(arguments: Str, reason: Str) {
   expect left == found or (found is none and left == "" and not arguments.contains("--resume"))
 }
 
-fn has_moved_a_jig() -> Bool {
-  Bench.answer_as_jig.calls.any(call => call.args.command != "RELAY")
-}
-
-// Returns a fixture's rows in wear.csv, on the simulated machine.
-fn logged(name: Str) -> List<Text> { rows_of(read_file("wear.csv") else "", name) }
+with Bench = new_bench()
 
 test "a plan is run, logged and summarized" with scenarios {
   with_plan(plan_of([usb_a, Planned { ..usb_b, limit: "10.001" }]), () => {
@@ -359,11 +370,6 @@ fn serve_with(welcome: Welcome) {
   ) catch _ {
     return
   }
-}
-
-fn next_client(listener: net.Conn?) -> net.Conn {
-  some(:ok(client)) = listener?.next_client() else panic("nobody connected")
-  client
 }
 
 test "a tester is refused if it confirms RELEASE on a second connection within 2 s" with scenarios {
@@ -702,106 +708,6 @@ test "no jig moves unless the tester confirms that every relay is open" with sce
   })
 }
 
-// Readings are whole milliohms from 0 to 4, and 5 stands for an open circuit.
-type Level = Int where 0 <= it <= 5
-type Levels = List<Level> where 1 <= it.size <= 7
-type Interval = Int where 1 <= it <= 4
-type Limit = Int where 0 <= it <= 4
-data Sample { readings: Levels, interval: Interval, limit: Limit, grounds: bench.Grounds }
-
-// What one fixture should leave behind. It's worked out from README.md, with none of the real code.
-data Expected {
-  rows: List<Text> = [],
-  zapped_cycles: List<Int> = [],
-  withheld_cycles: List<Int> = [],
-  drifted_cycles: List<Int> = [],
-}
-
-fn shown(level: Level) -> Text {
-  if level == 5 { "open_circuit" } else { "{level}.000" }
-}
-
-fn expected_of(sample: Sample) -> Expected {
-  var expected = Expected {}, checks = 0
-  for at, level in sample.readings {
-    cycle = at + 1
-    var discharge = "not_due"
-    if cycle == (checks + 1) * sample.interval {
-      if sample.grounds[checks % sample.grounds.size] {
-        discharge = "delivered"
-        expected.zapped_cycles.push(cycle)
-      } else {
-        discharge = "ground_open"
-        expected.withheld_cycles.push(cycle)
-      }
-
-      checks += 1
-    }
-
-    if level > sample.limit { expected.drifted_cycles.push(cycle) }
-    expected.rows.push("{cycle},{shown(level)},{discharge}")
-  }
-
-  expected
-}
-
-fn expected_summary(samples: [Sample]) -> Text {
-  var drifted = "", withheld = "", cycles = 0, zaps = 0
-  for at, sample in samples {
-    expected = expected_of(sample)
-    cycles += expected.rows.size
-    zaps += expected.zapped_cycles.size
-    if expected.drifted_cycles.first() is some(first) {
-      count = expected.drifted_cycles.size.with_noun("reading", "readings")
-      worst = shown(sample.readings.max() else panic("there's a reading"))
-      drifted.add("\n  f{at}: {count} above {sample.limit}.000 milliohms, ")
-      drifted.add("first at cycle {first}, worst {worst}")
-    }
-
-    if expected.withheld_cycles.first() is some(first) {
-      withheld.add("\n  f{at}: {expected.withheld_cycles.size}, first at cycle {first}")
-    }
-  }
-
-  """
-    Fixtures finished: 3 of 3 ({cycles} cycles, {zaps.with_noun("discharge", "discharges")})
-    Drifted past their limit:{if drifted == "" { " none" } else { drifted }}
-    Discharges withheld for an open ground:{if withheld == "" { " none" } else { withheld }}
-    Stopped early: none
-
-    """
-}
-
-// No fixture's relay is its place in the plan, so the two can't be mixed up unnoticed.
-const wiring: List<(plan.Relay, Int)> = [(2, 7002), (0, 7003), (1, 7001)]
-
-// Puts the samples on the bench, and returns their plan.
-fn mount(samples: [Sample]) -> Text {
-  var fixtures = List<Planned>()
-  for at, sample in samples {
-    (relay, port) = wiring[at]
-    Bench.set_grounds(relay, sample.grounds)
-    for done, level in sample.readings {
-      Bench.set_answer(
-        :jig(relay),
-        "WITHDRAW {done + 1}",
-        if level == 5 { "OPEN" } else { "{level}" },
-      )
-    }
-
-    fixtures.push(Planned {
-      name: "f{at}",
-      cycles: sample.readings.size,
-      interval: sample.interval,
-      limit: "{sample.limit}",
-      relay,
-      address: "127.0.0.1:{port}",
-    })
-  }
-
-  plan_of(fixtures)
-}
-
 test "the log, the zaps, the summary and the exit code match a model" (samples: [Sample; 3])
     with scenarios {
   with_plan(mount(samples), () => {
@@ -882,14 +788,6 @@ test "a log with just its header is resumed from cycle 1, which isn't zapped aga
     expect Bench.zaps() == [(1, 1), (1, 2)]
   })
 }
-
-// In this log of the good plan, usb-b is finished, and usb-a has a torn row.
-const whole_log = log_of([
-  "usb-b,1,10.001,not_due", "usb-a,1,10.001,not_due", "usb-b,2,10.002,not_due",
-  "usb-a,2,10.002,delivered", "usb-b,3,10.003,delivered",
-])
-
-const torn_log = whole_log + "2027-01-07T08:13:11.213617Z,usb-a,3,99.000,not_due"
 
 test "a torn row is removed and run again, and a finished fixture's jig may be off" with scenarios {
   address: Text = each(usb_b.address, nowhere)
@@ -1058,81 +956,6 @@ test "a log to resume is judged before any device is tried" with scenarios {
   with_no_devices(fixtures, log, () => expect_refused(resume, reason))
 }
 
-// Returns each of a fixture's rows' last cell.
-fn logged_discharges(at: Int) -> List<Text> {
-  logged("f{at}").map(row => copy (row.cut_last(',').1 else panic("a row has cells")))
-}
-
-// Checks a resumed run that finished against the samples and what the bench saw, by the ticket's
-// words. Which discharges were missed depends on the stops, so that's taken from the log.
-fn expect_finished(samples: [Sample], ended: CommandResult) {
-  var drifted = "", withheld = "", missed = "", cycles = 0, delivered = 0
-  for at, sample in samples {
-    words = logged_discharges(at)
-    expect words.size == sample.readings.size
-    for done, word in words {
-      cycle = done + 1
-      expect logged("f{at}")[done] == "{cycle},{shown(sample.readings[done])},{word}"
-      expect (word == "not_due") == (cycle % sample.interval != 0)
-      zaps = Bench.zaps().count(zap => zap.0 == wiring[at].0 and zap.1 == cycle)
-      match word {
-        "delivered" => expect zaps == 1
-        "unknown" => expect zaps <= 1
-        else => expect zaps == 0
-      }
-    }
-
-    cycles += words.size
-    delivered += words.count(word => word == "delivered")
-    if sample.readings.find_where(level => level > sample.limit) is some(first) {
-      count = sample.readings.count(level => level > sample.limit).with_noun("reading", "readings")
-      worst = shown(sample.readings.max() else panic("there's a reading"))
-      drifted.add("\n  f{at}: {count} above {sample.limit}.000 milliohms, ")
-      drifted.add("first at cycle {first + 1}, worst {worst}")
-    }
-
-    if words.find("ground_open") is some(first) {
-      count = words.count(word => word == "ground_open")
-      withheld.add("\n  f{at}: {count}, first at cycle {first + 1}")
-    }
-
-    if words.find_where(word => word is "skipped" | "unknown") is some(first) {
-      missed.add("\n  f{at}: {words.count(word => word == "skipped")} skipped, ")
-      missed.add("{words.count(word => word == "unknown")} unknown, first at cycle {first + 1}")
-    }
-  }
-
-  expect ended.stdout == """
-    Fixtures finished: 3 of 3 ({cycles} cycles, {delivered.with_noun("discharge", "discharges")})
-    Drifted past their limit:{if drifted == "" { " none" } else { drifted }}
-    Discharges withheld for an open ground:{if withheld == "" { " none" } else { withheld }}
-    Discharges skipped or in doubt:{if missed == "" { " none" } else { missed }}
-    Stopped early: none
-
-    """
-  expect ended.exit_code == if drifted + withheld + missed == "" { 0 } else { 1 }
-  expect Bench.hazards() == 0
-}
-
-// The devices finish what they were sent, and give up on a run that never hung up.
-fn let_devices_settle() {
-  wait(5s)
-  fake_net.reset_connections()
-}
-
-type Ending = ctrl_c | killed | power_cut
-data Interruption { after_greeting: Tenths, ending: Ending }
-type Interruptions = List<Interruption> where 1 <= it.size <= 4
-
-fn interrupt(process: HostProcess, interruption: Interruption) {
-  wait(greeted_by + 1s + 100ms * interruption.after_greeting)
-  match interruption.ending {
-    :ctrl_c => process.signal(:int)
-    :killed => process.signal(:kill)
-    :power_cut => scenarios.power_loss()
-  }
-}
-
 test "however often a run is stopped and resumed, it ends as the model says" (
   samples: [Sample; 3],
   interruptions: Interruptions,
@@ -1158,12 +981,6 @@ test "however often a run is stopped and resumed, it ends as the model says" (
     }
   })
 }
-
-const zapped_samples: List<Sample> = [
-  Sample { readings: [1, 3, 1, 1], interval: 1, limit: 2, grounds: [true] },
-  Sample { readings: [1, 1, 1], interval: 1, limit: 2, grounds: [false, true] },
-  Sample { readings: [1, 5], interval: 2, limit: 2, grounds: [true] },
-]
 
 test "whatever fails in a run or in resuming it, it can be finished with no cycle zapped twice"
     with scenarios {

@@ -8,6 +8,14 @@ pub fn log_of(rows: [Text]) -> Text {
   header + rows.map(row => "2027-01-07T08:13:10.213617Z,{row}\n").join("")
 }
 
+// In this log of the good plan, usb-b is finished, and usb-a has a torn row.
+pub const whole_log = log_of([
+  "usb-b,1,10.001,not_due", "usb-a,1,10.001,not_due", "usb-b,2,10.002,not_due",
+  "usb-a,2,10.002,delivered", "usb-b,3,10.003,delivered",
+])
+
+pub const torn_log = whole_log + "2027-01-07T08:13:11.213617Z,usb-a,3,99.000,not_due"
+
 // Returns a fixture's rows, each from its cycle on, and leaves out a torn row. Give the name as the
 // log has it, with any quotes.
 pub fn rows_of(log: Str, name: Str) -> List<Text> {
