@@ -1,9 +1,9 @@
-// Runs the real main on a simulated machine, beside the stand-in's devices.
+// Runs the real main on a simulated machine, beside the stand-in's devices. The tests that do so
+// are in scenes/, which has a file for each subject.
 import fake_net
 import net
 import sim { always }
 import streams
-import unicode
 import unix { SignalKind }
 import server/scenarios {
   CommandResult, HostProcess, read_file, run_command, set_disk_fault, start_command, wait,
@@ -11,26 +11,30 @@ import server/scenarios {
 }
 import ./helpers/logs { header, log_of, rows_of, torn_log, whole_log }
 import ./helpers/plans {
-  Planned, good_plan, lone_plan, nowhere, offline_plan, plan_of, usb_a, usb_b,
+  Mistake, Planned, good_plan, lone_plan, nowhere, offline_plan, plan_of, plan_with, usb_a, usb_b,
 }
 import ./helpers/samples {
-  Sample, expect_finished, expected_of, expected_summary, logged_discharges, mount, wiring,
-  zapped_samples,
+  Sample, expect_finished, logged_discharges, mount, wiring, zapped_samples,
 }
 import ./helpers/stops { Interruption, Interruptions, interrupt, let_devices_settle }
 import ./stand_in/bench { Bench, Hardware }
 
-const new_run = "plan.json wear.csv"
-const resume = "--resume plan.json wear.csv"
+pub const new_run = "plan.json wear.csv"
+pub const resume = "--resume plan.json wear.csv"
 
 // Each of the good plan's three devices takes a second to answer, and the second connection to the
 // tester waits for two.
 pub const greeted_by = 5500ms
 
-// The ground of usb-b is open.
-fn new_bench() -> Hardware { Hardware.new([2]) }
+// None of these is a good answer to any command of a cycle.
+pub const bad_answers: List<Text> = [
+  "", "ERROR", "ok", "OK OK", "closed", "-1", "OK\nOK", "CLOSED\nOPEN",
+]
 
-fn listen(number: Int) -> net.Conn {
+// The ground of usb-b is open.
+pub fn new_bench() -> Hardware { Hardware.new([2]) }
+
+pub fn listen(number: Int) -> net.Conn {
   port = net.Port.of(number) else panic("that's a port")
   net.listen("127.0.0.1", port) catch e { panic("can't listen: {e}") }
 }
@@ -47,7 +51,7 @@ fn serve_jigs() {
   tasks.each_index(3, at => bench.serve(:jig(relays[at]), listen(7001 + at), 1s))
 }
 
-fn with_tester(serve: concurrent fn(), plan_text: Str, scene: fn()) {
+pub fn with_tester(serve: concurrent fn(), plan_text: Str, scene: fn()) {
   scenarios.run(
     main,
     autostart: false,
@@ -57,10 +61,10 @@ fn with_tester(serve: concurrent fn(), plan_text: Str, scene: fn()) {
   )
 }
 
-fn with_plan(text: Str, scene: fn()) { with_tester(serve_tester, text, scene) }
+pub fn with_plan(text: Str, scene: fn()) { with_tester(serve_tester, text, scene) }
 
 // Starts with this log, and a plan none of whose devices can be reached.
-fn with_no_devices(fixtures: [Planned], log: Text?, scene: fn()) {
+pub fn with_no_devices(fixtures: [Planned], log: Text?, scene: fn()) {
   with_plan(offline_plan(fixtures), () => {
     if log is some(found) { write_file("wear.csv", found) }
     scene()
@@ -70,13 +74,13 @@ fn with_no_devices(fixtures: [Planned], log: Text?, scene: fn()) {
 // Returns a fixture's rows in wear.csv, on the simulated machine.
 pub fn logged(name: Str) -> List<Text> { rows_of(read_file("wear.csv") else "", name) }
 
-fn has_moved_a_jig() -> Bool {
+pub fn has_moved_a_jig() -> Bool {
   Bench.answer_as_jig.calls.any(call => call.args.command != "RELAY")
 }
 
 // A refused run gives its reason, prints no summary, and leaves the log as it was. Only a new run
 // may leave an empty log where there was none.
-fn expect_refused(arguments: Str, reason: Str) {
+pub fn expect_refused(arguments: Str, reason: Str) {
   found = read_file("wear.csv")
   refused = run_command(arguments)
   expect refused.exit_code == 2 and refused.stdout == "" and refused.stderr.contains(reason)
@@ -86,106 +90,6 @@ fn expect_refused(arguments: Str, reason: Str) {
 }
 
 with Bench = new_bench()
-
-test "a plan is run, logged and summarized" with scenarios {
-  with_plan(plan_of([usb_a, Planned { ..usb_b, limit: "10.001" }]), () => {
-    expect run_command(new_run) == CommandResult {
-      exit_code: 1,
-      stdout: """
-        Fixtures finished: 2 of 2 (7 cycles, 2 discharges)
-        Drifted past their limit:
-          usb-b: 2 readings above 10.001 milliohms, first at cycle 2, worst 10.003
-        Discharges withheld for an open ground:
-          usb-b: 1, first at cycle 3
-        Stopped early: none
-
-        """,
-      stderr: "matecycle: usb-b has an open ground at cycle 3, so it wasn't zapped\n",
-    }
-
-    expect logged("usb-a")
-      == ["1,10.001,not_due", "2,10.002,delivered", "3,10.003,not_due", "4,10.004,delivered"]
-    expect logged("usb-b") == ["1,10.001,not_due", "2,10.002,not_due", "3,10.003,ground_open"]
-    expect Bench.zaps() == [(1, 2), (1, 4)] and Bench.hazards() == 0 and Bench.is_at_rest()
-  })
-}
-
-test "a ground that comes and goes is checked again for each discharge" with scenarios {
-  Bench.set_grounds(1, [true, false])
-  Bench.set_grounds(2, [false, true])
-  with_plan(plan_of([Planned { ..usb_a, cycles: 6 }, Planned { ..usb_b, cycles: 6 }]), () => {
-    ended = run_command(new_run)
-    expect ended.exit_code == 1
-    expect ended.stdout.contains("usb-a: 1, first at cycle 4\n  usb-b: 1, first at cycle 3\n")
-    expect logged("usb-a").filter(row => not row.ends_with("not_due"))
-      == ["2,10.002,delivered", "4,10.004,ground_open", "6,10.006,delivered"]
-    expect logged("usb-b").filter(row => not row.ends_with("not_due"))
-      == ["3,10.003,ground_open", "6,10.006,delivered"]
-    expect Bench.zaps().sorted() == [(1, 2), (1, 6), (2, 6)] and Bench.hazards() == 0
-  })
-}
-
-test "a relay that an earlier run left closed is opened before any jig moves" with scenarios {
-  _ = Bench.answer_as_tester("SELECT 2")
-  with_plan(plan_of([usb_a, Planned { ..usb_b, cycles: 2 }]), () => {
-    expect run_command(new_run).exit_code == 0
-    expect Bench.hazards() == 0
-  })
-}
-
-table Mistake    | message: Str {
-  no_cycles      | ":2: cycles must be at least 1"
-  no_interval    | ":4: discharge_every must be at least 1"
-  negative_limit | ":4: limit_milliohms must be at least 0"
-  misspelled     | "discharge_evry"
-  blank_name     | "can't be blank"
-  two_lines      | "can't have control characters"
-  no_port        | `"127.0.0.1" isn't an address`
-  wrong_relay    | "usb-b isn't ready: its answer to RELAY is 2, and should be 3"
-  same_jig       | "usb-b isn't ready"
-  no_jig         | "usb-b isn't ready"
-  no_tester      | "the tester isn't ready"
-  same_name      | "two fixtures are named usb-a"
-  stray_space    | "two fixtures are named usb-a"
-  same_relay     | "two fixtures are on relay 1"
-}
-
-fn plan_with(mistake: Mistake) -> Text {
-  var first = usb_a, second = usb_b
-  match mistake {
-    :no_cycles => first.cycles = 0
-    :no_interval => second.interval = 0
-    :negative_limit => second.limit = "-1"
-    :misspelled => return good_plan.replace("discharge_every", "discharge_evry")
-    :blank_name => first.name = " "
-    :two_lines => first.name = "usb\na"
-    :no_port => second.address = "127.0.0.1"
-    :wrong_relay => second.relay = 3
-    :same_jig => second.address = first.address
-    :no_jig => second.address = nowhere
-    :no_tester => return plan_of([first, second], tester: nowhere)
-    :same_name => second.name = "usb-a"
-    :stray_space => second.name = "usb-a "
-    :same_relay => second.relay = first.relay
-  }
-
-  plan_of([first, second])
-}
-
-test "a lone name keeps its spaces" with scenarios {
-  with_plan(plan_of([usb_a, Planned { ..usb_b, name: " usb-b " }]), () => {
-    expect run_command(new_run).stdout.contains(":\n   usb-b : 1, first at cycle 3")
-    expect logged(`" usb-b "`).size == 3  // CSV quotes a cell with spaces at its ends.
-  })
-}
-
-test "a mistake in the plan is named, and nothing is run" with scenarios {
-  mistake = each(Mistake.all)
-  with_plan(plan_with(mistake), () => {
-    expect_refused(new_run, mistake.message)
-    expect (read_file("wear.csv") else "") == "" and Bench.is_at_rest() and Bench.zaps().is_empty()
-  })
-}
 
 test "a signal lets each fixture finish its cycle, and the summary is still printed"
     with scenarios {
@@ -249,77 +153,6 @@ test "whenever the first signal comes, the notice is printed at once, and never 
     expect process.stderr().count(stop_notice) == 1
     expect Bench.hazards() == 0 and Bench.is_at_rest()
   })
-}
-
-test "a log that has rows is left alone" with scenarios {
-  with_plan(good_plan, () => {
-    expect run_command(new_run).exit_code == 1
-    first_log = read_file("wear.csv")
-    refused = run_command(new_run)
-    expect refused.exit_code == 2
-    expect refused.stderr.contains("exists") and refused.stderr.contains("use --resume")
-    expect run_command("plan.json plan.json").exit_code == 2
-    expect read_file("wear.csv") == first_log and read_file("plan.json") == good_plan
-  })
-}
-
-test "a log that's the plan or its folder is refused as just that" with scenarios {
-  (arguments, reason) = each(
-    ("plan.json .", `".": it's a folder`),
-    ("--resume lab/plan.json lab", `"lab": it's a folder`),
-    ("plan.json plan.json", "the log is also the plan"),
-    ("--resume plan.json ./plan.json", "the log is also the plan"),
-  )
-
-  with_plan(good_plan, () => {
-    write_file("lab/plan.json", good_plan)
-    expect run_command(arguments) == CommandResult { exit_code: 2, stderr: "matecycle: {reason}\n" }
-    expect read_file("plan.json") == good_plan and Bench.answer_as_tester never called
-  })
-}
-
-test "a run that stopped before its first row can be tried again" with scenarios {
-  Bench.set_answer(:jig(1), "INSERT 1", "ERROR")
-  with_plan(lone_plan(1, cycles: 1), () => {
-    expect run_command(new_run).exit_code == 3 and read_file("wear.csv") == header
-
-    Bench.set_answer(:jig(1), "INSERT 1", "OK")
-    expect run_command(new_run).exit_code == 0
-    log = read_file("wear.csv") else ""
-    expect log.starts_with(header) and log.lines().size == 2
-    expect logged("f1") == ["1,10.001,delivered"]
-  })
-}
-
-test "a run that a device refuses leaves a log with just its header as it was" with scenarios {
-  (plan_text, connections, message) = each(
-    (plan_of([usb_a, usb_b], tester: nowhere), 1, "the tester isn't ready"),
-    (plan_of([usb_a, Planned { ..usb_b, address: nowhere }]), 1, "usb-b isn't ready"),
-    (good_plan, 2, "more than one connection"),
-  )
-
-  with_tester(() => bench.serve(:tester, listen(7000), 1s, connections), plan_text, () => {
-    write_file("wear.csv", header)
-    expect_refused(new_run, message)
-    expect not has_moved_a_jig() and read_file("wear.csv") == header
-  })
-}
-
-test "the names and the log are judged before any device is tried" with scenarios {
-  row = "2027-01-07T08:13:27.213617Z,a,1,10.001,not_due\n"
-  cases: List<(List<Text>, Text?, Text)> = [
-    (["a"], header, "tester"),
-    (["a"], header + row, "exists"),
-    (["a"], header.trim(), "exists"),
-    (["a"], header.upper_ascii(), "exists"),
-    (["a", "a "], none, "named"),
-    (["  usb a", "hdmi", "usb a "], none, "named"),
-    (["7", "007", " usb a", "usb  a"], none, "tester"),
-  ]
-
-  (names, log, reason) = cases[each(0..cases.size)]
-  fixtures = names.map(name => Planned { name, cycles: 3, interval: 2 })
-  with_no_devices(fixtures, log, () => expect_refused(new_run, reason))
 }
 
 test "a second run gets neither the log nor the tester" with scenarios {
@@ -500,19 +333,6 @@ test "whichever answer is slow and whichever is repeated, the repeat is a wrong 
   })
 }
 
-test "no jig moves if the log can't be written from the start" with scenarios {
-  with_plan(good_plan, () => {
-    found = each("", header)
-    write_file("wear.csv", found)
-    set_disk_fault(:full)
-    expect_refused(new_run, "the disk is full")
-    expect not has_moved_a_jig() and read_file("wear.csv") == found
-
-    set_disk_fault(:ok)
-    expect run_command(new_run).exit_code == 1 and logged("usb-a").size == 4
-  })
-}
-
 test "a full disk stops every fixture, with its jig withdrawn" with scenarios {
   with_plan(good_plan, () => {
     process = start_command(new_run)
@@ -535,36 +355,6 @@ test "a tester that goes silent in a turn leaves that fixture mated" with scenar
     expect process.stdout().contains("usb-b: at cycle 3 of 3, the tester had failed")
     expect logged("usb-a").size == 1 and logged("usb-b").last() == "3,10.003,skipped"
     expect Bench.hazards() == 0 and Bench.zaps().is_empty() and not Bench.is_at_rest()
-  })
-}
-
-test "whatever fails, nothing unsafe is done, the log has no gaps, and a new run works"
-    with scenarios {
-  with_plan(good_plan, () => {
-    ended = always(() => Bench.hazards() == 0, () => simulate(() => run_command(new_run)))
-    for name in ["usb-a", "usb-b"] {
-      for at, row in logged(name) { expect row.starts_with("{at + 1},") }
-    }
-
-    if ended.exit_code == 1 {
-      expect logged("usb-a").size == 4 and logged("usb-b").size == 3
-    }
-
-    expect Bench.zaps().size <= 2 and Bench.zaps().all(zap => zap is (1, 2) | (1, 4))
-
-    // A device that never heard the first run hang up is busy until its keepalive gives up.
-    fake_net.reset_connections()
-    expect run_command("plan.json again.csv").exit_code == 1
-    expect Bench.hazards() == 0 and Bench.is_at_rest()
-  })
-}
-
-test "contacts that have worn through count as drifted"
-    with scenarios, Bench = Hardware.new([], open_circuits: [1]) {
-  with_plan(good_plan, () => {
-    ended = run_command(new_run)
-    expect ended.exit_code == 1 and logged("usb-a")[0] == "1,open_circuit,not_due"
-    expect ended.stdout.contains("usb-a: 4 readings above 30.000 milliohms, first at cycle 1")
   })
 }
 
@@ -646,10 +436,6 @@ test "at whichever file operation a run finds that its log has changed, it warns
   })
 }
 
-const bad_answers: List<Text> = [
-  "", "ERROR", "ok", "OK OK", "closed", "-1", "OK\nOK", "CLOSED\nOPEN",
-]
-
 test "a tester that gives a bad answer isn't switched again, and its fixture stays mated"
     with scenarios {
   command = each("SELECT 1", "GROUND 1", "FIRE 1", "RELEASE")
@@ -697,33 +483,6 @@ test "a jig that gives a bad answer gets no row for that cycle, and the other on
     expect logged("usb-a").size == 1 and logged("usb-b").size == 3
     expect Bench.zaps() == if reason == "insert" { [] } else { [(1, 2)] }
     expect Bench.hazards() == 0
-  })
-}
-
-test "no jig moves unless the tester confirms that every relay is open" with scenarios {
-  Bench.set_answer(:tester, "RELEASE", bad_answers[each(0..bad_answers.size)])
-  with_plan(good_plan, () => {
-    expect run_command(new_run).exit_code == 2
-    expect Bench.answer_as_jig never called
-  })
-}
-
-test "the log, the zaps, the summary and the exit code match a model" (samples: [Sample; 3])
-    with scenarios {
-  with_plan(mount(samples), () => {
-    ended = run_command(new_run)
-    var is_clean = true
-    for at, sample in samples {
-      expected = expected_of(sample)
-      zaps = Bench.zaps().filter(zap => zap.0 == wiring[at].0)
-      expect logged("f{at}") == expected.rows
-      expect zaps.map(zap => zap.1) == expected.zapped_cycles
-      if expected.drifted_cycles.size + expected.withheld_cycles.size > 0 { is_clean = false }
-    }
-
-    expect ended.stdout == expected_summary(samples)
-    expect ended.exit_code == if is_clean { 0 } else { 1 }
-    expect Bench.hazards() == 0 and Bench.is_at_rest()
   })
 }
 
@@ -1326,65 +1085,4 @@ test "a run with an unfinished fixture opens the relays or else warns, and no ot
     may_be_closed = rows.size < 6 and Bench.answer_as_tester("RELEASE") never called
     expect ended.stderr == if may_be_closed { relay_warning } else { "" }
   })
-}
-
-test "a refusal spells a name with a quote in it as the summary does" with scenarios {
-  fixtures = [
-    Planned { name: "usb-a", cycles: 2, interval: 2 },
-    Planned { name: `1/4" jack`, cycles: 3, interval: 1 },
-  ]
-
-  with_no_devices(fixtures, log_of([`"1/4"" jack",2,10.000,delivered`]), () => {
-    expect_refused(resume, `line 2 of the log: fixture 1/4" jack has cycle 2`)
-  })
-}
-
-// Resumes a log with a plan of just this fixture.
-fn expect_named(fixture: Planned, log: Str, message: Str) {
-  write_file("plan.json", plan_of([fixture]))
-  write_file("wear.csv", log)
-  expect run_command(resume).stderr.contains(message)
-}
-
-// Brings about every warning and refusal that names a fixture.
-fn expect_spelled(name: plan.Name) {
-  Bench.set_grounds(1, [false])
-  Bench.set_answer(:jig(1), "WITHDRAW 3", "ERROR")
-  fixture = Planned { name, cycles: 4, interval: 1 }
-  with_plan(plan_of([fixture]), () => {
-    ended = run_command(new_run)
-    expect ended.stdout.contains("\n  {name}: at cycle 3 of 4")
-    expect ended.stderr.contains("matecycle: {name} has an open ground at cycle 1")
-    expect ended.stderr.contains("matecycle: fixture {name} failed at")
-    expect ended.stderr.contains("matecycle: {name} stopped at cycle 3")
-    expect run_command(resume).stderr.contains("matecycle: {name} may already have been zapped")
-
-    log = read_file("wear.csv") else ""
-    (cells, some(discharge)) = log.lines()[1].cut_last(',') else panic("a row has cells")
-    not_due_row = "{cells},{discharge.replace("ground_open", "not_due")}\n"
-    expect_named(Planned { ..fixture, address: nowhere }, log, "fixture {name} isn't ready")
-    expect_named(Planned { ..fixture, cycles: 1 }, log, "fixture {name} has cycle 2, past")
-    expect_named(Planned { ..fixture, interval: 2 }, log, "fixture {name} has ground_open at")
-    expect_named(fixture, header + not_due_row, "fixture {name} has not_due at")
-    expect_named(fixture, log + not_due_row, "fixture {name} has cycle 1 where")
-    expect_named(
-      Planned { ..fixture, name: name + "2" },
-      log,
-      "the plan has no fixture named {name}\n",
-    )
-
-    write_file("plan.json", plan_of([Planned { ..usb_a, name }, Planned { ..usb_b, name }]))
-    expect run_command(resume).stderr.contains("two fixtures are named {unicode.trim(name)}\n")
-    expect "{plan.Problem.unknown_name(name)}".contains("named '{name}' to leave out")
-  })
-}
-
-test "every message spells any name as the summary does" (name: plan.Name) with scenarios {
-  expect_spelled(name)
-}
-
-test "every message spells an awkward name as the summary does" with scenarios {
-  expect_spelled(
-    each(`1/4" jack`, `{"a": 1}`, `a\x22`, " lot 4, left ", "Ω\u{a0}=", "n".repeat(2000))
-  )
 }

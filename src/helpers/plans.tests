@@ -60,3 +60,43 @@ pub fn offline_plan(fixtures: [Planned]) -> Text {
 
   plan_of(wired, tester: "127.0.0.1:1")
 }
+
+// Mistakes in the good plan, and what the refusal of each says.
+pub table Mistake | message: Str {
+  no_cycles       | ":2: cycles must be at least 1"
+  no_interval     | ":4: discharge_every must be at least 1"
+  negative_limit  | ":4: limit_milliohms must be at least 0"
+  misspelled      | "discharge_evry"
+  blank_name      | "can't be blank"
+  two_lines       | "can't have control characters"
+  no_port         | `"127.0.0.1" isn't an address`
+  wrong_relay     | "usb-b isn't ready: its answer to RELAY is 2, and should be 3"
+  same_jig        | "usb-b isn't ready"
+  no_jig          | "usb-b isn't ready"
+  no_tester       | "the tester isn't ready"
+  same_name       | "two fixtures are named usb-a"
+  stray_space     | "two fixtures are named usb-a"
+  same_relay      | "two fixtures are on relay 1"
+}
+
+pub fn plan_with(mistake: Mistake) -> Text {
+  var first = usb_a, second = usb_b
+  match mistake {
+    :no_cycles => first.cycles = 0
+    :no_interval => second.interval = 0
+    :negative_limit => second.limit = "-1"
+    :misspelled => return good_plan.replace("discharge_every", "discharge_evry")
+    :blank_name => first.name = " "
+    :two_lines => first.name = "usb\na"
+    :no_port => second.address = "127.0.0.1"
+    :wrong_relay => second.relay = 3
+    :same_jig => second.address = first.address
+    :no_jig => second.address = nowhere
+    :no_tester => return plan_of([first, second], tester: nowhere)
+    :same_name => second.name = "usb-a"
+    :stray_space => second.name = "usb-a "
+    :same_relay => second.relay = first.relay
+  }
+
+  plan_of([first, second])
+}
