@@ -3,11 +3,8 @@
 import fake_net
 import net
 import sim { always }
-import streams
-import unix { SignalKind }
 import server/scenarios {
-  CommandResult, HostProcess, read_file, run_command, set_disk_fault, start_command, wait,
-  write_file,
+  CommandResult, read_file, run_command, set_disk_fault, start_command, wait, write_file,
 }
 import ./helpers/logs { header, log_of, rows_of, torn_log, whole_log }
 import ./helpers/plans {
@@ -39,7 +36,7 @@ pub fn listen(number: Int) -> net.Conn {
   net.listen("127.0.0.1", port) catch e { panic("can't listen: {e}") }
 }
 
-fn next_client(listener: net.Conn?) -> net.Conn {
+pub fn next_client(listener: net.Conn?) -> net.Conn {
   some(:ok(client)) = listener?.next_client() else panic("nobody connected")
   client
 }
@@ -90,248 +87,6 @@ pub fn expect_refused(arguments: Str, reason: Str) {
 }
 
 with Bench = new_bench()
-
-test "a signal lets each fixture finish its cycle, and the summary is still printed"
-    with scenarios {
-  exit_code = each(129, 130, 143)
-  with_plan(plan_of([Planned { ..usb_a, cycles: 400 }, usb_b]), () => {
-    process = start_command(new_run)
-    wait(greeted_by + 1s * each(0..12))
-    process.signal(match exit_code {
-      129 => :hup
-      130 => :int
-      else => :term
-    })
-
-    expect process.wait_for_exit(10s) == exit_code
-    expect process.stdout().contains("of 400, the run was interrupted")
-
-    rows = logged("usb-a").size + logged("usb-b").size
-    expect process.stdout().contains("({rows} cycles")
-    expect Bench.hazards() == 0 and Bench.is_at_rest()
-  })
-}
-
-const stop_notice = "matecycle: stopping. The fixtures are finishing their cycles. "
-  + "A second Ctrl-C can leave the tester switched to mated pins.\n"
-
-test "Ctrl-C in a turn warns against a second one" with scenarios {
-  with_plan(lone_plan(1), () => {
-    process = start_command(new_run)
-    wait(6500ms)  // The tester has been switched to the fixture.
-    process.signal(:int)
-    wait(100ms)
-    expect process.stderr() == stop_notice
-    expect process.wait_for_exit(10s) == 130 and logged("f1") == ["1,10.001,delivered"]
-  })
-}
-
-table StopSignal | kind: SignalKind | exit_code: Int {
-  int            | :int             | 130
-  term           | :term            | 143
-  hup            | :hup             | 129
-}
-
-// These reach from the tester's greeting, through the second connection, into the third cycle.
-type Tenths = Int where 1 <= it <= 200
-
-test "whenever the first signal comes, the notice is printed at once, and never again" (
-  signal: StopSignal,
-  after: Tenths,
-  is_repeated: Bool,
-) with scenarios {
-  with_plan(plan_of([Planned { ..usb_a, cycles: 400 }, usb_b]), () => {
-    process = start_command(new_run)
-    wait(100ms * after)
-    expect not process.stderr().contains(stop_notice)
-    process.signal(signal.kind)
-    wait(50ms)
-    expect process.stderr().contains(stop_notice)
-
-    if is_repeated { process.signal(signal.kind) }
-    expect process.wait_for_exit(10s) == signal.exit_code
-    expect process.stderr().count(stop_notice) == 1
-    expect Bench.hazards() == 0 and Bench.is_at_rest()
-  })
-}
-
-test "a second run gets neither the log nor the tester" with scenarios {
-  with_plan(plan_of([Planned { ..usb_a, cycles: 10 }, usb_b]), () => {
-    first = start_command(new_run)
-    wait(500ms)
-    expect run_command(each(new_run, "plan.json other.csv")).exit_code == 2
-    expect first.wait_for_exit(1m) == 1
-    expect logged("usb-a").size == 10 and Bench.hazards() == 0
-  })
-}
-
-test "two runs can't share a tester that serves two connections" with scenarios {
-  with_tester(
-    () => bench.serve(:tester, listen(7000), 1s, max_connections: 2),
-    lone_plan(1),
-    () => {
-      write_file("other.json", lone_plan(2))
-      first = start_command(new_run)
-      wait(1500ms)
-      second = start_command("other.json other.csv")
-      exit_codes = [first.wait_for_exit(10m), second.wait_for_exit(10m)]
-      expect Bench.hazards() == 0 and not has_moved_a_jig()
-      expect exit_codes == [2, 2]
-      expect first.stderr().contains("the tester serves more than one connection")
-      expect read_file("wear.csv") == "" and read_file("other.csv") == ""
-    },
-  )
-}
-
-// What a tester does with a second connection.
-type Welcome = refuses | closes | answers(after: Duration, line: Text)
-
-fn serve_with(welcome: Welcome) {
-  var listener: net.Conn? = listen(7000)
-  first = next_client(listener)
-  if welcome is :refuses { listener = none }
-  _ = tasks.all(
-    () => bench.answer_commands(:tester, first, 1s),
-    () => {
-      if welcome is :refuses { return }
-      second = next_client(listener)
-      :answers(delay, line) = welcome else return
-      expect second.next() == "RELEASE\n".bytes
-      _ = tasks.sleep(delay)
-      second.add(line) catch _ {}  // A late answer finds the connection closed.
-    },
-  ) catch _ {
-    return
-  }
-}
-
-test "a tester is refused if it confirms RELEASE on a second connection within 2 s" with scenarios {
-  welcome = Welcome.answers(each(0s, 1900ms), each("RELEASE OK\n", "RELEASE OK\r\n"))
-  with_tester(() => serve_with(welcome), good_plan, () => {
-    expect_refused(new_run, "serves more than one connection")
-    expect not has_moved_a_jig() and read_file("wear.csv") == ""
-  })
-}
-
-const harmless_welcomes: List<Welcome> = [
-  :refuses,
-  :closes,
-  :answers(2100ms, "RELEASE OK\n"),
-  :answers(0s, "RELEASE BUSY\n"),
-  :answers(0s, "OK\n"),
-  :answers(0s, "RELEASE OK"),
-]
-
-test "a run goes on, with no warning, if a second connection gets anything else" with scenarios {
-  welcome = harmless_welcomes[each(0..harmless_welcomes.size)]
-  with_tester(() => serve_with(welcome), lone_plan(1), () => {
-    ended = run_command(new_run)
-    expect ended.exit_code == 0 and ended.stderr == ""
-    expect Bench.zaps().size == 20 and Bench.hazards() == 0
-  })
-}
-
-// Suspends the run just after it has sent its first GROUND, which the tester then answers.
-fn suspend_in_ground_check() -> HostProcess {
-  process = start_command(new_run)
-  wait(6500ms)
-  process.signal(:stop)
-  expect Bench.answer_as_tester("GROUND 1") never called
-  wait(1s)
-  expect Bench.answer_as_tester("GROUND 1") called
-  process
-}
-
-test "a ground that opens while the run is suspended isn't zapped" with scenarios {
-  with_plan(lone_plan(1, cycles: 1), () => {
-    process = suspend_in_ground_check()
-    Bench.set_grounds(1, [false])
-    wait(20s)
-    process.signal(:cont)
-    exit_code = process.wait_for_exit(1m)
-    expect Bench.zaps().is_empty()
-    expect exit_code == 1 and logged("f1") == ["1,10.001,ground_open"]
-    expect Bench.hazards() == 0 and Bench.is_at_rest()
-  })
-}
-
-test "a ground that's still closed after a pause is zapped once" with scenarios {
-  with_plan(lone_plan(1, cycles: 1), () => {
-    process = suspend_in_ground_check()
-    wait(20s)
-    process.signal(:cont)
-    expect process.wait_for_exit(1m) == 0 and logged("f1") == ["1,10.001,delivered"]
-    expect Bench.answer_as_tester.calls.map(call => call.args.command).first_items(8)
-      == ["RELEASE", "SELECT 1", "GROUND 1", "RELEASE", "SELECT 1", "GROUND 1", "FIRE 1", "RELEASE"]
-    expect Bench.zaps() == [(1, 1)] and Bench.hazards() == 0
-  })
-}
-
-test "a tester whose ground checks are both too old has failed" with scenarios {
-  with_tester(() => bench.serve(:tester, listen(7000), 6s), good_plan, () => {
-    ended = run_command(new_run)
-    expect ended.exit_code == 3
-    expect ended.stderr.contains("both ground checks of relay 1 were over 5 seconds old")
-    expect ended.stdout.contains("usb-a: at cycle 2 of 4, the tester failed")
-    expect logged("usb-a").size == 1 and logged("usb-b").last() == "3,10.003,skipped"
-    expect Bench.zaps().is_empty() and Bench.hazards() == 0 and not Bench.is_at_rest()
-  })
-}
-
-// A slow answer takes 5.5 s. A repeat of its line comes 50 ms after it.
-data Quirk { is_slow: Bool = false, is_repeated: Bool = false }
-
-// Plays a tester whose first answers after its greeting have these quirks.
-fn serve_quirky(quirks: [Quirk]) {
-  listener: net.Conn? = listen(7000)
-  answer_quirkily(next_client(listener), quirks) catch _ {}  // A run may hang up at a repeat.
-}
-
-fn answer_quirkily(client: net.Conn, quirks: [Quirk]) {
-  var lines = streams.LineReader.new(1024), answered = 0
-  while client.next_line(edit lines) {
-    quirk = quirks.get(answered - 1) else Quirk {}
-    command = lines.line().utf8_lossy()
-    line = "{command} {Bench.answer_as_tester(command) else "ERROR"}\n"
-    _ = tasks.sleep(if quirk.is_slow { 5500ms } else { 50ms })
-    client.add(line)
-    answered += 1
-    if quirk.is_repeated {
-      _ = tasks.sleep(50ms)
-      client.add(line)
-    }
-  }
-}
-
-test "a slow CLOSED that's repeated isn't taken for the second check's answer" with scenarios {
-  Bench.set_grounds(1, [true, false])
-  quirks = [Quirk {}, Quirk { is_slow: true, is_repeated: true }]
-  with_tester(() => serve_quirky(quirks), lone_plan(1, cycles: 1), () => {
-    ended = run_command(new_run)
-    expect Bench.zaps().is_empty() and Bench.hazards() == 0
-    expect Bench.answer_as_tester.calls.map(call => call.args.command)
-      == ["RELEASE", "SELECT 1", "GROUND 1", "RELEASE"]
-    expect ended.exit_code == 3 and ended.stdout.contains("f1: at cycle 1 of 1, the tester failed")
-    expect ended.stderr.contains("the tester failed at RELEASE") and logged("f1").is_empty()
-  })
-}
-
-test "whichever answer is slow and whichever is repeated, the repeat is a wrong answer"
-    with scenarios {
-  (slow, repeated) = (each(0..8), each(0..7))
-  Bench.set_grounds(1, [each(true, false), each(true, false)])
-  quirks = List.filled_by(8, at => Quirk { is_slow: at == slow, is_repeated: at == repeated })
-  with_tester(() => serve_quirky(quirks), lone_plan(1, cycles: 3), () => {
-    ended = run_command(new_run)
-    expect Bench.hazards() == 0
-
-    // The command that gets the repeat fails, and only an attempt to open the relays follows it.
-    commands = Bench.answer_as_tester.calls.map(call => call.args.command)[1..]
-    expect commands[repeated + 2..]
-      == if commands[repeated + 1] == "RELEASE" { [] } else { ["RELEASE"] }
-    expect ended.exit_code == 3 and ended.stdout.contains("TREAT THE MATED PINS AS LIVE")
-  })
-}
 
 test "a full disk stops every fixture, with its jig withdrawn" with scenarios {
   with_plan(good_plan, () => {
@@ -597,18 +352,6 @@ test "a log that's missing or empty is named, and nothing is created" with scena
     if found is some(text) { write_file("wear.csv", text) }
     expect_refused(resume, "wear.csv")
     expect read_file("wear.csv") == found and Bench.answer_as_tester never called
-  })
-}
-
-test "a log that another run is using can't be resumed" with scenarios {
-  with_plan(good_plan, () => {
-    write_file("wear.csv", header)
-    first = start_command(each(new_run, resume))
-    wait(each(500ms, greeted_by + 2500ms))
-    refused = run_command(resume)
-    expect refused.exit_code == 2 and refused.stderr.contains("wear.csv")
-    expect first.wait_for_exit(1m) == 1
-    expect logged("usb-a").size == 4 and logged("usb-b").size == 3 and Bench.hazards() == 0
   })
 }
 
