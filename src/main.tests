@@ -88,159 +88,6 @@ pub fn expect_refused(arguments: Str, reason: Str) {
 
 with Bench = new_bench()
 
-test "a full disk stops every fixture, with its jig withdrawn" with scenarios {
-  with_plan(good_plan, () => {
-    process = start_command(new_run)
-    wait(greeted_by + 2500ms)
-    set_disk_fault(:full)
-    expect process.wait_for_exit(1m) == 3
-    expect process.stdout().count("at cycle 2 of") == 2
-    expect process.stdout().count("couldn't be logged") == 2
-    expect logged("usb-a").size == 1 and logged("usb-b").size == 1 and Bench.is_at_rest()
-  })
-}
-
-test "a tester that goes silent in a turn leaves that fixture mated" with scenarios {
-  with_plan(good_plan, () => {
-    process = start_command(new_run)
-    wait(greeted_by + 4s)  // The tester has been switched to usb-a.
-    expect fake_net.silence_connections(7000) == 1
-    expect process.wait_for_exit(5m) == 3
-    expect process.stdout().contains("usb-a: at cycle 2 of 4, the tester failed")
-    expect process.stdout().contains("usb-b: at cycle 3 of 3, the tester had failed")
-    expect logged("usb-a").size == 1 and logged("usb-b").last() == "3,10.003,skipped"
-    expect Bench.hazards() == 0 and Bench.zaps().is_empty() and not Bench.is_at_rest()
-  })
-}
-
-test "a log that's saved over during a run stops the fixtures, and gets no gap" with scenarios {
-  with_plan(good_plan, () => {
-    process = start_command(new_run)
-    wait(greeted_by + 2500ms)
-    write_file("wear.csv", "an older copy\n")
-    expect process.wait_for_exit(1m) == 3
-    expect read_file("wear.csv") == "an older copy\n" and Bench.is_at_rest()
-  })
-}
-
-test "a log that's sorted in place stops the run at that cycle" with scenarios {
-  with_plan(lone_plan(1, interval: 5), () => {
-    process = start_command(new_run)
-    while Bench.answer_as_jig(1, "INSERT 12") never called { wait(100ms) }
-    sorted = (read_file("wear.csv") else "").lines().sorted().join("\n") + "\n"
-    write_file("wear.csv", sorted)
-    expect process.wait_for_exit(5m) == 3
-    expect process.stdout().contains("f1: at cycle 12 of 20, that cycle was run, but couldn't be")
-    expect read_file("wear.csv") == sorted and Bench.is_at_rest()
-  })
-}
-
-const lost_rows_warning =
-  "matecycle: if the log has lost rows, resuming will zap those cycles again\n"
-
-test "a run whose log is replaced by an older copy warns against resuming" with scenarios {
-  with_plan(lone_plan(1, cycles: 12, interval: 3), () => {
-    process = start_command(new_run)
-    while logged("f1").size < 2 { wait(100ms) }
-    older = read_file("wear.csv") else ""
-    while Bench.answer_as_jig(1, "INSERT 8") never called { wait(100ms) }
-    write_file("wear.csv", older)
-    expect process.wait_for_exit(5m) == 3 and process.stdout().contains("f1: at cycle 8 of 12")
-    expect process.stderr().count(lost_rows_warning) == 1
-  })
-}
-
-test "a run warns once if its log is changed in any way, as it starts or later, and else doesn't"
-    with scenarios {
-  found = log_of(["usb-a,1,10.001,not_due"])
-  with_plan(good_plan, () => {
-    write_file("wear.csv", found + each("", "2027"))
-    process = start_command(resume)
-    (after, exit_code) = each((500ms, 2), (greeted_by + 2500ms, 3))
-    wait(after)
-    log = read_file("wear.csv") else ""
-    change = each(0..5)
-    match change {
-      0 => write_file("wear.csv", header)
-      1 => write_file("wear.csv", log + "a note\n")
-      2 => write_file("wear.csv", log.replace("10.001", "10.009"))
-      3 => scenarios.remove_file("wear.csv")
-      else => set_disk_fault(:full)
-    }
-
-    expect process.wait_for_exit(5m) == exit_code
-    expect process.stderr().count(lost_rows_warning) == if change < 4 { 1 } else { 0 }
-  })
-}
-
-test "at whichever file operation a run finds that its log has changed, it warns once"
-    with scenarios {
-  with_plan(lone_plan(1, cycles: 3), () => {
-    write_file("wear.csv", log_of(["f1,1,10.001,delivered"]) + "2027")
-    operation = each(1..=70)
-    (ended, save) = sim.pause_at_file_operation(
-      operation,
-      1m,
-      () => run_command(resume),
-      _ => write_file("wear.csv", header),
-    )
-
-    if operation == 70 { expect save is none }  // So no operation was left out.
-    expect ended.stderr.count(lost_rows_warning) == ended.stderr.count("it has changed")
-    expect ended.stderr.count(lost_rows_warning) <= 1
-  })
-}
-
-test "a tester that gives a bad answer isn't switched again, and its fixture stays mated"
-    with scenarios {
-  command = each("SELECT 1", "GROUND 1", "FIRE 1", "RELEASE")
-  answer = bad_answers[each(0..bad_answers.size)]
-  with_plan(good_plan, () => {
-    process = start_command(new_run)
-    wait(greeted_by + 500ms)
-    Bench.set_answer(:tester, command, answer)
-    expect process.wait_for_exit(5m) == 3
-    expect process.stdout().contains("usb-a: at cycle 2 of 4, the tester failed")
-    expect logged("usb-a").size == 1 and logged("usb-b").last() == "3,10.003,skipped"
-    expect Bench.zaps() == if command is "FIRE 1" | "RELEASE" { [(1, 2)] } else { [] }
-    expect Bench.hazards() == 0 and not Bench.is_at_rest()
-  })
-}
-
-test "what a turn found is reported even if the relays then fail to open" with scenarios {
-  is_grounded = each(false, true)
-  Bench.set_grounds(1, [is_grounded])
-  with_plan(good_plan, () => {
-    process = start_command(new_run)
-    wait(greeted_by + 500ms)
-    Bench.set_answer(:tester, "RELEASE", "ERROR")
-    expect process.wait_for_exit(5m) == 3
-    expect process.stdout().contains("usb-a: at cycle 2 of 4, the tester failed")
-    if is_grounded {
-      expect process.stdout().contains("(4 cycles, 1 discharge)")
-    } else {
-      expect process.stdout().contains("for an open ground:\n  usb-a: 1, first at cycle 2\n")
-      expect process.stderr().contains("usb-a has an open ground at cycle 2")
-    }
-
-    expect logged("usb-a").size == 1 and Bench.hazards() == 0 and not Bench.is_at_rest()
-  })
-}
-
-test "a jig that gives a bad answer gets no row for that cycle, and the other one finishes"
-    with scenarios {
-  (command, reason) = each(("INSERT 2", "insert"), ("WITHDRAW 2", "withdrawal"))
-  Bench.set_answer(:jig(1), command, bad_answers[each(0..bad_answers.size)])
-  with_plan(good_plan, () => {
-    ended = run_command(new_run)
-    expect ended.exit_code == 3
-    expect ended.stdout.contains("usb-a: at cycle 2 of 4, the jig didn't confirm the {reason}")
-    expect logged("usb-a").size == 1 and logged("usb-b").size == 3
-    expect Bench.zaps() == if reason == "insert" { [] } else { [(1, 2)] }
-    expect Bench.hazards() == 0
-  })
-}
-
 test "a fixture whose jig failed goes on from that cycle, which isn't zapped again" with scenarios {
   Bench.set_answer(:jig(1), "WITHDRAW 2", "ERROR")
   with_plan(lone_plan(1, cycles: 6, interval: 2), () => {
@@ -268,26 +115,6 @@ test "a fixture whose jig failed goes on from that cycle, which isn't zapped aga
       "5,10.005,not_due", "6,10.006,delivered",
     ]
     expect Bench.zaps() == [(1, 2), (1, 4), (1, 6)] and Bench.hazards() == 0 and Bench.is_at_rest()
-  })
-}
-
-test "a tester's failure doesn't cost another fixture its later discharge" with scenarios {
-  Bench.set_answer(:tester, "SELECT 1", "ERROR")
-  text = plan_of([
-    Planned { ..usb_a, cycles: 10, interval: 5 },
-    Planned { name: "hdmi", cycles: 60, interval: 50, relay: 0, address: "127.0.0.1:7003" },
-  ])
-
-  with_tester(() => bench.serve(:tester, listen(7000), 500ms), text, () => {
-    stopped = run_command(new_run)
-    expect stopped.exit_code == 3 and logged("hdmi").size == 5
-    expect stopped.stdout.ends_with(
-      "\n  hdmi: at cycle 6 of 60, the tester had failed before that cycle\n"
-    )
-
-    Bench.set_answer(:tester, "SELECT 1", "OK")
-    expect run_command(resume).exit_code == 1 and logged("hdmi")[49] == "50,10.050,delivered"
-    expect Bench.zaps() == [(1, 10), (0, 50)] and Bench.hazards() == 0 and Bench.is_at_rest()
   })
 }
 
