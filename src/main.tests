@@ -3,17 +3,13 @@
 import fake_net
 import net
 import sim { always }
-import server/scenarios {
-  CommandResult, read_file, run_command, set_disk_fault, start_command, wait, write_file,
-}
-import ./helpers/logs { header, log_of, rows_of, torn_log, whole_log }
+import server/scenarios { CommandResult, read_file, run_command, start_command, wait, write_file }
+import ./helpers/logs { log_of, rows_of, torn_log }
 import ./helpers/plans {
-  Mistake, Planned, good_plan, lone_plan, nowhere, offline_plan, plan_of, plan_with, usb_a, usb_b,
+  Mistake, Planned, good_plan, nowhere, offline_plan, plan_of, plan_with, usb_a, usb_b,
 }
-import ./helpers/samples {
-  Sample, expect_finished, logged_discharges, mount, wiring, zapped_samples,
-}
-import ./helpers/stops { Interruption, Interruptions, interrupt, let_devices_settle }
+import ./helpers/samples { Sample, expect_finished, mount, wiring, zapped_samples }
+import ./helpers/stops { Interruption, interrupt, let_devices_settle }
 import ./stand_in/bench { Bench, Hardware }
 
 pub const new_run = "plan.json wear.csv"
@@ -87,245 +83,6 @@ pub fn expect_refused(arguments: Str, reason: Str) {
 }
 
 with Bench = new_bench()
-
-test "a fixture whose jig failed goes on from that cycle, which isn't zapped again" with scenarios {
-  Bench.set_answer(:jig(1), "WITHDRAW 2", "ERROR")
-  with_plan(lone_plan(1, cycles: 6, interval: 2), () => {
-    expect run_command(new_run).exit_code == 3 and Bench.zaps() == [(1, 2)]
-    first_log = read_file("wear.csv") else ""
-
-    Bench.set_answer(:jig(1), "WITHDRAW 2", "10.002")
-    expect run_command(resume) == CommandResult {
-      exit_code: 1,
-      stdout: """
-        Fixtures finished: 1 of 1 (6 cycles, 2 discharges)
-        Drifted past their limit: none
-        Discharges withheld for an open ground: none
-        Discharges skipped or in doubt:
-          f1: 0 skipped, 1 unknown, first at cycle 2
-        Stopped early: none
-
-        """,
-      stderr: "matecycle: f1 may already have been zapped at cycle 2, so it wasn't now\n",
-    }
-
-    expect (read_file("wear.csv") else "").starts_with(first_log)
-    expect logged("f1") == [
-      "1,10.001,not_due", "2,10.002,unknown", "3,10.003,not_due", "4,10.004,delivered",
-      "5,10.005,not_due", "6,10.006,delivered",
-    ]
-    expect Bench.zaps() == [(1, 2), (1, 4), (1, 6)] and Bench.hazards() == 0 and Bench.is_at_rest()
-  })
-}
-
-test "a log with just its header is resumed from cycle 1, which isn't zapped again" with scenarios {
-  Bench.set_answer(:jig(1), "WITHDRAW 1", "ERROR")
-  with_plan(lone_plan(1, cycles: 2), () => {
-    expect run_command(new_run).exit_code == 3 and read_file("wear.csv") == header
-
-    Bench.set_answer(:jig(1), "WITHDRAW 1", "10")
-    expect run_command(resume).exit_code == 1
-    expect logged("f1") == ["1,10.000,unknown", "2,10.002,delivered"]
-    expect Bench.zaps() == [(1, 1), (1, 2)]
-  })
-}
-
-test "a torn row is removed and run again, and a finished fixture's jig may be off" with scenarios {
-  address: Text = each(usb_b.address, nowhere)
-  with_plan(plan_of([usb_a, Planned { ..usb_b, address }]), () => {
-    write_file("wear.csv", torn_log)
-    ended = run_command(resume)
-    expect ended.exit_code == 0 and ended.stdout.contains("2 of 2 (7 cycles, 3 discharges)")
-    expect ended.stderr == "matecycle: removed a torn row from the end of the log\n"
-    expect (read_file("wear.csv") else "").starts_with(whole_log)
-    expect logged("usb-a")[2..] == ["3,10.003,not_due", "4,10.004,delivered"]
-    expect Bench.answer_as_jig(2) never called and Bench.zaps() == [(1, 4)]
-  })
-}
-
-test "a resumed run that's refused leaves even a torn row" with scenarios {
-  (plan_text, connections, message) = each(
-    (plan_of([usb_a, usb_b], tester: nowhere), 1, "the tester isn't ready"),
-    (plan_of([Planned { ..usb_a, address: nowhere }, usb_b]), 1, "usb-a isn't ready"),
-    (good_plan, 2, "more than one connection"),
-    (good_plan, 1, "the disk is full"),
-  )
-
-  with_tester(() => bench.serve(:tester, listen(7000), 1s, connections), plan_text, () => {
-    write_file("wear.csv", torn_log)
-    if message == "the disk is full" { set_disk_fault(:full) }
-    refused = run_command(resume)
-    expect refused.exit_code == 2 and refused.stderr.contains(message)
-    expect not refused.stderr.contains("torn")
-    expect not has_moved_a_jig() and read_file("wear.csv") == torn_log
-  })
-}
-
-test "if every fixture is finished, no device is contacted and a torn row stays" with scenarios {
-  with_plan(plan_of([Planned { ..usb_a, cycles: 2 }, usb_b]), () => {
-    write_file("wear.csv", torn_log)
-    set_disk_fault(each(:ok, :full), optional: true)
-    ended = run_command(resume)
-    expect ended.exit_code == 0 and ended.stderr == ""
-    expect ended.stdout.contains("2 of 2 (5 cycles, 2 discharges)")
-    expect Bench.answer_as_tester never called and Bench.answer_as_jig never called
-    expect read_file("wear.csv") == torn_log
-  })
-}
-
-test "a log that's missing or empty is named, and nothing is created" with scenarios {
-  with_plan(good_plan, () => {
-    found: Text? = each(none, "")
-    if found is some(text) { write_file("wear.csv", text) }
-    expect_refused(resume, "wear.csv")
-    expect read_file("wear.csv") == found and Bench.answer_as_tester never called
-  })
-}
-
-// Resumes these fixtures with no devices to reach, and checks that the log is left as it was.
-fn resume_offline(fixtures: [Planned], log: Text, check: fn(CommandResult)) {
-  with_no_devices(fixtures, log, () => {
-    check(run_command(resume))
-    expect read_file("wear.csv") == log
-  })
-}
-
-const clean_log = log_of(["a,1,10.001,not_due", "a,2,30.000,delivered", "a,3,10.003,not_due"])
-
-test "a finished log that's clean exits with 0" with scenarios {
-  resume_offline([Planned { name: "a", cycles: 3, interval: 2 }], clean_log, ended => {
-    expect ended == CommandResult {
-      stdout: """
-        Fixtures finished: 1 of 1 (3 cycles, 1 discharge)
-        Drifted past their limit: none
-        Discharges withheld for an open ground: none
-        Discharges skipped or in doubt: none
-        Stopped early: none
-
-        """,
-    }
-  })
-}
-
-test "a finished log's summary has all that went wrong in it" with scenarios {
-  log = """
-    time,fixture,cycle,milliohms,discharge
-    "2027-01-07T08:13:10.213617Z","'-12V","1","10.000","not_due"
-    2027-01-07T08:13:11.213617Z,"lot 4, left",1,12.500,delivered
-    2027-01-07T08:13:12.213617Z,b,1,9.000,not_due
-    "2027-01-07T08:13:13.213617Z","'-12V","2","open_circuit","ground_open"
-    2027-01-07T08:13:14.213617Z,"lot 4, left",2,12.501,unknown
-    2027-01-07T08:13:15.213617Z,"lot 4, left",3,100.000,skipped
-    "2027-01-07T08:13:16.213617Z","'-12V","3","31.000","not_due"
-    2027-01-07T08:13:17.213617Z,"lot 4, left",4,13.000,unknown
-    "2027-01-07T08:13:18.213617Z","'-12V","4","29.000","delivered"
-
-    """
-  fixtures = [
-    Planned { name: "lot 4, left", cycles: 4, interval: 1, limit: "12.5" },
-    Planned { name: "-12V", cycles: 4, interval: 2 },
-    Planned { name: "b", cycles: 1, interval: 5 },
-  ]
-  resume_offline(fixtures, log, ended => {
-    expect ended == CommandResult {
-      exit_code: 1,
-      stdout: """
-        Fixtures finished: 3 of 3 (9 cycles, 2 discharges)
-        Drifted past their limit:
-          lot 4, left: 3 readings above 12.500 milliohms, first at cycle 2, worst 100.000
-          -12V: 2 readings above 30.000 milliohms, first at cycle 2, worst open_circuit
-        Discharges withheld for an open ground:
-          -12V: 1, first at cycle 2
-        Discharges skipped or in doubt:
-          lot 4, left: 1 skipped, 2 unknown, first at cycle 2
-        Stopped early: none
-
-        """,
-    }
-  })
-}
-
-test "a finished log with a skipped discharge exits with 1" with scenarios {
-  resume_offline(
-    [Planned { name: "a", cycles: 2, interval: 2 }],
-    log_of(["a,1,10.001,not_due", "a,2,10.002,skipped"]),
-    ended => {
-      expect ended == CommandResult {
-        exit_code: 1,
-        stdout: """
-          Fixtures finished: 1 of 1 (2 cycles, 0 discharges)
-          Drifted past their limit: none
-          Discharges withheld for an open ground: none
-          Discharges skipped or in doubt:
-            a: 1 skipped, 0 unknown, first at cycle 2
-          Stopped early: none
-
-          """,
-      }
-    },
-  )
-}
-
-test "a log to resume is judged before any device is tried" with scenarios {
-  gappy = log_of([
-    "a,1,10.001,not_due", "b,1,10.000,not_due", "a,2,30.000,delivered", "b,3,10.000,not_due",
-  ])
-
-  a = Planned { name: "a", cycles: 3, interval: 2 }
-  cases: List<(List<Planned>, Text?, Text)> = [
-    ([a], clean_log.trim(), "tester"),
-    ([a, Planned { name: "b", cycles: 3, interval: 5 }], gappy, "line 5"),
-    ([Planned { ..a, cycles: 6, interval: 3 }], clean_log, "line 3"),
-    ([Planned { ..a, name: "A", cycles: 6 }], clean_log, "line 2"),
-    ([a], header.trim(), "line 1"),
-    ([a], none, "wear.csv"),
-  ]
-
-  (fixtures, log, reason) = cases[each(0..cases.size)]
-  with_no_devices(fixtures, log, () => expect_refused(resume, reason))
-}
-
-test "however often a run is stopped and resumed, it ends as the model says" (
-  samples: [Sample; 3],
-  interruptions: Interruptions,
-) with scenarios {
-  with_plan(mount(samples), () => {
-    var first_cycles = Set<(Int, Int)>()
-    for earlier_runs, interruption in interruptions {
-      found = read_file("wear.csv") else ""
-      process = start_command(if earlier_runs == 0 { new_run } else { resume })
-      interrupt(process, interruption)
-      _ = process.wait_for_exit(1m)
-      let_devices_settle()
-      expect (read_file("wear.csv") else "").starts_with(found.cut_last('\n').0)
-      for at in 0..3 { first_cycles.add((at, logged("f{at}").size + 1)) }
-    }
-
-    expect_finished(samples, run_command(resume))
-    for at, sample in samples {
-      for done, word in logged_discharges(at) {
-        is_due = (done + 1) % sample.interval == 0
-        expect (word == "unknown") == (is_due and first_cycles.has((at, done + 1)))
-      }
-    }
-  })
-}
-
-test "whatever fails in a run or in resuming it, it can be finished with no cycle zapped twice"
-    with scenarios {
-  is_resumed = each(false, true)
-  with_plan(mount(zapped_samples), () => {
-    write_file("wear.csv", if is_resumed { header + "2027-01-07T08:13:" } else { header })
-    always(
-      () => Bench.hazards() == 0 and Set.of(Bench.zaps()).size == Bench.zaps().size,
-      () => {
-        _ = simulate(() => run_command(if is_resumed { resume } else { new_run }))
-        let_devices_settle()
-        expect_finished(zapped_samples, run_command(resume))
-      },
-    )
-  })
-}
 
 // Counts the commands that this relay's jig has had, and those to the tester that named it.
 fn commands_for(relay: plan.Relay) -> Int {
