@@ -12,6 +12,17 @@ with Bench = new_bench()
 
 const clean_log = log_of(["a,1,10.001,not_due", "a,2,30.000,delivered", "a,3,10.003,not_due"])
 
+const usb_and_hdmi: List<Planned> = [
+  Planned { name: "usb-a", cycles: 3, interval: 2, limit: "12.5" },
+  Planned { name: "hdmi", cycles: 2, interval: 1, limit: "9.001" },
+]
+
+// Each fixture's worst reading equals its limit.
+const usb_and_hdmi_log = log_of([
+  "usb-a,1,12.000,not_due", "hdmi,1,9.000,delivered", "usb-a,2,12.500,delivered",
+  "hdmi,2,9.001,delivered", "usb-a,3,12.250,not_due",
+])
+
 // Resumes these fixtures with no devices to reach, and checks that the log is left as it was.
 fn resume_offline(fixtures: [Planned], log: Text, check: fn(CommandResult)) {
   with_no_devices(fixtures, log, () => {
@@ -45,6 +56,22 @@ test "a log to resume is judged before any device is tried" with scenarios {
   ]
 
   (fixtures, log, reason) = cases[each(0..cases.size)]
+  with_no_devices(fixtures, log, () => expect_refused(resume, reason))
+}
+
+test "a log that's empty, past a total or saved from a spreadsheet is refused" with scenarios {
+  (cycles, log, reason): (Int, Text, Text) = each(
+    (3, "", "nothing to resume"),
+    (2, usb_and_hdmi_log, "line 6 of the log: fixture usb-a has cycle 3, past its total of 2"),
+    (3, usb_and_hdmi_log.replace("\n", "\r\n"), "line 1 of the log"),
+    (
+      3,
+      usb_and_hdmi_log.replace("12.500", "12.5"),
+      "line 4 of the log: it isn't a row as this program writes them",
+    ),
+  )
+
+  fixtures = [Planned { ..usb_and_hdmi[0], cycles }, usb_and_hdmi[1]]
   with_no_devices(fixtures, log, () => expect_refused(resume, reason))
 }
 
@@ -150,4 +177,26 @@ test "a finished log with a skipped discharge exits with 1" with scenarios {
       }
     },
   )
+}
+
+test "a finished log is judged by this plan's limits, and not by its torn row" with scenarios {
+  (limit, exit_code, drifted) = each(
+    ("12.5", 0, " none"),
+    ("12", 1, "\n  usb-a: 2 readings above 12.000 milliohms, first at cycle 2, worst 12.500"),
+  )
+
+  log = usb_and_hdmi_log + "2027-01-07T08:13:16.213617Z,usb-a,4,99.000,ground_open"
+  resume_offline([Planned { ..usb_and_hdmi[0], limit }, usb_and_hdmi[1]], log, ended => {
+    expect ended == CommandResult {
+      exit_code,
+      stdout: """
+        Fixtures finished: 2 of 2 (5 cycles, 3 discharges)
+        Drifted past their limit:{drifted}
+        Discharges withheld for an open ground: none
+        Discharges skipped or in doubt: none
+        Stopped early: none
+
+        """,
+    }
+  })
 }

@@ -20,6 +20,23 @@ test "a mistake in the plan is named, and nothing is run" with scenarios {
   })
 }
 
+test "fixtures can't share relay 0, even with another between them" with scenarios {
+  text = plan_of([
+    Planned { ..usb_a, relay: 0 },
+    usb_b,
+    Planned { name: "dp", cycles: 2, interval: 1, relay: 0, address: "127.0.0.1:7003" },
+  ])
+
+  with_plan(text, () => expect_refused(new_run, "two fixtures are on relay 0"))
+}
+
+test "a lone fixture's interval can't be 0" with scenarios {
+  with_plan(
+    lone_plan(1, cycles: 3, interval: 0),
+    () => expect_refused(new_run, "discharge_every must be at least 1"),
+  )
+}
+
 test "the names and the log are judged before any device is tried" with scenarios {
   row = "2027-01-07T08:13:27.213617Z,a,1,10.001,not_due\n"
   cases: List<(List<Text>, Text?, Text)> = [
