@@ -10,7 +10,8 @@ import ./history
 import ./interlock { Interlock, Key, Latch }
 import ./notice
 import ./outcome { Outcome }
-import ./plan { Fixture, Plan, Station }
+import ./plan { Fixture }
+import ./roster
 import ./summary
 import ./tester { Tester }
 import ./wear_log
@@ -62,7 +63,7 @@ fn run(options: Options) -> List<Outcome> {
   claim before fixture.run_all(starts, _, _) {
     any devices.connect(lab) returned _ {
       every start in starts {
-        start.has_run_every_cycle() or start.is_left_out or has_station(lab, start.fixture)
+        start.has_run_every_cycle() or start.is_left_out or roster.has_station(lab, start.fixture)
       }
     }
   }
@@ -70,7 +71,7 @@ fn run(options: Options) -> List<Outcome> {
   // A finished fixture's jig isn't contacted, and if all are finished then nothing is.
   claim before devices.connect(lab) {
     lab.stations.size > 0 and any open_log(_, _) returned opened {
-      every station in lab.stations { is_unfinished(station.fixture, opened.1) }
+      every station in lab.stations { roster.is_unfinished(station.fixture, opened.1) }
     }
   }
 
@@ -143,14 +144,14 @@ fn run(options: Options) -> List<Outcome> {
 
   // This comes first, so that a command that's started twice doesn't reach the devices again.
   (held_log, logged) = open_log(options, lab.fixtures())
-  starts = leave_out(logged, left_out)
+  starts = roster.leave_out(logged, left_out)
   if not starts.any(start => start.needs_jig()) {
     held_log.close_unchanged()
     if starts.any(start => not start.has_run_every_cycle()) { warn_of_closed_relay() }
     return starts
   }
 
-  (real_tester, real_jigs) = devices.connect(needed_part(lab, starts))
+  (real_tester, real_jigs) = devices.connect(roster.needed_part(lab, starts))
 
   // This comes last, so that a run that can't start leaves the log as it was for the next try.
   log = held_log.begin()
@@ -211,52 +212,6 @@ fn open_log(options: Options, fixtures: [Fixture]) -> (wear_log.HeldLog, List<Ou
   }
 
   (log, fixtures.map(planned => Outcome.new(planned)))
-}
-
-fn leave_out(logged: [Outcome], names: [Text]) -> List<Outcome> {
-  proved require every start in logged { not start.is_left_out }
-  claim result.size == logged.size
-  claim every at, start in result {
-    start.has_history_of(logged[at]) and start.is_left_out == names.has(start.fixture.name)
-  }
-
-  var starts = copy logged
-  for edit start in starts {
-    if names.has(start.fixture.name) { start.leave_out() }
-  }
-
-  starts
-}
-
-// The jig of a fixture that's finished or left out may be switched off.
-fn needed_part(lab: Plan, starts: [Outcome]) -> Plan {
-  proved require starts.size == lab.stations.size
-  proved require every at, start in starts { start.fixture == lab.stations[at].fixture }
-  claim result.tester == lab.tester
-  claim every start in starts {
-    start.has_run_every_cycle() or start.is_left_out or has_station(result, start.fixture)
-  }
-
-  claim every station in result.stations {
-    lab.stations.has(station)
-      and is_unfinished(station.fixture, starts)
-      and any start in starts { start.fixture == station.fixture and not start.is_left_out }
-  }
-
-  var stations = List<Station>()
-  for at, station in lab.stations {
-    if starts[at].needs_jig() { stations.push(station) }
-  }
-
-  Plan { tester: lab.tester, stations }
-}
-
-spec fn has_station(lab: Plan, planned: Fixture) -> Bool {
-  any station in lab.stations { station.fixture == planned }
-}
-
-spec fn is_unfinished(planned: Fixture, starts: [Outcome]) -> Bool {
-  any start in starts { start.fixture == planned and not start.has_run_every_cycle() }
 }
 
 spec fn is_named(planned: Fixture, options: Options) -> Bool {
