@@ -1,14 +1,13 @@
 import cli
-import error
 import io
 import settings
 import sockets
 import tasks
 import ./devices
 import ./fixture { Jigs }
-import ./history
 import ./interlock { Interlock, Key, Latch }
 import ./notice
+import ./opening
 import ./outcome { Outcome }
 import ./plan { Fixture }
 import ./roster
@@ -70,8 +69,8 @@ fn run(options: Options) -> List<Outcome> {
 
   // A finished fixture's jig isn't contacted, and if all are finished then nothing is.
   claim before devices.connect(lab) {
-    lab.stations.size > 0 and any open_log(_, _) returned opened {
-      every station in lab.stations { roster.is_unfinished(station.fixture, opened.1) }
+    lab.stations.size > 0 and any opening.open_log returned opened {
+      every station in lab.stations { roster.is_unfinished(station.fixture, opened.outcomes) }
     }
   }
 
@@ -84,7 +83,7 @@ fn run(options: Options) -> List<Outcome> {
   // named.
   claim before fixture.run_all(starts, is_resumed, _) {
     is_resumed == options.resume
-      and any open_log(_, _) returned opened { are_marked(starts, opened.1, options) }
+      and any opening.open_log returned opened { are_marked(starts, opened.outcomes, options) }
   }
 
   claim if succeeds {
@@ -101,12 +100,12 @@ fn run(options: Options) -> List<Outcome> {
   claim before tester.discharge(relay) { is_taking_part(relay, options) }
 
   // The log isn't opened, nor any device contacted, unless the plan has each name and one more.
-  claim before open_log(_, fixtures) {
+  claim before opening.open_log(_, _, fixtures) {
     plan.can_leave_out(fixtures, options.without.map(name => name.text()))
   }
 
-  claim before open_log(given, fixtures) {
-    given.resume == options.resume and any plan.read(_) returned lab { fixtures == lab.fixtures() }
+  claim before opening.open_log(_, is_resumed, fixtures) {
+    is_resumed == options.resume and any plan.read(_) returned lab { fixtures == lab.fixtures() }
   }
 
   // Nor does any move until the log has been synced, and has taken a write or has room for one.
@@ -122,7 +121,7 @@ fn run(options: Options) -> List<Outcome> {
     fixture.run_all returned result
       or (options.resume
         and wear_log.HeldLog.begin never called
-        and any open_log(_, _) returned opened { are_marked(result, opened.1, options) }
+        and any opening.open_log returned opened { are_marked(result, opened.outcomes, options) }
         and every outcome in result { outcome.has_run_every_cycle() or outcome.is_left_out })
   }
 
@@ -137,16 +136,16 @@ fn run(options: Options) -> List<Outcome> {
     every outcome in result { hides_no_row(outcome) }
   }
 
-  check_paths(options)
+  opening.check_paths(options.plan.path(), options.log.path())
   lab = settings.load(() => plan.read(cli.given<Options>().plan.path()))
   left_out = options.without.map(name => name.text())
   plan.check_left_out(lab.fixtures(), left_out)
 
   // This comes first, so that a command that's started twice doesn't reach the devices again.
-  (held_log, logged) = open_log(options, lab.fixtures())
-  starts = roster.leave_out(logged, left_out)
+  opened = opening.open_log(options.log.path(), options.resume, lab.fixtures())
+  starts = roster.leave_out(opened.outcomes, left_out)
   if not starts.any(start => start.needs_jig()) {
-    held_log.close_unchanged()
+    opened.log.close_unchanged()
     if starts.any(start => not start.has_run_every_cycle()) { warn_of_closed_relay() }
     return starts
   }
@@ -154,64 +153,13 @@ fn run(options: Options) -> List<Outcome> {
   (real_tester, real_jigs) = devices.connect(roster.needed_part(lab, starts))
 
   // This comes last, so that a run that can't start leaves the log as it was for the next try.
-  log = held_log.begin()
+  log = opened.log.begin()
   with Tester = real_tester, Jigs = real_jigs { fixture.run_all(starts, options.resume, log) }
-}
-
-// The runtime won't read a plan from where the program may write, and says only that it's denied.
-// A path that can't be looked up here is reported when it's opened.
-fn check_paths(options: Options) {
-  (plan_path, log_path) = (options.plan.path(), options.log.path())
-  is_folder = (io.stat(log_path)?.kind is some(:folder)) catch _ { false }
-  if is_folder { fail io.error(log_path, :is_folder) }
-
-  is_plan = is_same_place(plan_path, log_path) catch _ { false }
-  if is_plan { fail error.other("the log is also the plan") }
-}
-
-fn is_same_place(first: Path, second: Path) -> Bool {
-  if io.exists(first) { return io.is_same_file(first, second) }
-  io.is_within(first, second) and io.is_within(second, first)
 }
 
 // An earlier run may have ended in a turn of a fixture that's now left out.
 fn warn_of_closed_relay() {
   Log.line("matecycle: the tester wasn't contacted, so a relay may still be closed")
-}
-
-// Returns the log, and each fixture's outcome so far.
-fn open_log(options: Options, fixtures: [Fixture]) -> (wear_log.HeldLog, List<Outcome>) {
-  proved require plan.are_distinct(fixtures)
-  claim if succeeds { result.1.size == fixtures.size }
-  claim if succeeds {
-    every at, start in result.1 {
-      start.fixture == fixtures[at] and start.can_go_on() and not start.is_left_out
-    }
-  }
-
-  claim if succeeds and options.resume {
-    every start in result.1 { history.is_as_logged(start) }
-  }
-
-  claim before history.read(_, contents) {
-    any wear_log.reopen(_) returned opened { contents == opened.1 }
-  }
-
-  claim if succeeds and not options.resume {
-    wear_log.open returned _ and every start in result.1 { start == Outcome.new(start.fixture) }
-  }
-
-  path = options.log.path()
-  if options.resume {
-    (log, contents) = wear_log.reopen(path)
-    return (log, history.read(fixtures, contents))
-  }
-
-  log = wear_log.open(path) catch io.Error { reason: :exists, .. } {
-    fail error.other("{io.error(path, :exists)}. To go on with a run that stopped, use --resume")
-  }
-
-  (log, fixtures.map(planned => Outcome.new(planned)))
 }
 
 spec fn is_named(planned: Fixture, options: Options) -> Bool {

@@ -67,17 +67,19 @@ pub fn open(path: Path) -> HeldLog {
   HeldLog { whole_size: file.size, file, seal: Seal.of(header) }
 }
 
-// Opens an earlier run's log, keeps other runs out of it, and returns it with its contents.
-pub fn reopen(path: Path) -> (HeldLog, List<u8>) {
+pub data Reopened { log: HeldLog, contents: List<u8> }
+
+// Opens an earlier run's log, keeps other runs out of it, and reads it.
+pub fn reopen(path: Path) -> Reopened {
   claim never uses files except [files.read, io.open_appender]
   claim before io.open_appender { io.stat returned some(_) }
   claim if succeeds {
-    any io.File.read_all(_) returned found { found == result.1 and found.size > 0 }
+    any io.File.read_all(_) returned found { found == result.contents and found.size > 0 }
   }
 
   // Only what follows the last line ending counts as torn.
   claim if succeeds {
-    every at, byte in result.1 { byte != '\n' or at < result.0.whole_size }
+    every at, byte in result.contents { byte != '\n' or at < result.log.whole_size }
   }
 
   // Opening a missing log would create it, even through a link.
@@ -91,7 +93,8 @@ pub fn reopen(path: Path) -> (HeldLog, List<u8>) {
   }
 
   whole_size = if contents.find_last('\n') is some(at) { at + 1 } else { 0 }
-  (HeldLog { file, whole_size, seal: Seal.of(contents[..whole_size]) }, contents)
+  log = HeldLog { file, whole_size, seal: Seal.of(contents[..whole_size]) }
+  Reopened { log, contents }
 }
 
 fn has_only_header(log: io.Appender) -> Bool {

@@ -210,7 +210,7 @@ test "a torn row stays until the log begins, and new rows then follow the whole 
   whole = each(header_line, one_row)
   found = concat([whole, each("", good_row), tail.filter(byte => byte != '\n')])
   io.save("wear.csv", found)
-  (log, contents) = reopen("wear.csv")
+  Reopened { log, contents } = reopen("wear.csv")
   expect contents == found and io.read("wear.csv") == found
 
   with Shelf = log.begin() {
@@ -223,7 +223,7 @@ test "a torn row stays until the log begins, and new rows then follow the whole 
 
 test "whatever the disk does, a log that fails to begin keeps even its torn row" {
   io.save("wear.csv", one_row + "2027")
-  begun: OpenLog? = simulate(() => reopen("wear.csv").0.begin() catch _ { return none })
+  begun: OpenLog? = simulate(() => reopen("wear.csv").log.begin() catch _ { return none })
   text = io.read_text("wear.csv")
   match begun {
     none => expect text == one_row + "2027"
@@ -236,7 +236,7 @@ test "whatever the disk does, a log that fails to begin keeps even its torn row"
 
 test "a row that's added after the log was read isn't cut off as torn" {
   io.save("wear.csv", one_row + "2027")
-  (log, _) = reopen("wear.csv")
+  Reopened { log, .. } = reopen("wear.csv")
   io.open_to_write("wear.csv").add("\n")
   expect log.begin() fails io.Error { reason: :changed, .. }
   expect io.read_text("wear.csv") == one_row + "2027\n"
@@ -248,7 +248,7 @@ fn begin_on(found: Str) -> OpenLog {
   if found.size <= header_line.size {
     open("wear.csv").begin()
   } else {
-    reopen("wear.csv").0.begin()
+    reopen("wear.csv").log.begin()
   }
 }
 
