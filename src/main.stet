@@ -56,8 +56,93 @@ data Options {
 
 Options is cli.Cli { plan as "PLAN", log as "LOG", without as "--without NAME" }
 
+spec fn is_named(planned: Fixture, options: Options) -> Bool {
+  any name in options.without { name.text() == planned.name }
+}
+
+spec fn is_taking_part(relay: plan.Relay, options: Options) -> Bool {
+  any plan.read(_) returned lab {
+    every station in lab.stations {
+      station.fixture.relay != relay or not is_named(station.fixture, options)
+    }
+  }
+}
+
+// Each fixture is as its log left it, and is left out exactly if it's named.
+spec fn are_marked(starts: [Outcome], logged: [Outcome], options: Options) -> Bool {
+  starts.size == logged.size and every at, start in starts {
+    start.has_history_of(logged[at]) and start.is_left_out == is_named(start.fixture, options)
+  }
+}
+
+spec fn hides_no_row(outcome: Outcome) -> Bool {
+  every wear_log.parse_row(_) returned found {
+    if found is some(entry) and entry.fixture == outcome.fixture.name {
+      (outcome.drift is not none or not fixture.is_past_limit(entry.reading, outcome.fixture))
+        and (outcome.withheld_at.size > 0 or entry.discharge is not :ground_open)
+        and (outcome.missed is not none or entry.discharge is not :skipped | :unknown)
+    }
+  }
+}
+
+// Its claims are in four groups: leaving fixtures out, resuming, the devices and the log.
 fn run(options: Options) -> List<Outcome> {
-  // It fails only before any jig has moved, and none moves until its device has been greeted.
+  // Leaving out: the log isn't opened, nor any device contacted, unless the plan has each name that
+  // was given, and one more.
+  claim before opening.open_log(_, _, fixtures) {
+    plan.can_leave_out(fixtures, options.without.map(name => name.text()))
+  }
+
+  // A fixture is marked as left out exactly if it's named.
+  claim if succeeds {
+    every outcome in result { outcome.is_left_out == is_named(outcome.fixture, options) }
+  }
+
+  // Whatever the marks say, its jig isn't contacted, no row has its name, and no move or turn has
+  // its relay.
+  claim before devices.connect(lab) {
+    every station in lab.stations { not is_named(station.fixture, options) }
+  }
+
+  claim before wear_log.record(entry) {
+    every name in options.without { name.text() != entry.fixture }
+  }
+
+  claim before Jigs.insert(relay, _) { is_taking_part(relay, options) }
+  claim before Jigs.withdraw(relay, _) { is_taking_part(relay, options) }
+  claim before tester.discharge(relay) { is_taking_part(relay, options) }
+
+  // It warns exactly if it leaves a fixture unfinished without having opened the relays.
+  claim warn_of_closed_relay called
+    == (succeeds
+      and devices.connect never called
+      and any outcome in result { outcome.is_left_out and not outcome.has_run_every_cycle() })
+
+  // Resuming: each of the plan's fixtures starts where its log left it.
+  claim before opening.open_log(_, is_resumed, fixtures) {
+    is_resumed == options.resume and any plan.read(_) returned lab { fixtures == lab.fixtures() }
+  }
+
+  claim before fixture.run_all(starts, is_resumed, _) {
+    is_resumed == options.resume
+      and any opening.open_log returned opened { are_marked(starts, opened.outcomes, options) }
+  }
+
+  // The outcomes are the run's, unless the log shows that there was nothing left to run.
+  claim if succeeds {
+    fixture.run_all returned result
+      or (options.resume
+        and wear_log.HeldLog.begin never called
+        and any opening.open_log returned opened { are_marked(result, opened.outcomes, options) }
+        and every outcome in result { outcome.has_run_every_cycle() or outcome.is_left_out })
+  }
+
+  // Whatever happens in this run, no drift or missed discharge that was in the log is hidden.
+  claim if succeeds and options.resume {
+    every outcome in result { hides_no_row(outcome) }
+  }
+
+  // The devices: it fails only before any jig has moved, and none moves until it has been greeted.
   claim if fails { fixture.run_all never called }
   claim before fixture.run_all(starts, _, _) {
     any devices.connect(lab) returned _ {
@@ -74,67 +159,13 @@ fn run(options: Options) -> List<Outcome> {
     }
   }
 
-  // Nor is the jig of one that's left out.
-  claim before devices.connect(lab) {
-    every station in lab.stations { not is_named(station.fixture, options) }
-  }
-
-  // Each of the plan's fixtures starts where its log left it, and is left out exactly if it's
-  // named.
-  claim before fixture.run_all(starts, is_resumed, _) {
-    is_resumed == options.resume
-      and any opening.open_log returned opened { are_marked(starts, opened.outcomes, options) }
-  }
-
-  claim if succeeds {
-    every outcome in result { outcome.is_left_out == is_named(outcome.fixture, options) }
-  }
-
-  // Whatever the marks say, no row has a name that was given, and no move or turn has its relay.
-  claim before wear_log.record(entry) {
-    every name in options.without { name.text() != entry.fixture }
-  }
-
-  claim before Jigs.insert(relay, _) { is_taking_part(relay, options) }
-  claim before Jigs.withdraw(relay, _) { is_taking_part(relay, options) }
-  claim before tester.discharge(relay) { is_taking_part(relay, options) }
-
-  // The log isn't opened, nor any device contacted, unless the plan has each name and one more.
-  claim before opening.open_log(_, _, fixtures) {
-    plan.can_leave_out(fixtures, options.without.map(name => name.text()))
-  }
-
-  claim before opening.open_log(_, is_resumed, fixtures) {
-    is_resumed == options.resume and any plan.read(_) returned lab { fixtures == lab.fixtures() }
-  }
-
-  // Nor does any move until the log has been synced, and has taken a write or has room for one.
+  // The log: no jig moves until it has been synced, and has taken a write or has room for one.
   claim before fixture.run_all {
     (io.Appender.add returned _ or wear_log.can_grow returned true) and io.Appender.sync returned _
   }
 
   // A run that's refused has written nothing, unless it was refused as it began the log.
   claim if fails { wear_log.HeldLog.begin never returned _ }
-
-  // The outcomes are the run's, unless the log shows that there was nothing left to run.
-  claim if succeeds {
-    fixture.run_all returned result
-      or (options.resume
-        and wear_log.HeldLog.begin never called
-        and any opening.open_log returned opened { are_marked(result, opened.outcomes, options) }
-        and every outcome in result { outcome.has_run_every_cycle() or outcome.is_left_out })
-  }
-
-  // It warns exactly if it leaves a fixture unfinished without having opened the relays.
-  claim warn_of_closed_relay called
-    == (succeeds
-      and devices.connect never called
-      and any outcome in result { outcome.is_left_out and not outcome.has_run_every_cycle() })
-
-  // Whatever happens in this run, no drift or missed discharge that was in the log is hidden.
-  claim if succeeds and options.resume {
-    every outcome in result { hides_no_row(outcome) }
-  }
 
   opening.check_paths(options.plan.path(), options.log.path())
   lab = settings.load(() => plan.read(cli.given<Options>().plan.path()))
@@ -160,34 +191,6 @@ fn run(options: Options) -> List<Outcome> {
 // An earlier run may have ended in a turn of a fixture that's now left out.
 fn warn_of_closed_relay() {
   Log.line("matecycle: the tester wasn't contacted, so a relay may still be closed")
-}
-
-spec fn is_named(planned: Fixture, options: Options) -> Bool {
-  any name in options.without { name.text() == planned.name }
-}
-
-spec fn is_taking_part(relay: plan.Relay, options: Options) -> Bool {
-  any plan.read(_) returned lab {
-    every station in lab.stations {
-      station.fixture.relay != relay or not is_named(station.fixture, options)
-    }
-  }
-}
-
-spec fn are_marked(starts: [Outcome], logged: [Outcome], options: Options) -> Bool {
-  starts.size == logged.size and every at, start in starts {
-    start.has_history_of(logged[at]) and start.is_left_out == is_named(start.fixture, options)
-  }
-}
-
-spec fn hides_no_row(outcome: Outcome) -> Bool {
-  every wear_log.parse_row(_) returned found {
-    if found is some(entry) and entry.fixture == outcome.fixture.name {
-      (outcome.drift is not none or not fixture.is_past_limit(entry.reading, outcome.fixture))
-        and (outcome.withheld_at.size > 0 or entry.discharge is not :ground_open)
-        and (outcome.missed is not none or entry.discharge is not :skipped | :unknown)
-    }
-  }
 }
 
 fn run_and_report(options: Options) -> u8 {
