@@ -33,6 +33,12 @@ pub type Turn =
   | locked_out       // An earlier turn went wrong, so the tester wasn't used.
   | failed(Finding)  // The tester may still be switched to this fixture.
 
+// What a ground check found. One that's too old read closed, but can't be fired on.
+type Ground = closed | open | too_old
+
+// Where in its turn the tester failed.
+type Fault = before_release | in_release(Finding)
+
 // Waits for the tester, and discharges into the fixture's mated pins if its ground is closed.
 pub fn discharge(relay: Relay) -> Turn {
   claim take_turn.calls.size <= 1
@@ -74,7 +80,6 @@ fn take_turn(relay: Relay) -> Turn {
   claim before Tester.fire(_) { Tester.release.calls.size == Tester.select.calls.size - 1 }
   claim Tester.fire.calls.size
     == if last Tester.check_ground returned :closed and is_last_check_fresh() { 1 } else { 0 }
-  claim Tester.fire.calls.size <= 1
 
   // The ground is checked a second time exactly when the first check read closed and was too old,
   // and the tester then confirmed RELEASE and SELECT.
@@ -115,55 +120,72 @@ fn take_turn(relay: Relay) -> Turn {
   claim (result is :failed(_)) == (has_unconfirmed_command() or is_too_old(1))
   claim result is not :canceled
   claim if result is not :delivered | :failed(_) { Tester.fire never called }
-  claim if result is :locked_out | :canceled { Tester.select never called }
+  claim if result is :locked_out { Tester.select never called }
 
   var key = Interlock.reserve() else return :locked_out
-  var found = switch_and_fire(edit key, relay)
-  if found is none {
-    // The turn starts over, so that a repeat of the old answer can't pass for the new one.
-    if not release(edit key) { return :failed(:unknown) }
-    found = switch_and_fire(edit key, relay)
+  turn = fire_if_grounded(edit key, relay) catch fault {
+    // The other fixtures are told first, as RELEASE may take a minute.
+    Interlock.trip()
+    match fault {
+      :before_release => {
+        _ = key.release()
+        return :failed(:unknown)
+      }
+
+      // A command that fails is never sent again.
+      :in_release(finding) => return :failed(finding)
+    }
   }
 
-  if found is none {
-    Log.line(
-      "matecycle: both ground checks of relay {relay} were over 5 seconds old, too old to fire on"
-    )
-  }
-
-  finding = found else :unknown
-
-  // The other fixtures are told first, as RELEASE may take a minute.
-  if finding is :unknown { Interlock.trip() }
-  if not release(edit key) or finding is :unknown { return :failed(finding) }
   Interlock.free(take key)
-  if finding is :delivered { :delivered } else { :ground_open }
+  turn
 }
 
-// Returns none if the ground read closed, but that check was too old to fire on.
-fn switch_and_fire(edit key: Key, relay: Relay) -> Finding? {
+// Sends a turn's commands, up to its last RELEASE. It stops as soon as the tester fails.
+fn fire_if_grounded(edit key: Key, relay: Relay) -> Turn {
   proved require key.is_at_rest()
 
-  if key.select(relay) is not :done { return :unknown }
+  var ground = select_and_check(edit key, relay)
+  if ground is :too_old {
+    // The turn starts over, so that a repeat of the old answer can't pass for the new one.
+    if key.release() is not :done { fail Fault.in_release(:unknown) }
+    ground = select_and_check(edit key, relay)
+  }
+
+  match ground {
+    :closed => {
+      if key.fire(relay) is not :done { fail Fault.before_release }
+      if key.release() is not :done { fail Fault.in_release(:delivered) }
+      :delivered
+    }
+    :open => {
+      if key.release() is not :done { fail Fault.in_release(:ground_open) }
+      :ground_open
+    }
+    :too_old => {
+      Log.line(
+        "matecycle: both ground checks of relay {relay} were over 5 seconds old, too old to fire on"
+      )
+      fail Fault.before_release
+    }
+  }
+}
+
+fn select_and_check(edit key: Key, relay: Relay) -> Ground {
+  proved require key.is_at_rest()
+
+  if key.select(relay) is not :done { fail Fault.before_release }
 
   // Unlike `Clock.monotonic`, this clock keeps counting while the machine is asleep.
   sent_at = Process.read_clock(:since_boot)
   match key.check_ground(relay) {
-    :closed => {}
-    :open => return :ground_open
-    :failed | :timed_out | :canceled | :malformed | :cut_short(_) => return :unknown
+    :closed => {
+      age = Process.read_clock(:since_boot) - sent_at
+      if age > max_check_age_nanos { :too_old } else { :closed }
+    }
+    :open => :open
+    :failed | :timed_out | :canceled | :malformed | :cut_short(_) => fail Fault.before_release
   }
-
-  if Process.read_clock(:since_boot) - sent_at > max_check_age_nanos { return none }
-  if key.fire(relay) is :done { :delivered } else { :unknown }
-}
-
-fn release(edit key: Key) -> Bool {
-  proved require key.last_sent is not :release
-
-  is_confirmed = key.release() is :done
-  if not is_confirmed { Interlock.trip() }
-  is_confirmed
 }
 
 // The clock's last two readings, which are in nanoseconds, are at most 5 seconds apart.
