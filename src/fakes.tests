@@ -3,7 +3,7 @@ import sim
 import ./fixture { Jigs }
 import ./plan { Count, Relay }
 import ./tester { Tester }
-import ./wear_log { Reading }
+import ./wear_row { Reading }
 
 pub shared type FakeLab {
   // What each fixture's next ground checks read, where true is closed. After those it's closed.

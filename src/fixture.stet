@@ -6,7 +6,8 @@ import ./interlock { Interlock, Latch }
 import ./outcome { Outcome, Stop }
 import ./plan { Count, Fixture, Relay }
 import ./tester { Tester }
-import ./wear_log { Discharge, Entry, Reading }
+import ./wear_log
+import ./wear_row { Discharge, Entry, Reading }
 
 pub port Jigs {
   insert(relay: Relay, cycle: Count) within 1m -> done | failed

@@ -3,7 +3,7 @@ import system { unquoted_line }
 import ./fixture { is_past_limit }
 import ./outcome { Outcome }
 import ./plan { Count, Fixture, Name }
-import ./wear_log { Entry }
+import ./wear_row { Entry }
 
 pub type Problem =
   | wrong_header
@@ -54,7 +54,7 @@ pub fn read(fixtures: [Fixture], log: [u8]) -> List<Outcome> {
     }
   }
 
-  if not log.starts_with(wear_log.header) { fail BadLine { number: 1, problem: :wrong_header } }
+  if not log.starts_with(wear_row.header) { fail BadLine { number: 1, problem: :wrong_header } }
   lines = log.split('\n').list()
   replay(fixtures, lines[1..lines.size - 1])
 }
@@ -62,7 +62,7 @@ pub fn read(fixtures: [Fixture], log: [u8]) -> List<Outcome> {
 fn replay(fixtures: [Fixture], rows: [[u8]]) -> List<Outcome> {
   proved require plan.are_distinct(fixtures)
   claim if succeeds {
-    result.size == fixtures.size and wear_log.parse_row.calls.size == rows.size
+    result.size == fixtures.size and wear_row.parse.calls.size == rows.size
   }
 
   claim if succeeds {
@@ -76,13 +76,13 @@ fn replay(fixtures: [Fixture], rows: [[u8]]) -> List<Outcome> {
 
   // No row is passed over as nobody's.
   claim if succeeds {
-    every wear_log.parse_row(_) returned found {
+    every wear_row.parse(_) returned found {
       any planned in fixtures { found?.fixture == planned.name }
     }
   }
 
   // Each row is read once, in order.
-  claim before wear_log.parse_row(line) { rows.get(wear_log.parse_row.calls.size) == line }
+  claim before wear_row.parse(line) { rows.get(wear_row.parse.calls.size) == line }
 
   // Names differ, so a row is only one fixture's.
   prove every i in 0..fixtures.size {
@@ -98,7 +98,7 @@ fn replay(fixtures: [Fixture], rows: [[u8]]) -> List<Outcome> {
 }
 
 fn add_row(edit outcomes: [Outcome], row: [u8]) {
-  entry = wear_log.parse_row(row) else fail Problem.bad_row
+  entry = wear_row.parse(row) else fail Problem.bad_row
   at = outcomes.find_where(outcome => outcome.fixture.name == entry.fixture)
     else fail Problem.unknown_name(entry.fixture)
   add_entry(edit outcomes[at], entry)
@@ -142,10 +142,10 @@ pub spec fn is_as_logged(outcome: Outcome) -> Bool {
 
 spec fn is_at_last_row(outcome: Outcome) -> Bool {
   name = outcome.fixture.name
-  every wear_log.parse_row(_) returned found {
+  every wear_row.parse(_) returned found {
     found is some(entry) and (entry.fixture != name or entry.cycle <= outcome.cycles_run)
   }
-    and (outcome.cycles_run > 0) == any wear_log.parse_row(_) returned some(entry) {
+    and (outcome.cycles_run > 0) == any wear_row.parse(_) returned some(entry) {
       entry.fixture == name and entry.cycle == outcome.cycles_run
     }
 }
@@ -153,13 +153,13 @@ spec fn is_at_last_row(outcome: Outcome) -> Bool {
 // The outcome has each mark exactly if one of its fixture's rows calls for it.
 spec fn has_logged_marks(outcome: Outcome) -> Bool {
   name = outcome.fixture.name
-  (outcome.drift is not none) == any wear_log.parse_row(_) returned some(entry) {
+  (outcome.drift is not none) == any wear_row.parse(_) returned some(entry) {
     entry.fixture == name and is_past_limit(entry.reading, outcome.fixture)
   }
-    and (outcome.withheld_at.size > 0) == any wear_log.parse_row(_) returned some(entry) {
+    and (outcome.withheld_at.size > 0) == any wear_row.parse(_) returned some(entry) {
       entry.fixture == name and entry.discharge is :ground_open
     }
-    and (outcome.missed is not none) == any wear_log.parse_row(_) returned some(entry) {
+    and (outcome.missed is not none) == any wear_row.parse(_) returned some(entry) {
       entry.fixture == name and entry.discharge is :skipped | :unknown
     }
 }

@@ -73,7 +73,7 @@ test "a total can be changed to any that the rows don't pass" {
 }
 
 test "any bytes after the header are read or refused" (rest: List<u8>) {
-  _ = read(fixtures, concat([wear_log.header, rest])) catch bad {
+  _ = read(fixtures, concat([wear_row.header, rest])) catch bad {
     expect 2 <= bad.number <= 1 + rest.count(byte => byte == '\n')
     return
   }

@@ -14,6 +14,7 @@ import ./roster
 import ./summary
 import ./tester { Tester }
 import ./wear_log
+import ./wear_row
 
 // There's no way around the functions whose claims keep the rules.
 claim never uses Tester except [tester.take_turn]
@@ -76,7 +77,7 @@ spec fn are_marked(starts: [Outcome], logged: [Outcome], options: Options) -> Bo
 }
 
 spec fn hides_no_row(outcome: Outcome) -> Bool {
-  every wear_log.parse_row(_) returned found {
+  every wear_row.parse(_) returned found {
     if found is some(entry) and entry.fixture == outcome.fixture.name {
       (outcome.drift is not none or not fixture.is_past_limit(entry.reading, outcome.fixture))
         and (outcome.withheld_at.size > 0 or entry.discharge is not :ground_open)

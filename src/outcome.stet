@@ -1,6 +1,6 @@
 // What happened to one fixture in a run, and in any that it resumes.
 import ./plan { Count, Fixture, Milliohms }
-import ./wear_log { Discharge, Reading }
+import ./wear_row { Discharge, Reading }
 
 // Why a fixture stopped early, and how that left the cycle that it was in.
 pub table Stop        | message: LogLine {

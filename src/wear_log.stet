@@ -1,33 +1,12 @@
-// The wear log, a CSV file that every fixture adds a row to after each cycle.
-import csv
+// The wear log's file, which every fixture adds a row to after each cycle.
 import error
 import io
 import semaphore
 import system { Disk }
 import tasks
-import time
 import unix { Process }
-import ./plan { Count, Milliohms, Name }
 import ./seal { Seal }
-
-pub const header = "time,fixture,cycle,milliohms,discharge\n"
-
-// A contact that has worn through has no resistance to measure.
-pub type Reading = milliohms(Milliohms) | open_circuit
-
-pub Reading is Shown {
-  fn text(self) -> Text {
-    match self {
-      :milliohms(amount) => amount.text()
-      :open_circuit => "open_circuit"
-    }
-  }
-}
-
-// What became of a cycle's discharge. It's unknown if an earlier run may have given it.
-pub type Discharge = not_due | delivered | ground_open | skipped | unknown
-
-pub data Entry { fixture: Name, cycle: Count, reading: Reading, discharge: Discharge }
+import ./wear_row { Entry, header }
 
 // A write waits for the disk, so the fixtures take turns. This has one permit.
 pub shared port Line = semaphore.Semaphore
@@ -196,7 +175,7 @@ fn append(entry: Entry) -> Bool {
   // It writes this entry's row once, and nothing else.
   claim before io.Appender.add(_, bytes) {
     io.Appender.add never called
-      and any row(written, _) returned text { written == entry and bytes == text.bytes }
+      and any wear_row.format(written, _) returned text { written == entry and bytes == text.bytes }
   }
 
   // The row is on the disk before it's confirmed, and before any other can follow it.
@@ -206,52 +185,11 @@ fn append(entry: Entry) -> Bool {
   }
 
   var (file, seal) = Shelf.take_out() else return false
-  line = row(entry, "{Clock.now()}")
+  line = wear_row.format(entry, "{Clock.now()}")
   seal.check(file.file)
   file.add(line)
   seal.extend(file.file, line)
   file.sync()
   Shelf.put_back(file, seal)
   true
-}
-
-// The last cell is always a word, so that a reader can spot a row that a power cut has torn.
-fn row(entry: Entry, written_at: Str) -> Text {
-  var writer = csv.Writer.for_people(',', line_ending: :lf)
-  writer.write_row([
-    written_at,
-    entry.fixture,
-    "{entry.cycle}",
-    "{entry.reading}",
-    entry.discharge.name,
-  ])
-  writer.take_text()
-}
-
-// Reads a line without its LF. It returns none unless `row` would write exactly that line.
-pub fn parse_row(line: [u8]) -> Entry? {
-  text = try line.utf8()
-  rows = csv.rows(text, ',') catch _ { return none }
-  [[written_at, name, cycle, reading, discharge]] = rows else return none
-  entry = Entry {
-    fixture: try Name.of(csv.unescape_formula(name)),
-    cycle: try Count.of(try cycle.to_int()),
-    reading: try parse_reading(reading),
-    discharge: try Discharge.from_name(discharge),
-  }
-
-  if is_time(written_at) and row(entry, written_at) == "{text}\n" { entry } else { none }
-}
-
-fn parse_reading(cell: Str) -> Reading? {
-  if cell == "open_circuit" { return :open_circuit }
-  amount = try Milliohms.read(cell)
-  if amount < 0 { none } else { :milliohms(amount) }
-}
-
-// A time is in UTC, to three or six places.
-fn is_time(cell: Str) -> Bool {
-  moment = time.parse(cell) else return false
-  shortest = "{moment}"
-  cell == shortest or (moment.micros() % 1000 == 0 and cell == shortest.replace("Z", "000Z"))
 }

@@ -2,99 +2,12 @@ import file_details
 import system { FakeDisk }
 import unix { FakeProcess }
 import ./helpers/logs { saved_rows }
+import ./plan { Count, Name }
+import ./wear_row { entry, good_row }
 
 with Fs, Disk, FileInfo, FileControl = FakeDisk.new(),
   Line = semaphore.Semaphore.new(1),
   Process = FakeProcess.new()
-
-fn entry(fixture: Name, cycle: Count) -> Entry {
-  Entry { fixture, cycle, reading: :milliohms(12.5), discharge: :not_due }
-}
-
-test "a row has the time, the fixture, the cycle, the reading and the discharge" {
-  expect row(entry("usb-a", 7), "{Moment.epoch()}")
-    == "1970-01-01T00:00:00.000Z,usb-a,7,12.500,not_due\n"
-
-  worn = Entry { fixture: "lot 4, left", cycle: 8, reading: :open_circuit, discharge: :ground_open }
-  expect row(worn, "{Moment.epoch()}")
-    == "1970-01-01T00:00:00.000Z,\"lot 4, left\",8,open_circuit,ground_open\n"
-}
-
-// Otherwise two fixtures' rows could be taken for one's, with every cycle number twice.
-test "a row reads back as its entry, so different names stay different" (written: Entry) {
-  expect_read_back(written)
-}
-
-test "names that need quoting or escaping read back" {
-  expect_read_back(
-    entry(each("=a", "'=a", "''=a", "'a", "-5 kr", "a,=b", "a,'=b", `a"b`, " a "), 1)
-  )
-}
-
-fn expect_read_back(written: Entry) {
-  text = row(written, "{Moment.epoch()}")
-  rows = csv.rows(text, ',')
-  expect text.count("\n") == 1 and text.ends_with("\n") and rows.size == 1
-  expect rows[0][1..].map(cell => csv.unescape_formula(cell))
-    == [written.fixture, "{written.cycle}", "{written.reading}", written.discharge.name]
-}
-
-test "any row that a run writes is parsed as its entry" (written: Entry, micros: u32) {
-  line = row(written, "{Moment.epoch() + 1us * Int(micros)}").trim_suffix("\n")
-
-  // A jig's negative reading never reaches the log.
-  is_negative = written.reading is :milliohms(amount) and amount < 0
-  expect parse_row(line) == if is_negative { none } else { written }
-}
-
-test "a name that needs quoting or escaping is parsed as itself" {
-  written =
-    entry(each("=a", "'=a", "''=a", "'a", "-12V", "-5", "a,=b", "a,'=b", `a"b`, " a ", "é@"), 1)
-  expect parse_row(row(written, "{Moment.epoch()}").trim_suffix("\n")) == written
-}
-
-const good_row = "2027-01-07T08:13:27.213617Z,a,7,12.500,not_due"
-
-test "a row's time has three places or six" {
-  expect parse_row(good_row.replace("617", each("617", "000", ""))) == entry("a", 7)
-}
-
-const row_mistakes: List<(Text, Text)> = [
-  (good_row, ""),
-  ("2027", "\u{feff}2027"),
-  ("not_due", "not_due\r"),
-  ("not_due", "not_due,"),
-  (",not_due", ""),
-  ("not_due", "not_du"),
-  ("not_due", "NOT_DUE"),
-  ("01-07", "02-30"),
-  ("T", " "),
-  ("Z", "+00:00"),
-  (".213617", ""),
-  ("617", "617000"),
-  (",a,", ",,"),
-  (",a,", `,"a",`),
-  (",a,", `,"a,`),
-  (",a,", ",=a,"),
-  (",a,", ", a,"),
-  (",a,", ",a\u{0},"),
-  (",7,", ",0,"),
-  (",7,", ",07,"),
-  (",7,", ",+7,"),
-  (",7,", ",99999999999999999999,"),
-  ("12.500", "12.5"),
-  ("12.500", "012.500"),
-  ("12.500", "-0.000"),
-  ("12.500", "OPEN"),
-  ("12.500", ""),
-]
-
-test "a row that's nearly as a run writes it isn't parsed" {
-  (good, bad) = row_mistakes[each(0..row_mistakes.size)]
-  expect parse_row(good_row.replace(good, bad)) is none
-}
-
-expect parse_row(good_row.bytes.replace(",a,", [',', 0xff, ','])) is none
 
 test "the header is written once, before the first row" {
   with Shelf = open("wear.csv").begin() {
@@ -106,21 +19,19 @@ test "the header is written once, before the first row" {
   expect lines.size == 3 and lines[0] == "time,fixture,cycle,milliohms,discharge"
 }
 
-const header_line = logs.header
-
-type Cut = Int where 0 <= it <= header_line.size
+type Cut = Int where 0 <= it <= logs.header.size
 
 // The file has the header line, less its last bytes, and then other bytes.
 test "a file is taken exactly if it's empty or just the header line, and else is left untouched" (
   cut: Cut,
   rest: List<u8>,
 ) {
-  found = concat([header_line.bytes[..header_line.size - cut], rest])
+  found = concat([logs.header.bytes[..logs.header.size - cut], rest])
   io.save("wear.csv", found)
-  if found.is_empty() or found == header_line.bytes {
+  if found.is_empty() or found == logs.header.bytes {
     with Shelf = open("wear.csv").begin() { expect record(entry("a", 1)) }
     text = io.read_text("wear.csv")
-    expect text.starts_with(header_line)
+    expect text.starts_with(logs.header)
       and text.lines().size == 2
       and saved_rows("a") == ["1,12.500,not_due"]
   } else {
@@ -131,13 +42,13 @@ test "a file is taken exactly if it's empty or just the header line, and else is
 
 test "a file that's nearly the header line is refused" {
   found = each(
-    header_line.upper_ascii(),
-    header_line.trim(),
-    header_line.replace("\n", "\r"),
-    header_line.replace("\n", "\r\n"),
-    header_line + "\n",
-    header_line + header_line,
-    header_line + "2027-01-07T08:13:27.213617Z,a,1,10.001,not_due\n",
+    logs.header.upper_ascii(),
+    logs.header.trim(),
+    logs.header.replace("\n", "\r"),
+    logs.header.replace("\n", "\r\n"),
+    logs.header + "\n",
+    logs.header + logs.header,
+    logs.header + "2027-01-07T08:13:27.213617Z,a,1,10.001,not_due\n",
   )
 
   io.save("wear.csv", found)
@@ -146,25 +57,25 @@ test "a file that's nearly the header line is refused" {
 }
 
 test "a log with just its header can't begin if it may not grow" {
-  io.save("wear.csv", header_line)
-  Process.limits[:file_size] = (each(0, header_line.size), 1000)
+  io.save("wear.csv", logs.header)
+  Process.limits[:file_size] = (each(0, logs.header.size), 1000)
   expect open("wear.csv").begin() fails io.Error { reason: :full, .. }
 }
 
 test "a log with just its header can't begin if it has been added to since it was opened" {
-  io.save("wear.csv", header_line)
+  io.save("wear.csv", logs.header)
   log = open("wear.csv")
   io.open_to_write("wear.csv").add("a note\n")
   expect log.begin() fails io.Error { reason: :changed, .. }
 }
 
 test "whatever the disk does, beginning leaves a log with just its header as it was" {
-  io.save("wear.csv", header_line)
+  io.save("wear.csv", logs.header)
   simulate(() => {
     _ = open("wear.csv").begin() catch _ { return }
   })
 
-  expect io.read_text("wear.csv") == header_line
+  expect io.read_text("wear.csv") == logs.header
 }
 
 test "a log that has rows, or is in use, is refused" {
@@ -202,12 +113,12 @@ test "reopening refuses a log that's missing, empty or in use, and creates nothi
   }
 }
 
-const one_row = header_line + good_row + "\n"
+const one_row = logs.header + good_row + "\n"
 
 test "a torn row stays until the log begins, and new rows then follow the whole ones" (
   tail: List<u8>,
 ) {
-  whole = each(header_line, one_row)
+  whole = each(logs.header, one_row)
   found = concat([whole, each("", good_row), tail.filter(byte => byte != '\n')])
   io.save("wear.csv", found)
   Reopened { log, contents } = reopen("wear.csv")
@@ -245,7 +156,7 @@ test "a row that's added after the log was read isn't cut off as torn" {
 // Begins a new log, or one that an earlier run left like this.
 fn begin_on(found: Str) -> OpenLog {
   io.save("wear.csv", found)
-  if found.size <= header_line.size {
+  if found.size <= logs.header.size {
     open("wear.csv").begin()
   } else {
     reopen("wear.csv").log.begin()
@@ -270,7 +181,7 @@ test "no row is added once the log's bytes differ from those that the run left i
   byte: u8,
   keeps_time: Bool,
 ) {
-  with Shelf = begin_on(each("", header_line, one_row, one_row + "2027")) {
+  with Shelf = begin_on(each("", logs.header, one_row, one_row + "2027")) {
     for cycle in 1..=rows { expect record(entry("b", cycle)) }
     left = io.read("wear.csv")
     var saved = copy left
@@ -304,7 +215,7 @@ test "a save that comes while a row is waiting for the disk is noticed by the ne
 }
 
 test "a log that's read, copied, linked or touched goes on taking rows" {
-  with Shelf = begin_on(each("", header_line, one_row, one_row + "2027")) {
+  with Shelf = begin_on(each("", logs.header, one_row, one_row + "2027")) {
     expect record(entry("b", 1))
     _ = tasks.sleep(1s)
     now = system.FileTime.of(Clock.now())
