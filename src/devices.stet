@@ -7,7 +7,7 @@ import tasks
 import ./fixture { Jigs }
 import ./plan { Count, Milliohms, Plan, Relay }
 import ./tester { Tester }
-import ./wear_row
+import ./wear_row { Reading }
 
 const greeting_time = 10s
 
@@ -131,13 +131,9 @@ fn RealJigs.link(self, relay: Relay) -> read Link {
   @links.get(relay) else panic("every fixture in the plan has been connected")
 }
 
-fn parse_reading(answer: Str) -> wear_row.Reading? {
-  if answer == "OPEN" { return :open_circuit }
-  amount = try Milliohms.read(answer)
-  if amount < 0 { none } else { :milliohms(amount) }
-}
+fn parse_reading(answer: Str) -> Reading? { Reading.parse(answer, open_word: "OPEN") }
 
-spec fn is_reading_of(reading: wear_row.Reading, answer: Str) -> Bool {
+spec fn is_reading_of(reading: Reading, answer: Str) -> Bool {
   match reading {
     :milliohms(amount) => amount >= 0 and Milliohms.read(answer) == amount
     :open_circuit => answer == "OPEN"

@@ -17,6 +17,13 @@ pub Reading is Shown {
   }
 }
 
+// The log and the jigs each have a word of their own for an open circuit.
+pub fn Reading.parse(text: Str, open_word: Str) -> Reading? {
+  if text == open_word { return :open_circuit }
+  amount = try Milliohms.read(text)
+  if amount < 0 { none } else { :milliohms(amount) }
+}
+
 // What became of a cycle's discharge. It's unknown if an earlier run may have given it.
 pub type Discharge = not_due | delivered | ground_open | skipped | unknown
 
@@ -43,17 +50,11 @@ pub fn parse(line: [u8]) -> Entry? {
   entry = Entry {
     fixture: try Name.of(csv.unescape_formula(name)),
     cycle: try Count.of(try cycle.to_int()),
-    reading: try parse_reading(reading),
+    reading: try Reading.parse(reading, open_word: "open_circuit"),
     discharge: try Discharge.from_name(discharge),
   }
 
   if is_time(written_at) and format(entry, written_at) == "{text}\n" { entry } else { none }
-}
-
-fn parse_reading(cell: Str) -> Reading? {
-  if cell == "open_circuit" { return :open_circuit }
-  amount = try Milliohms.read(cell)
-  if amount < 0 { none } else { :milliohms(amount) }
 }
 
 // A time is in UTC, to three or six places.
