@@ -5,7 +5,7 @@ import semaphore
 import system { Disk }
 import tasks
 import unix { Process }
-import ./seal { Seal }
+import ./sealed_file { SealedFile }
 import ./wear_row { Entry, header }
 
 // A write waits for the disk, so the fixtures take turns. This has one permit.
@@ -15,35 +15,31 @@ pub shared port Line = semaphore.Semaphore
 // follows a lost or torn one.
 pub shared port Shelf = OpenLog { take_out, put_back }
 
-pub type OpenLog { file: (io.Appender, Seal)? }
+pub type OpenLog { file: SealedFile? }
 
-fn OpenLog.take_out(edit self) -> (io.Appender, Seal)? { @file.take() }
+fn OpenLog.take_out(edit self) -> SealedFile? { @file.take() }
 
-fn OpenLog.put_back(edit self, take file: io.Appender, seal: Seal) { @file = (file, seal) }
+fn OpenLog.put_back(edit self, take file: SealedFile) { @file = file }
 
 // A log that this run has to itself, and hasn't changed. Any bytes past `whole_size` are a torn
-// row.
-pub type HeldLog {
-  file: io.Appender,
-  pub readonly whole_size: Size,
-  seal: Seal,  // This is of the log as it will be once it has begun.
-}
+// row. Its seal is of the log as it will be once it has begun.
+pub type HeldLog { file: SealedFile, pub readonly whole_size: Size }
 
 // Opens a new or empty file, and keeps other runs out of it. A second run's rows would start again
 // from cycle 1, so it fails if the file has anything in it but the header.
 pub fn open(path: Path) -> HeldLog {
   claim never uses files except [files.read, io.open_appender]
-  claim if succeeds and result.file.size > 0 {
-    result.file.size == header.size
+  claim if succeeds and result.file.appender.size > 0 {
+    result.file.appender.size == header.size
       and any io.File.read_exact(_, at, _) returned found { at == 0 and found == header.bytes }
   }
 
-  claim if succeeds { result.whole_size == result.file.size }
+  claim if succeeds { result.whole_size == result.file.appender.size }
 
-  file = io.open_appender(path, wait: 0s)
-  if file.size > 0 and not has_only_header(file) { fail io.error(path, :exists) }
+  appender = io.open_appender(path, wait: 0s)
+  if appender.size > 0 and not has_only_header(appender) { fail io.error(path, :exists) }
   refuse_if_printed_to(path)
-  HeldLog { whole_size: file.size, file, seal: Seal.of(header) }
+  HeldLog { whole_size: appender.size, file: SealedFile.new(appender, header) }
 }
 
 pub data Reopened { log: HeldLog, contents: List<u8> }
@@ -63,16 +59,16 @@ pub fn reopen(path: Path) -> Reopened {
 
   // Opening a missing log would create it, even through a link.
   if io.stat(path) is none { fail io.error(path, :missing) }
-  file = io.open_appender(path, wait: 0s)
+  appender = io.open_appender(path, wait: 0s)
   refuse_if_printed_to(path)
 
-  contents = file.file.read_all()
+  contents = appender.file.read_all()
   if contents.is_empty() {
     fail error.other("{path.display()} is empty, so there's nothing to resume")
   }
 
   whole_size = if contents.find_last('\n') is some(at) { at + 1 } else { 0 }
-  log = HeldLog { file, whole_size, seal: Seal.of(contents[..whole_size]) }
+  log = HeldLog { file: SealedFile.new(appender, contents[..whole_size]), whole_size }
   Reopened { log, contents }
 }
 
@@ -98,7 +94,7 @@ pub fn HeldLog.close_unchanged(take self) {
   claim if succeeds { io.Appender.sync returned _ }
 
   var file = take @file
-  file.sync()
+  file.appender.sync()
 }
 
 // Saves the header unless it's there, and removes any torn row. It fails if the disk is full.
@@ -111,39 +107,43 @@ pub fn HeldLog.begin(take self) -> OpenLog {
 
   // It removes only a torn row, and only once the rest is on the disk.
   claim before io.Appender.cut_to(_, size) {
-    size == @whole_size and size < @file.size and io.Appender.sync returned _
+    size == @whole_size and size < @file.appender.size and io.Appender.sync returned _
   }
 
-  is_torn = @file.size > @whole_size
+  is_torn = @file.appender.size > @whole_size
   var file = take @file
-  if file.size == 0 { file.add(header) } else if not can_grow(file) { fail file.file.error(:full) }
+  if file.appender.size == 0 {
+    file.appender.add(header)
+  } else if not can_grow(file.appender) {
+    fail file.appender.file.error(:full)
+  }
 
   // A run that was killed may not have synced its last row. If a power cut lost that row, the next
   // run would take the cycle after it for a new one, and could zap it again.
-  file.sync()
-  if is_torn { remove_torn_row(file, @whole_size, @seal) } else { OpenLog { file: (file, @seal) } }
+  file.appender.sync()
+  if is_torn { remove_torn_row(file, @whole_size) } else { OpenLog { file } }
 }
 
 // A refused run leaves the log as it was. So this fails only if the row is still there, and after
 // any other failure it returns a log that takes no rows.
-fn remove_torn_row(take file: io.Appender, whole_size: Size, seal: Seal) -> OpenLog {
+fn remove_torn_row(take file: SealedFile, whole_size: Size) -> OpenLog {
   claim if fails {
     any io.File.size(_) returned size { size > whole_size }
   }
 
   {
-    file.cut_to(whole_size)
+    file.appender.cut_to(whole_size)
     Log.line("matecycle: removed a torn row from the end of the log")
-    file.sync()
+    file.appender.sync()
   } catch e {
-    is_still_there = (file.file.size() > whole_size) catch _ { false }
+    is_still_there = (file.appender.file.size() > whole_size) catch _ { false }
     if is_still_there { fail e }
     Log.line("matecycle: the wear log failed as its torn row was removed: {e}")
     warn_if_changed(e)
     return OpenLog { file: none }
   }
 
-  OpenLog { file: (file, seal) }
+  OpenLog { file }
 }
 
 // This asks, since a trial write could leave the log changed by a run that's then refused.
@@ -180,16 +180,13 @@ fn append(entry: Entry) -> Bool {
 
   // The row is on the disk before it's confirmed, and before any other can follow it.
   claim (succeeds and result) == Shelf.put_back called
-  claim before Shelf.put_back(_, _) {
+  claim before Shelf.put_back(_) {
     io.Appender.add returned _ and after io.Appender.add returned _ { io.Appender.sync returned _ }
   }
 
-  var (file, seal) = Shelf.take_out() else return false
-  line = wear_row.format(entry, "{Clock.now()}")
-  seal.check(file.file)
-  file.add(line)
-  seal.extend(file.file, line)
-  file.sync()
-  Shelf.put_back(file, seal)
+  var file = Shelf.take_out() else return false
+  file.add(wear_row.format(entry, "{Clock.now()}"))
+  file.appender.sync()
+  Shelf.put_back(file)
   true
 }
