@@ -209,8 +209,11 @@ fn run_and_report(options: Options) -> u8 {
   }
 
   outcomes = run(options) catch e {
-    Log.line("matecycle: {e}")
-    if e is io.Error(failure) { wear_log.warn_if_changed(failure) }
+    match e {
+      io.Error(failure) => wear_log.report("matecycle", failure)
+      else => Log.line("matecycle: {e}")
+    }
+
     return 2
   }
 

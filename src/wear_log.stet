@@ -138,8 +138,7 @@ fn remove_torn_row(take file: SealedFile, whole_size: Size) -> OpenLog {
   } catch e {
     is_still_there = (file.appender.file.size() > whole_size) catch _ { false }
     if is_still_there { fail e }
-    Log.line("matecycle: the wear log failed as its torn row was removed: {e}")
-    warn_if_changed(e)
+    report("matecycle: the wear log failed as its torn row was removed", e)
     return OpenLog { file: none }
   }
 
@@ -158,16 +157,12 @@ pub fn record(entry: Entry) -> Bool {
   claim result == append returned true
 
   tasks.uncanceled(forever, () => semaphore.with_permit(Line, () => append(entry))) catch e {
-    Log.line("matecycle: can't write the wear log: {e}")
-    if e is io.Error(failure) { warn_if_changed(failure) }
-    false
-  }
-}
+    match e {
+      io.Error(failure) => report("matecycle: can't write the wear log", failure)
+      tasks.CancelReason(reason) => Log.line("matecycle: can't write the wear log: {reason}")
+    }
 
-// A run uses the file no more after a failure, so it warns at most once.
-pub fn warn_if_changed(failure: io.Error) {
-  if failure.reason is :changed {
-    Log.line("matecycle: if the log has lost rows, resuming will zap those cycles again")
+    false
   }
 }
 
@@ -189,4 +184,13 @@ fn append(entry: Entry) -> Bool {
   file.appender.sync()
   Shelf.put_back(file)
   true
+}
+
+// Prints a failure of the log, with the warning that it calls for. A run uses the file no more
+// after a failure, so it warns at most once.
+pub fn report(context: LogLine, failure: io.Error) {
+  Log.line("{context}: {failure}")
+  if failure.reason is :changed {
+    Log.line("matecycle: if the log has lost rows, resuming will zap those cycles again")
+  }
 }
