@@ -33,9 +33,9 @@ pub fn run_all(starts: [Outcome], is_resumed: Bool, take log: wear_log.OpenLog) 
   claim every at, outcome in result { keeps_marks(starts[at], outcome) }
   claim every at, outcome in result { outcome.is_left_out == starts[at].is_left_out }
 
-  with tester.Line = semaphore.Semaphore.new(1),
+  with tester.Queue = semaphore.Semaphore.new(1),
       Interlock = Latch.new(),
-      wear_log.Line = semaphore.Semaphore.new(1),
+      wear_log.WriteLock = semaphore.Semaphore.new(1),
       wear_log.Shelf = log {
     tasks.map(starts, start => run(start, is_resumed))
   }

@@ -285,9 +285,9 @@ fn recorded_cycles(fixture: Fixture) -> List<concurrency_check.Call<Step, Bool>>
 
 test "the tester and the log saw the cycles of fixtures that ran at once in some sequential order" {
   Tester.grounds[1] = [true, false]
-  calls = with tester.Line = semaphore.Semaphore.new(1),
+  calls = with tester.Queue = semaphore.Semaphore.new(1),
       Interlock = Latch.new(),
-      wear_log.Line = semaphore.Semaphore.new(1),
+      wear_log.WriteLock = semaphore.Semaphore.new(1),
       wear_log.Shelf = wear_log.open("wear.csv").begin() {
     concurrency_check.merge(
       simulate(only: [], () => tasks.map_index(3, relay => recorded_cycles(planned(relay, 3, 1))))

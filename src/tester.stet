@@ -19,9 +19,9 @@ pub port Tester {
   release() within 1m -> done | failed
 }
 
-// The fixtures wait for the tester here, in the order that they came. It has one permit. The line
+// The fixtures wait for the tester here, in the order that they came. It has one permit. The queue
 // only keeps order: its permit comes back however a turn ends, and safety rests on the interlock.
-pub shared port Line = semaphore.Semaphore
+pub shared port Queue = semaphore.Semaphore
 
 // What the tester confirmed about a discharge.
 pub type Finding = delivered | ground_open | unknown
@@ -46,7 +46,7 @@ pub fn discharge(relay: Relay) -> Turn {
   claim (result is :canceled) == take_turn never called
 
   // A turn that has begun is finished, so that a cancel doesn't leave a relay closed.
-  semaphore.with_permit(Line, () => tasks.uncanceled(forever, () => take_turn(relay))) catch _ {
+  semaphore.with_permit(Queue, () => tasks.uncanceled(forever, () => take_turn(relay))) catch _ {
     :canceled
   }
 }

@@ -4,7 +4,7 @@ import ./fakes { FakeLab }
 import ./interlock { Latch }
 
 with Tester = FakeLab {},
-  Line = semaphore.Semaphore.new(1),
+  Queue = semaphore.Semaphore.new(1),
   Interlock = Latch.new(),
   Process = FakeProcess.new()
 

@@ -9,7 +9,7 @@ import ./sealed_file { SealedFile }
 import ./wear_row { Entry, header }
 
 // A write waits for the disk, so the fixtures take turns. This has one permit.
-pub shared port Line = semaphore.Semaphore
+pub shared port WriteLock = semaphore.Semaphore
 
 // Holds the open file between writes. A write that fails doesn't put it back, so no row ever
 // follows a lost or torn one.
@@ -156,7 +156,7 @@ pub fn record(entry: Entry) -> Bool {
   claim before append(appended) { appended == entry and append never called }
   claim result == append returned true
 
-  tasks.uncanceled(forever, () => semaphore.with_permit(Line, () => append(entry))) catch e {
+  tasks.uncanceled(forever, () => semaphore.with_permit(WriteLock, () => append(entry))) catch e {
     match e {
       io.Error(failure) => report("matecycle: can't write the wear log", failure)
       tasks.CancelReason(reason) => Log.line("matecycle: can't write the wear log: {reason}")

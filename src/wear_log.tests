@@ -6,7 +6,7 @@ import ./plan { Count, Name }
 import ./wear_row { entry, good_row }
 
 with Fs, Disk, FileInfo, FileControl = FakeDisk.new(),
-  Line = semaphore.Semaphore.new(1),
+  WriteLock = semaphore.Semaphore.new(1),
   Process = FakeProcess.new()
 
 test "the header is written once, before the first row" {
