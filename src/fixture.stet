@@ -100,11 +100,12 @@ fn run(start: Outcome, is_resumed: Bool) -> Outcome {
 
   // The reason for a stop is true, and no other reason hides the warning that the pins may be live.
   claim if result.stopped is some(stopped) { has_happened(stopped.reason) }
-  claim (result.stopped?.reason is some(:tester_failed)) == tester.discharge returned :failed(_)
+  claim (result.stopped?.reason is some(:tester_failed_in_turn))
+    == tester.discharge returned :failed(_)
 
   // The tester's failure stops no fixture that has no discharge left.
   claim if result.stopped is some(stopped)
-      and stopped.reason is :tester_had_failed | :tester_locked_out {
+      and stopped.reason is :tester_failed_before_cycle | :tester_failed_before_turn {
     start.fixture.has_discharge_from(stopped.cycle)
   }
 
@@ -179,10 +180,12 @@ fn run_cycle(fixture: Fixture, cycle: Count, may_be_repeat: Bool, edit outcome: 
 
   claim outcome.delivered == old outcome.delivered + if Tester.fire returned :done { 1 } else { 0 }
 
-  if tasks.is_canceled() { fail Stop.interrupted }
+  if tasks.is_canceled() { fail Stop.interrupted_before_cycle }
 
   // Going on would bring it to a discharge that can't be given, and is never made up.
-  if Interlock.is_tripped() and fixture.has_discharge_from(cycle) { fail Stop.tester_had_failed }
+  if Interlock.is_tripped() and fixture.has_discharge_from(cycle) {
+    fail Stop.tester_failed_before_cycle
+  }
 
   :done =
     tasks.uncanceled(forever, () => Jigs.insert(fixture.relay, cycle)) else fail Stop.insert_failed
@@ -199,10 +202,10 @@ fn run_cycle(fixture: Fixture, cycle: Count, may_be_repeat: Bool, edit outcome: 
     some(:delivered | :failed(:delivered)) => :delivered
     some(:ground_open | :failed(:ground_open)) => :ground_open
     some(:canceled | :locked_out) => :skipped
-    some(:failed(:unknown)) => fail Stop.tester_failed
+    some(:failed(:unknown)) => fail Stop.tester_failed_in_turn
   }
 
-  outcome.add_discharge(cycle, discharge)
+  outcome.count_if_delivered_or_withheld(cycle, discharge)
   if discharge is :ground_open {
     warn(fixture, "has an open ground at cycle {cycle}, so it wasn't zapped")
   }
@@ -212,20 +215,20 @@ fn run_cycle(fixture: Fixture, cycle: Count, may_be_repeat: Bool, edit outcome: 
   }
 
   // The pins may be live, so they stay mated.
-  if turn is some(:failed(_)) { fail Stop.tester_failed }
+  if turn is some(:failed(_)) { fail Stop.tester_failed_in_turn }
 
   :measured(reading) = tasks.uncanceled(forever, () => Jigs.withdraw(fixture.relay, cycle))
     else fail Stop.withdraw_failed
-  outcome.add_reading(cycle, reading)
+  outcome.count_cycle(cycle, reading)
   if not wear_log.record(Entry { fixture: fixture.name, cycle, reading, discharge }) {
     fail Stop.log_failed
   }
 
-  outcome.add_missed(cycle, discharge)
+  outcome.count_if_skipped_or_unknown(cycle, discharge)
 
   // More cycles would wear out the sample without the discharges that its plan calls for.
-  if turn is some(:locked_out) { fail Stop.tester_locked_out }
-  if turn is some(:canceled) { fail Stop.interrupted_in_line }
+  if turn is some(:locked_out) { fail Stop.tester_failed_before_turn }
+  if turn is some(:canceled) { fail Stop.interrupted_before_turn }
 }
 
 fn warn(fixture: Fixture, what: Str) { Log.line(unquoted_line("matecycle: {fixture.name} {what}")) }
@@ -252,13 +255,13 @@ spec fn is_what_happened(discharge: Discharge, is_due: Bool) -> Bool {
 
 spec fn has_happened(reason: Stop) -> Bool {
   match reason {
-    :interrupted => true  // A claim can't ask whether a task was canceled.
-    :interrupted_in_line => tester.discharge returned :canceled
+    :interrupted_before_cycle => true  // A claim can't ask whether a task was canceled.
+    :interrupted_before_turn => tester.discharge returned :canceled
     :insert_failed => any Jigs.insert(_, _) returned answer { answer is not :done }
     :withdraw_failed => any Jigs.withdraw(_, _) returned answer { answer is not :measured(_) }
-    :tester_failed => tester.discharge returned :failed(_)
-    :tester_locked_out => tester.discharge returned :locked_out
-    :tester_had_failed => Interlock.is_tripped returned true
+    :tester_failed_in_turn => tester.discharge returned :failed(_)
+    :tester_failed_before_turn => tester.discharge returned :locked_out
+    :tester_failed_before_cycle => Interlock.is_tripped returned true
     :log_failed => wear_log.record returned false
   }
 }

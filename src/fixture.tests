@@ -39,7 +39,7 @@ test "an open ground withholds one discharge, and the fixture carries on" {
 // Resumes a fixture that has run this many cycles, with a log of just the new rows.
 fn resume_after(cycles_run: Int, fixture: Fixture) -> Outcome {
   var start = Outcome.new(fixture)
-  for cycle in 1..=cycles_run { start.add_reading(cycle, :milliohms(10)) }
+  for cycle in 1..=cycles_run { start.count_cycle(cycle, :milliohms(10)) }
   run_all([start], true, wear_log.open("wear.csv").begin())[0]
 }
 
@@ -117,10 +117,10 @@ test "if the tester fails, its fixture stays mated and those with a discharge le
   Tester.release.answer_next(:failed)
   fixtures = [planned(1, 5, 1), planned(2, 5, 3), planned(3, 5, 6), planned(4, 5, 1)]
   outcomes = run_plan(fixtures)
-  expect outcomes[0].stopped == Stopped { cycle: 1, reason: :tester_failed }
-  expect outcomes[1].stopped == Stopped { cycle: 2, reason: :tester_had_failed }
+  expect outcomes[0].stopped == Stopped { cycle: 1, reason: :tester_failed_in_turn }
+  expect outcomes[1].stopped == Stopped { cycle: 2, reason: :tester_failed_before_cycle }
   expect outcomes[2].stopped is none
-  expect outcomes[3].stopped == Stopped { cycle: 1, reason: :tester_locked_out }
+  expect outcomes[3].stopped == Stopped { cycle: 1, reason: :tester_failed_before_turn }
   expect saved_rows(fixtures[1].name) == ["1,10.000,not_due"]
     and saved_rows(fixtures[3].name) == ["1,10.000,skipped"]
   expect Jigs.mated_in_cycle.keys() == [1] and Tester.is_safe()
@@ -132,7 +132,7 @@ test "after a cancel at any time, every jig ends withdrawn, with its last cycle 
   outcomes = tasks.limit_waits(50ms * each(1..40), () => run_plan(fixtures))
   expect Jigs.mated_in_cycle.is_empty() and Tester.closed_relays.is_empty()
   for outcome in outcomes {
-    expect outcome.stopped?.reason is some(:interrupted | :interrupted_in_line)
+    expect outcome.stopped?.reason is some(:interrupted_before_cycle | :interrupted_before_turn)
     expect saved_rows(outcome.fixture.name).size == outcome.cycles_run
   }
 }

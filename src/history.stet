@@ -131,9 +131,9 @@ fn add_entry(edit outcome: Outcome, entry: Entry) {
   if is_due and entry.discharge is :not_due { fail Problem.was_due(entry) }
   if not is_due and entry.discharge is not :not_due { fail Problem.was_not_due(entry) }
 
-  outcome.add_discharge(entry.cycle, entry.discharge)
-  outcome.add_reading(entry.cycle, entry.reading)
-  outcome.add_missed(entry.cycle, entry.discharge)
+  outcome.count_if_delivered_or_withheld(entry.cycle, entry.discharge)
+  outcome.count_cycle(entry.cycle, entry.reading)
+  outcome.count_if_skipped_or_unknown(entry.cycle, entry.discharge)
 }
 
 pub spec fn is_as_logged(outcome: Outcome) -> Bool {

@@ -2,16 +2,17 @@
 import ./plan { Count, Fixture, Milliohms }
 import ./wear_row { Discharge, Reading }
 
-// Why a fixture stopped early, and how that left the cycle that it was in.
-pub table Stop        | message: LogLine {
-  interrupted         | "the run was interrupted before that cycle"
-  interrupted_in_line | "the run was interrupted, so its discharge was skipped"
-  insert_failed       | "the jig didn't confirm the insert"
-  withdraw_failed     | "the jig didn't confirm the withdrawal"
-  tester_failed       | "the tester failed, and may have fired. TREAT THE MATED PINS AS LIVE"
-  tester_locked_out   | "the tester had failed, so its discharge was skipped"
-  tester_had_failed   | "the tester had failed before that cycle"
-  log_failed          | "that cycle was run, but couldn't be logged"
+// Why a fixture stopped early, and how that left the cycle that it was in. A turn is its turn at
+// the tester.
+pub table Stop               | message: LogLine {
+  interrupted_before_cycle   | "the run was interrupted before that cycle"
+  interrupted_before_turn    | "the run was interrupted, so its discharge was skipped"
+  tester_failed_before_cycle | "the tester had failed before that cycle"
+  tester_failed_before_turn  | "the tester had failed, so its discharge was skipped"
+  tester_failed_in_turn      | "the tester failed, and may have fired. TREAT THE MATED PINS AS LIVE"
+  insert_failed              | "the jig didn't confirm the insert"
+  withdraw_failed            | "the jig didn't confirm the withdrawal"
+  log_failed                 | "that cycle was run, but couldn't be logged"
 }
 
 pub Stop is Shown {
@@ -52,7 +53,8 @@ pub spec fn Outcome.has_history_of(self, other: Outcome) -> Bool {
   self == Outcome { ..other, is_left_out: @is_left_out }
 }
 
-pub fn Outcome.add_discharge(edit self, cycle: Count, discharge: Discharge) {
+// The tester has confirmed these, so they're counted even if their cycle gets no row.
+pub fn Outcome.count_if_delivered_or_withheld(edit self, cycle: Count, discharge: Discharge) {
   match discharge {
     :delivered => @delivered += 1
     :ground_open => @withheld_at.push(cycle)
@@ -60,7 +62,16 @@ pub fn Outcome.add_discharge(edit self, cycle: Count, discharge: Discharge) {
   }
 }
 
-pub fn Outcome.add_reading(edit self, cycle: Count, reading: Reading) {
+// These are counted only once they have a row.
+pub fn Outcome.count_if_skipped_or_unknown(edit self, cycle: Count, discharge: Discharge) {
+  if discharge is not :skipped | :unknown { return }
+  var missed = @missed else Missed { first_cycle: cycle }
+  if discharge is :skipped { missed.skipped += 1 } else { missed.unknown += 1 }
+  @missed = missed
+}
+
+// Counts the cycle as run, and its reading as drift if that's past the limit.
+pub fn Outcome.count_cycle(edit self, cycle: Count, reading: Reading) {
   @cycles_run = cycle
   if not is_above(reading, @fixture.limit_milliohms) { return }
   if edit @drift is some(drift) {
@@ -69,14 +80,6 @@ pub fn Outcome.add_reading(edit self, cycle: Count, reading: Reading) {
   } else {
     @drift = Drift { first_cycle: cycle, readings: 1, worst: reading }
   }
-}
-
-// Unlike what the tester or a jig answered, these are counted only once they have a row.
-pub fn Outcome.add_missed(edit self, cycle: Count, discharge: Discharge) {
-  if discharge is not :skipped | :unknown { return }
-  var missed = @missed else Missed { first_cycle: cycle }
-  if discharge is :skipped { missed.skipped += 1 } else { missed.unknown += 1 }
-  @missed = missed
 }
 
 pub fn Outcome.stop(edit self, cycle: Count, reason: Stop) { @stopped = Stopped { cycle, reason } }

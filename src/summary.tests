@@ -3,8 +3,8 @@ import ./plan { Fixture, Name }
 fn clean(name: Name) -> Outcome {
   var outcome =
     Outcome.new(Fixture { name, relay: 1, cycles: 3, discharge_every: 1, limit_milliohms: 30 })
-  outcome.add_discharge(1, :delivered)
-  outcome.add_reading(1, :milliohms(30))
+  outcome.count_if_delivered_or_withheld(1, :delivered)
+  outcome.count_cycle(1, :milliohms(30))
   outcome
 }
 
@@ -21,9 +21,9 @@ test "a clean run says so" {
 
 test "each fixture is listed under everything that happened to it" {
   var worn = clean("worn"), loose = clean("loose")
-  worn.add_reading(2, :milliohms(30.5))
-  loose.add_discharge(2, :ground_open)
-  loose.add_reading(2, :open_circuit)
+  worn.count_cycle(2, :milliohms(30.5))
+  loose.count_if_delivered_or_withheld(2, :ground_open)
+  loose.count_cycle(2, :open_circuit)
   loose.stop(3, :insert_failed)
   expect text([worn, clean("good"), loose]) == """
     Fixtures finished: 2 of 3 (5 cycles, 3 discharges)
@@ -42,15 +42,15 @@ test "each fixture is listed under everything that happened to it" {
 
 test "a withheld discharge alone isn't a clean run" {
   var loose = clean("loose")
-  loose.add_discharge(2, :ground_open)
+  loose.count_if_delivered_or_withheld(2, :ground_open)
   expect exit_code([loose]) == 1
 }
 
 test "a resumed run's summary also lists the discharges that were skipped or are in doubt" {
   var gappy = clean("gappy")
-  gappy.add_missed(2, :unknown)
-  gappy.add_missed(3, :skipped)
-  gappy.add_missed(4, :unknown)
+  gappy.count_if_skipped_or_unknown(2, :unknown)
+  gappy.count_if_skipped_or_unknown(3, :skipped)
+  gappy.count_if_skipped_or_unknown(4, :unknown)
   expect text([clean("good"), gappy], is_resumed: true) == """
     Fixtures finished: 2 of 2 (2 cycles, 2 discharges)
     Drifted past their limit: none
@@ -66,7 +66,7 @@ test "a resumed run's summary also lists the discharges that were skipped or are
 
 test "a discharge that was skipped or is in doubt isn't a clean run" {
   var gappy = clean("gappy")
-  gappy.add_missed(2, each(:skipped, :unknown))
+  gappy.count_if_skipped_or_unknown(2, each(:skipped, :unknown))
   expect exit_code([gappy]) == 1
 
   gappy.stop(3, :insert_failed)
@@ -75,14 +75,14 @@ test "a discharge that was skipped or is in doubt isn't a clean run" {
 
 fn left_out_after(cycles_run: Int, name: Name) -> Outcome {
   var outcome = clean(name)
-  for cycle in 2..=cycles_run { outcome.add_reading(cycle, :milliohms(30)) }
+  for cycle in 2..=cycles_run { outcome.count_cycle(cycle, :milliohms(30)) }
   outcome.leave_out()
   outcome
 }
 
 test "fixtures that were left out are listed last, with all that's known of them above" {
   var worn = left_out_after(1, "worn")
-  worn.add_reading(2, :milliohms(30.5))
+  worn.count_cycle(2, :milliohms(30.5))
   expect text([worn, clean("good"), left_out_after(3, "done")]) == """
     Fixtures finished: 2 of 3 (6 cycles, 3 discharges)
     Drifted past their limit:
@@ -101,6 +101,6 @@ test "a fixture that was left out changes the exit code only if it's unfinished"
   expect exit_code([clean("good"), left_out_after(3, "done")]) == 0
 
   var gappy = left_out_after(3, "gappy")
-  gappy.add_missed(2, :unknown)
+  gappy.count_if_skipped_or_unknown(2, :unknown)
   expect exit_code([clean("good"), gappy]) == 1
 }
