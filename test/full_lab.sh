@@ -30,7 +30,7 @@ awk -F, 'NR > 1 {
 }' wear.csv
 
 # This log is one cycle short of 5,001, and ends in a torn row.
-sed 's/"cycles": [0-9]*/"cycles": 5001/' plan.json > long.json
+plan_with_total 5001 > long.json
 awk 'BEGIN {
   print "time,fixture,cycle,milliohms,discharge"
   for (cycle = 1; cycle <= 5000; cycle++) for (n = 1; n <= 48; n++)

@@ -2,11 +2,9 @@
 # Runs README.md's example of a resume on the built program, tries logs that can't be resumed, and
 # then kills and resumes a run several times.
 set -eu
-here=$(dirname "$0")
-. "$here/helpers.sh"
+. "$(dirname "$0")/helpers.sh"
 
-sed "s/:7400/:$PORT/; s/:7401/:$((PORT + 1))/; s/:7402/:$((PORT + 2))/; s/:7403/:$((PORT + 3))/" \
-  "$here/../example/plan.json" > plan.json
+write_example_plan
 start_stand_in plan.json --open-ground 3
 expect_exit 1 "$PROGRAM" plan.json wear.csv
 
@@ -38,7 +36,7 @@ expect_exit 2 sh -c '"$PROGRAM" --resume plan.json wear.csv >> wear.csv'
 grep -q 'is also where this command prints' err
 cmp before.csv wear.csv
 
-sed 's/"cycles": [0-9]*/"cycles": 1000000000/' plan.json > endless.json
+plan_with_total 1000000000 > endless.json
 for _ in 1 2 3; do
   cp wear.csv before.csv
   "$PROGRAM" --resume endless.json wear.csv > out 2> err &

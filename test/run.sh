@@ -2,11 +2,9 @@
 # Runs README.md's example on the built program, tries logs that it also prints to, and then
 # interrupts a long run.
 set -eu
-here=$(dirname "$0")
-. "$here/helpers.sh"
+. "$(dirname "$0")/helpers.sh"
 
-sed "s/:7400/:$PORT/; s/:7401/:$((PORT + 1))/; s/:7402/:$((PORT + 2))/; s/:7403/:$((PORT + 3))/" \
-  "$here/../example/plan.json" > plan.json
+write_example_plan
 expect_exit 2 "$PROGRAM" plan.json wear.csv
 grep -q "the tester isn't ready" err
 
@@ -29,14 +27,12 @@ for log in err out /dev/stdout; do
   [ ! -s out ]
 done
 
-sed 's/"cycles": [0-9]*/"cycles": 1000000000/' plan.json > endless.json
+plan_with_total 1000000000 > endless.json
 timeout 60 "$PROGRAM" endless.json endless.csv > out 2> err &
 run=$!
 until grep -qs not_due endless.csv; do kill -0 $run; sleep 0.1; done
 kill $run
-code=0
-wait $run || code=$?
-[ $code = 143 ]
+expect_run_to_exit 143
 [ "$(grep -c 'the run was interrupted' out)" = 3 ]
 [ "$(grep -c 'A second Ctrl-C can leave' err)" = 1 ]
 expect_rules_kept endless.csv

@@ -4,10 +4,7 @@
 set -eu
 . "$(dirname "$0")/helpers.sh"
 
-cat > plan.json <<END
-{"tester": "127.0.0.1:$PORT", "fixtures": [{"name": "a", "address": "127.0.0.1:$((PORT + 1))",
-  "relay": 1, "cycles": 1000, "discharge_every": 2000, "limit_milliohms": 30}]}
-END
+write_lone_plan 1000 2000
 start_stand_in plan.json --delay 20ms
 
 wait_for_rows() {
@@ -30,16 +27,14 @@ do
   wait_for_rows $(($(wc -l < wear.csv) + 2))
 
   # The stand-in is held still, so that no row comes between reading the log and saving it.
-  kill -STOP -$stand_in
+  signal_stand_in STOP
   sleep 1
   next_cycle=$(wc -l < wear.csv)
   sh -c "$save"
   cp wear.csv saved.csv
-  kill -CONT -$stand_in
+  signal_stand_in CONT
 
-  code=0
-  wait $run || code=$?
-  [ $code = 3 ] || { echo "$save: exited with $code"; exit 1; }
+  expect_run_to_exit 3 "$save"
   grep -q "a: at cycle $next_cycle of 1000, that cycle was run, but couldn't be logged" out
   [ "$(grep -c 'if the log has lost rows, resuming will zap those cycles again' err)" = 1 ]
   cmp saved.csv wear.csv

@@ -4,10 +4,7 @@
 set -eu
 . "$(dirname "$0")/helpers.sh"
 
-cat > plan.json <<END
-{"tester": "127.0.0.1:$PORT", "fixtures": [{"name": "a", "address": "127.0.0.1:$((PORT + 1))",
-  "relay": 1, "cycles": 1, "discharge_every": 1, "limit_milliohms": 30}]}
-END
+write_lone_plan 1 1
 start_stand_in plan.json --loose-ground 1 --delay 1s
 
 mkfifo unread
@@ -19,8 +16,6 @@ run=$!
 until [ -s wear.csv ]; do kill -0 $run; sleep 0.1; done
 sleep 2.2  # INSERT and SELECT take a second each.
 kill $run
-code=0
-wait $run || code=$?
-[ $code = 143 ]
+expect_run_to_exit 143
 grep -q 'Fixtures finished: 1 of 1 (1 cycle, 1 discharge)' out
 expect_rules_kept wear.csv

@@ -2,11 +2,9 @@
 # Runs README.md's example of leaving a fixture out on the built program, with that jig away, and
 # then picks the fixture up.
 set -eu
-here=$(dirname "$0")
-. "$here/helpers.sh"
+. "$(dirname "$0")/helpers.sh"
 
-sed "s/:7400/:$PORT/; s/:7401/:$((PORT + 1))/; s/:7402/:$((PORT + 2))/; s/:7403/:$((PORT + 3))/" \
-  "$here/../example/plan.json" > plan.json
+write_example_plan
 sed "s/:$((PORT + 3))/:1/" plan.json > away.json  # Nothing listens at hdmi's address.
 start_stand_in plan.json --open-ground 3
 

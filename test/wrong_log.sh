@@ -1,11 +1,10 @@
 #!/bin/sh
 # Gives the built program a folder or the plan as its log, spelled in every way.
 set -eu
-here=$(dirname "$0")
-. "$here/helpers.sh"
+. "$(dirname "$0")/helpers.sh"
 
 mkdir lab other
-cp "$here/../example/plan.json" lab/plan.json
+cp "$example_plan" lab/plan.json
 ln -s lab/plan.json soft.json
 ln lab/plan.json hard.json
 ln -s lab shortcut
@@ -31,4 +30,4 @@ done
 
 expect_refusal missing.json ./missing.json 'the log is also the plan'
 [ ! -e missing.json ]
-cmp "$here/../example/plan.json" lab/plan.json
+cmp "$example_plan" lab/plan.json
