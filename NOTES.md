@@ -34,7 +34,7 @@ None.
 
 ### Starting a run
 - A log that's a folder or the plan, by any name or link, is refused before the plan is read.
-- Each device that the run needs gets 10 s to connect and 10 s to answer its greeting.
+- Each device that the run needs gets 10 s to connect and 10 s to answer its first command.
 - The second connection to the tester gets 2 s to open, before its `RELEASE` is sent. A tester that
   leaves it waiting delays the start, and may carry out that `RELEASE` once the run has ended.
 - The log gets its header once every device has answered. A run that's refused before then leaves a
